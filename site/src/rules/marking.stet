@@ -1,0 +1,37 @@
+// Questions, marked answers, and how an answer's mark follows from its points.
+import ./slips { Slip }
+
+// A marking point is worth one mark. `scheme` is what the mark scheme asks for.
+pub data Point { title: Text, scheme: Text }
+
+pub data Question { key number: Int, title: Text, prompt: Text, points: List<Point> }
+
+// What the senior team decided about one point. A point can be given in spite of a slip.
+pub data Ruling { is_given: Bool, reason: Text, slip: Slip? = none }
+
+// A run of the candidate's words, with the index of the point that was judged on them, if any.
+pub data Phrase { text: Text, point: Int? = none }
+
+// There's a ruling for each of the question's points, in the same order. The mark isn't stored,
+// so it can't disagree with them.
+pub data Answer { key id: Int, question: Int, lines: List<List<Phrase>>, rulings: List<Ruling> }
+
+pub fn Answer.mark(self) -> Int {
+  claim result == @rulings.sum(ruling => if ruling.is_given { 1 } else { 0 })
+
+  // Nobody gets more than the question is worth, or full marks with a point withheld.
+  claim 0 <= result <= @rulings.size
+  claim (result == @rulings.size) == @rulings.all(ruling => ruling.is_given)
+
+  @rulings.count(ruling => ruling.is_given)
+}
+
+pub fn Answer.has_slip(self, slip: Slip) -> Bool { @rulings.any(ruling => ruling.slip == slip) }
+
+// The candidate's words as one line of text.
+pub fn Answer.words(self, line_break: Str = " ") -> Text {
+  @lines.map(line => line.map(phrase => phrase.text).join("")).join(line_break)
+}
+
+// Examiners call a question's marking points MP1, MP2 and so on.
+pub fn point_code(index: Int) -> Text { "MP{index + 1}" }

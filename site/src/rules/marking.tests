@@ -1,0 +1,22 @@
+import ./samples { sample }
+
+test "the mark counts the points that are given" {
+  expect sample(1, "+-++").mark() == 3
+  expect sample(1, "---").mark() == 0
+  expect sample(1, "").mark() == 0
+}
+
+test "a point that's given in spite of a slip still counts" {
+  ruling = Ruling { is_given: true, reason: "", slip: :carried_forward }
+  answer = Answer { ..sample(1, ""), rulings: [ruling] }
+  expect answer.mark() == 1
+  expect answer.has_slip(:carried_forward) and not answer.has_slip(:rounding)
+}
+
+test "the words are the phrases of every line" {
+  lines: List<List<Phrase>> = [
+    [Phrase { text: "E = " }, Phrase { text: "2 × 3", point: 0 }],
+    [Phrase { text: "6 J" }],
+  ]
+  expect Answer { ..sample(1, "+"), lines }.words(line_break: " / ") == "E = 2 × 3 / 6 J"
+}
