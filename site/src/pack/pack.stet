@@ -1,0 +1,16 @@
+// The sample pack. It's read when the page is built, so a mistake in a file stops the build.
+import ../rules/marking { Answer, Question }
+import ./reading { read_pack }
+
+const heating_water: Str = embed "1-heating-water.txt"
+
+const contents = read_pack([heating_water])
+
+pub const questions: List<Question> = contents.questions
+pub const answers: List<Answer> = contents.answers
+
+pub fn question(number: Int) -> read Question {
+  questions.first_where(question => question.number == number) else panic("no such question")
+}
+
+pub fn find_answer(id: Int) -> Answer? { answers.first_where(answer => answer.id == id) }
