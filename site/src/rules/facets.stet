@@ -1,0 +1,73 @@
+// The ways to narrow the catalog, and how one choice combines with those already made.
+import ./marking { Answer }
+import ./slips { Slip }
+
+pub type Facet =
+  | question(Int)
+  | point(question: Int, index: Int, is_given: Bool)
+  | slip(Slip)
+  | mark(Int)
+
+pub fn Facet.matches(self, answer: Answer) -> Bool {
+  match self {
+    :question(number) => answer.question == number
+    :point(number, index, is_given) =>
+      answer.question == number and answer.rulings.get(index)?.is_given == is_given
+    :slip(slip) => answer.has_slip(slip)
+    :mark(mark) => answer.mark() == mark
+  }
+}
+
+// The question that a facet belongs to. Slips and marks belong to none.
+pub fn Facet.question_number(self) -> Int? {
+  match self {
+    :question(number) | :point(number, _, _) => number
+    :slip(_) | :mark(_) => none
+  }
+}
+
+// Rivals are alternatives, such as two marks, so choosing one lets go of the other.
+fn are_rivals(first: Facet, second: Facet) -> Bool {
+  match (first, second) {
+    (:mark(a), :mark(b)) => a != b
+    (:point(a, i, is_given), :point(b, j, is_also_given)) if a == b =>
+      i == j and is_given != is_also_given
+    else => first.question_number() is some(a) and second.question_number() is some(b) and a != b
+  }
+}
+
+// Choosing never lets go of an earlier choice that some answer could have met as well.
+pub proof fn rivals_share_no_answer(first: Facet, second: Facet, answer: Answer) {
+  claim not (are_rivals(first, second) and first.matches(answer) and second.matches(answer))
+}
+
+// An answer has to match every facet that's chosen.
+pub data Filter { chosen: List<Facet> = [] }
+
+pub fn Filter.admits(self, answer: Answer) -> Bool { @chosen.all(facet => facet.matches(answer)) }
+
+pub fn Filter.question_number(self) -> Int? {
+  @chosen.filter_map(facet => facet.question_number()).first()
+}
+
+pub fn Filter.choosing(self, facet: Facet) -> Filter {
+  claim result.chosen.has(facet)
+  claim every other in @chosen { result.chosen.has(other) == not are_rivals(other, facet) }
+  claim every other in result.chosen { other == facet or @chosen.has(other) }
+
+  var chosen = @chosen.filter(other => other != facet and not are_rivals(other, facet))
+  chosen.push(facet)
+  Filter { chosen }
+}
+
+pub fn Filter.without(self, facet: Facet) -> Filter {
+  claim not result.chosen.has(facet)
+  claim every other in @chosen { other == facet or result.chosen.has(other) }
+
+  // Letting go of a facet never hides an answer.
+  claim every answer: Answer {
+    if @admits(answer) { result.admits(answer) }
+  }
+
+  Filter { chosen: @chosen.filter(other => other != facet) }
+}

@@ -1,0 +1,24 @@
+// What the catalog shows under a filter: the table's rows, and the count beside each facet.
+import ./facets { Facet, Filter }
+import ./marking { Answer }
+
+pub data Listing { answers: List<Answer>, filter: Filter }
+
+pub fn Listing.rows(self) -> List<Answer> {
+  claim every answer in @answers { result.has(answer) == @filter.admits(answer) }
+
+  // No row lacks something that she asked for.
+  claim every row in result {
+    every facet in @filter.chosen { facet.matches(row) }
+  }
+
+  @answers.filter(answer => @filter.admits(answer))
+}
+
+// This can't just count the rows that have the facet, since choosing it may let go of a rival.
+pub fn Listing.count(self, facet: Facet) -> Int {
+  claim result == Listing { ..self, filter: @filter.choosing(facet) }.rows().size
+
+  narrowed = @filter.choosing(facet)
+  @answers.count(answer => narrowed.admits(answer))
+}
