@@ -1,0 +1,70 @@
+// Finds the most similar answers on either side of an answer's mark. Nothing here is given the
+// filter, so nothing here can be swayed by it.
+import ./marking { Answer }
+import ./wording { likeness, terms }
+
+pub table Side | step: Int {
+  below        | -1
+  above        | 1
+}
+
+pub fn neighbor(answers: [Answer], answer: Answer, side: Side) -> Answer? {
+  spec wanted = if side == :below { answer.mark() - 1 } else { answer.mark() + 1 }
+  claim if result is some(found) {
+    answers.has(found) and found.question == answer.question and found.mark() == wanted
+  }
+
+  // She's never told that there's no precedent when there is one.
+  claim (result is none)
+    == every other in answers { other.question != answer.question or other.mark() != wanted }
+  claim every other in answers {
+    if result is some(found) and other.question == answer.question and other.mark() == wanted {
+      distance(answer, found) <= distance(answer, other)
+    }
+  }
+
+  mark = answer.mark() + side.step
+  candidates = answers.filter(other => other.question == answer.question and other.mark() == mark)
+  candidates.min_by(other => distance(answer, other))
+}
+
+// Points come first, since a boundary is plainest where just one of them changes. Then come the
+// slips, and then the wording. Of two that tie on all three, the earlier in the pack is taken.
+fn distance(answer: Answer, other: Answer) -> (Int, Int, Int) {
+  (
+    deciding_points(answer, other).size,
+    unlike_slips(answer, other),
+    100 - shared_wording(answer, other),
+  )
+}
+
+// Returns the indexes of the points that one answer was given and the other wasn't.
+pub fn deciding_points(answer: Answer, other: Answer) -> List<Int> {
+  claim every index: Int {
+    result.has(index)
+      == (0 <= index < min(answer.rulings.size, other.rulings.size)
+        and answer.rulings[index].is_given != other.rulings[index].is_given)
+  }
+
+  common_points(answer, other)
+    .filter(index => answer.rulings[index].is_given != other.rulings[index].is_given)
+}
+
+// A better answer always has a point to highlight, which it was given and the other wasn't.
+pub proof fn a_better_answer_has_a_deciding_point(answer: Answer, better: Answer) {
+  require answer.rulings.size == better.rulings.size and answer.mark() < better.mark()
+  claim any index in deciding_points(answer, better) { better.rulings[index].is_given }
+}
+
+fn unlike_slips(answer: Answer, other: Answer) -> Int {
+  common_points(answer, other)
+    .count(index => answer.rulings[index].slip != other.rulings[index].slip)
+}
+
+pub fn shared_wording(answer: Answer, other: Answer) -> Int {
+  likeness(terms(answer.words()), terms(other.words()))
+}
+
+fn common_points(answer: Answer, other: Answer) -> List<Int> {
+  List.filled_by(min(answer.rulings.size, other.rulings.size), index => index)
+}

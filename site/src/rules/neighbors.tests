@@ -1,0 +1,44 @@
+import ./samples { sample }
+
+// The id of the first answer's neighbor.
+fn nearest(side: Side, answers: [Answer]) -> Int? { neighbor(answers, answers[0], side)?.id }
+
+test "a neighbor is exactly one mark away, on its own side" {
+  answers = [sample(1, "++--"), sample(2, "++++"), sample(3, "+++-"), sample(4, "+---")]
+  expect nearest(:above, answers) == 3
+  expect nearest(:below, answers) == 4
+}
+
+test "there's none across a gap in the marks, or from another question" {
+  answers = [sample(1, "+--"), sample(2, "+++"), sample(3, "++-", question: 2), sample(4, "-+-")]
+  expect nearest(each(Side.above, Side.below), answers) is none
+}
+
+test "points count for more than slips or wording" {
+  answer = sample(1, "+--", words: "a b c", slip: :rounding)
+  expect nearest(:above, [
+    answer,
+    sample(2, "-++", words: "a b c", slip: :rounding),
+    sample(3, "++-"),
+  ]) == 3
+}
+
+test "slips count for more than wording" {
+  answer = sample(1, "+--", words: "a b c", slip: :rounding)
+  same_words = sample(2, "++-", words: "a b c", slip: :arithmetic)
+  expect nearest(:above, [answer, same_words, sample(3, "++-", slip: :rounding)]) == 3
+}
+
+test "wording settles the rest, and a tie goes to the earlier answer" {
+  others = [
+    sample(2, "+", words: "a y z"),
+    sample(3, "+", words: "a b z"),
+    sample(4, "+", words: "a b y"),
+  ]
+  expect neighbor(others, sample(1, "-", words: "a b c"), :above)?.id == 3
+}
+
+test "every point that changed hands is a deciding one" {
+  expect deciding_points(sample(1, "+--"), sample(2, "+-+")) == [2]
+  expect deciding_points(sample(1, "+--+"), sample(2, "-+++")) == [0, 1, 2]
+}

@@ -1,0 +1,61 @@
+// Compares what two candidates wrote, whatever notation each of them used.
+import text_search
+
+const keyboard_forms: List<(Text, Text)> = [
+  ("×", "*"), (" x ", " * "), ("÷", "/"), ("−", "-"), ("’", "'"), ("½", "0.5"),
+  ("⁻", "-"), ("¹", "^1"), ("²", "^2"), ("³", "^3"), ("⁵", "^5"), ("-^", "^-"),
+]
+
+// Returns the text as it would be typed, so that "1.5 × 504 000" is "1.5 * 504000".
+pub fn plain(text: Str) -> Text {
+  var typed: Text = text
+  for (symbol, keys) in keyboard_forms { typed = typed.replace(symbol, keys) }
+  join_thousands(text_search.fold(typed))
+}
+
+fn join_thousands(text: Str) -> Text {
+  var joined = List<u8>()
+  for at, byte in text.bytes {
+    if not is_thousands_gap(text.bytes, at) { joined.push(byte) }
+  }
+
+  joined.utf8_lossy()
+}
+
+const digits = ascii_set("0123456789")
+
+fn is_thousands_gap(bytes: [u8], at: Int) -> Bool {
+  bytes[at] is ' ' | ','
+    and at > 0
+    and bytes[at - 1].is_digit()
+    and bytes.skip(at + 1, digits) == at + 4
+}
+
+type Kind = letter | digit | gap
+
+fn kind_of(char: Char) -> Kind {
+  if char is 'a'..='z' | 'α'..='ω' { :letter } else if char.is_digit() { :digit } else { :gap }
+}
+
+// Returns the distinct words and numbers in the text. "1.5kg" has two of them.
+pub fn terms(text: Str) -> Set<Text> {
+  var spaced = "", previous = Kind.gap
+  for char in plain(text).chars {
+    kind = if char == '.' and previous == :digit { previous } else { kind_of(char) }
+    if kind != previous { spaced.push(' ') }
+    if kind != :gap { spaced.push_char(char) }
+    previous = kind
+  }
+
+  // A dot with no digit after it was the end of a sentence.
+  var found = Set<Text>()
+  for word in spaced.words() { found.add(word.strip_suffix(".") else word) }
+  found
+}
+
+// Of all the terms in either text, the percentage that are in both, rounded down.
+pub fn likeness(first: Set<Text>, second: Set<Text>) -> Int {
+  shared = first.count(term => second.has(term))
+  all = first.size + second.size - shared
+  if all == 0 { 0 } else { 100 * shared / all }
+}

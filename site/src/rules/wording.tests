@@ -1,0 +1,24 @@
+test "notation is written as it would be typed" {
+  expect plain("E = 1.5 × 504 000 J") == "e = 1.5 * 504000 j"
+  expect plain("1.5 x 504,000,000") == "1.5 * 504000000"
+  expect plain("½mv² ÷ 10⁻³") == "0.5mv^2 / 10^-3"
+  expect plain("80 4200 20, 300 ") == "80 4200 20, 300 "
+}
+
+test "terms are whole words and numbers" {
+  expected: List<Text> = ["δθ", "1.5", "kg", "is", "80"]
+  expect terms("Δθ=1.5kg, KG is 80.") == Set.of(expected)
+  expect terms(" = ? ").is_empty()
+}
+
+test "likeness is the share of terms in common" {
+  expect likeness(terms("drag equals weight"), terms("weight beats drag now")) == 40
+  expect likeness(terms("504 000 J"), terms("504000j")) == 100
+  expect likeness(terms("drag"), terms("weight")) == 0
+  expect likeness(terms(""), terms("")) == 0
+}
+
+test "likeness is a percentage, and the same from either side" (first: Text, second: Text) {
+  percent = likeness(terms(first), terms(second))
+  expect 0 <= percent <= 100 and percent == likeness(terms(second), terms(first))
+}
