@@ -3,8 +3,10 @@ import ../rules/marking { Answer, Question }
 import ./reading { read_pack }
 
 const heating_water: Str = embed "1-heating-water.txt"
+const terminal_velocity: Str = embed "2-terminal-velocity.txt"
+const charge_flow: Str = embed "3-charge-flow.txt"
 
-const contents = read_pack([heating_water])
+const contents = read_pack([heating_water, terminal_velocity, charge_flow])
 
 pub const questions: List<Question> = contents.questions
 pub const answers: List<Answer> = contents.answers
