@@ -5,8 +5,18 @@ import ./reading { read_pack }
 const heating_water: Str = embed "1-heating-water.txt"
 const terminal_velocity: Str = embed "2-terminal-velocity.txt"
 const charge_flow: Str = embed "3-charge-flow.txt"
+const gas_pressure: Str = embed "4-gas-pressure.txt"
+const roller_coaster: Str = embed "5-roller-coaster.txt"
+const half_life: Str = embed "6-half-life.txt"
 
-const contents = read_pack([heating_water, terminal_velocity, charge_flow])
+const contents = read_pack([
+  heating_water,
+  terminal_velocity,
+  charge_flow,
+  gas_pressure,
+  roller_coaster,
+  half_life,
+])
 
 pub const questions: List<Question> = contents.questions
 pub const answers: List<Answer> = contents.answers
