@@ -26,3 +26,5 @@ pub fn question(number: Int) -> read Question {
 }
 
 pub fn find_answer(id: Int) -> Answer? { answers.first_where(answer => answer.id == id) }
+
+pub fn answer(id: Int) -> Answer { find_answer(id) else panic("no such answer") }

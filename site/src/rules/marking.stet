@@ -28,6 +28,11 @@ pub fn Answer.mark(self) -> Int {
 
 pub fn Answer.has_slip(self, slip: Slip) -> Bool { @rulings.any(ruling => ruling.slip == slip) }
 
+// A slip that never lost a point was let through.
+pub fn Answer.lost_point_to(self, slip: Slip) -> Bool {
+  @rulings.any(ruling => ruling.slip == slip and not ruling.is_given)
+}
+
 // The candidate's words as one line of text.
 pub fn Answer.words(self, line_break: Str = " ") -> Text {
   @lines.map(line => line.map(phrase => phrase.text).join("")).join(line_break)

@@ -1,0 +1,15 @@
+.app { display: grid; grid-template: auto minmax(0, 1fr) / minmax(0, 1fr); height: 100dvh }
+
+.masthead {
+  grid-column: 1 / -1;
+  display: flex;
+  align-items: center;
+  gap: 16px;
+  height: 44px;
+  padding: 0 16px;
+  background: #1b2644;
+  color: #fff;
+}
+.masthead h1 { display: flex; align-items: center; gap: 8px; margin: 0; font-size: 1.1875rem; white-space: nowrap }
+.masthead h1 :global(svg) { color: #ffe066 }
+.masthead p { margin: 0; overflow: hidden; color: #b9c2dc; text-overflow: ellipsis; white-space: nowrap }

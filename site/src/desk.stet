@@ -1,0 +1,34 @@
+// What the examiner has in front of her. The views read it, and change it by these functions.
+import fields
+import extra/data_table { Query, column }
+import ./pack/pack
+import ./rules/marking { Answer }
+
+// The fields that the table sorts by.
+pub data Row { id: Int, question: Int, mark: Int }
+pub Row is fields.Fields
+
+fn row_for(answer: Answer) -> Row {
+  Row { id: answer.id, question: answer.question, mark: answer.mark() }
+}
+
+live columns = [
+  column("id", "Answer", width: 88),
+  column("question", "Question", width: 156),
+  column("mark", "Mark", width: 72),
+  column("points", "Points", width: 120, has_data: false),
+  column("words", "Candidate’s words", has_data: false),
+  column("slips", "Slips", width: 330, has_data: false),
+]
+
+var sort = ""
+
+// One page holds the whole pack, so that every row is drawn and can be scrolled to.
+pub live table = data_table.table(
+  pack.answers.map(row_for),
+  row => "{row.id}",
+  @columns,
+  Query { sort: @sort, page_size: pack.answers.size },
+  default_sort: "id",
+  on.query: @sort = value.sort,
+)

@@ -1,0 +1,23 @@
+.catalog { display: flex; flex-direction: column; height: 100%; min-height: 0; background: var(--paper) }
+
+.answers { flex: 1; min-height: 0; border: 0; border-radius: 0 }
+.answers :global(table) { table-layout: fixed; width: 100% }
+.answers :global(th button) { flex-direction: row }
+.answers :global(td) { overflow: hidden; text-overflow: ellipsis }
+.answers :global(:is(td, th)) { height: 28px; padding: 0 8px; text-align: start }
+.answers :global(:is(td, th):first-child) { padding-inline-start: 16px }
+
+.words { color: var(--ink); font: italic .9375rem var(--font-script) }
+
+.pips { display: flex; gap: 3px }
+.pip {
+  display: grid;
+  place-content: center;
+  width: 17px;
+  height: 17px;
+  border: 1px solid var(--faint);
+  border-radius: 50%;
+  color: var(--muted-foreground);
+  font-size: .625rem;
+}
+.pip.given { border-color: transparent; background: var(--given); color: var(--paper); font-weight: 700 }

@@ -1,0 +1,47 @@
+// The table of sample answers.
+import extra/data_table
+import ../desk
+import ../pack/pack
+import ../rules/marking { Answer, point_code }
+import ../rules/slips { Slip }
+import ./labels { Mark, SlipTag, verdict }
+
+pub view Catalog() {
+  <section class="catalog" aria-label="Catalog">
+    <data_table.Table table={desk.table} label="Sample answers" class="answers">
+      view cell(row, field) { <Cell answer={pack.answer(row.id)} field={field}/> }
+    </data_table.Table>
+  </section>
+}
+
+view Cell(answer: Answer, field: Str) {
+  match field {
+    "id" => "{answer.id}"
+    "question" => <span><b>"Q{answer.question}"</b>" {pack.question(answer.question).title}"</span>
+    "mark" => <Mark answer={answer}/>
+    "points" => <Pips answer={answer}/>
+    "slips" => <Slips answer={answer}/>
+    else => <span class="words">{answer.words(line_break: "; ")}</span>
+  }
+}
+
+view Pips(answer: Answer) {
+  <span class="pips">
+    for index, ruling in answer.rulings key index {
+      <span
+        class="pip"
+        class.given={ruling.is_given}
+        role="img"
+        aria-label="{point_code(index)} {verdict(ruling.is_given)}"
+      >
+        "{index + 1}"
+      </span>
+    }
+  </span>
+}
+
+view Slips(answer: Answer) {
+  for slip in Slip.all if answer.has_slip(slip) {
+    <SlipTag slip={slip} lost_point={answer.lost_point_to(slip)}/>
+  }
+}

@@ -1,0 +1,24 @@
+import test_tabs { css, open_tab }
+
+with test_tabs
+
+test "a row has the answer's question, mark, points, words and slips" {
+  tab = open_tab("/")
+  expect tab.count(css("tbody tr")) == 112
+  expect tab.texts(css("tbody td"))[..6] == [
+    "101",
+    "Q1 Heating water",
+    "3/4",
+    "1 2 3 4",
+    "Δθ = 100 − 20 = 80; E = 1.5 × 4200 × 80; E = 504 000",
+    "Missing unit",
+  ]
+}
+
+test "the table sorts by mark" {
+  tab = open_tab("/")
+  tab.click(css("th button", text: "Mark"))
+  expect tab.texts(css("tbody .mark"))[0] == "0/4"
+  tab.click(css("th button", text: "Mark"))
+  expect tab.texts(css("tbody .mark"))[0] == "5/5"
+}
