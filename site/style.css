@@ -19,6 +19,12 @@
   --given: light-dark(#1c7048, #6fd0a0);
   --withheld: light-dark(#ab2a22, #ffa098);
   --withheld-wash: light-dark(#fbe9e5, #452827);
+
+  /* Each side of the open answer has its own highlighter. */
+  --highlight-below: light-dark(#dcecff, #213a57);
+  --highlight-above: light-dark(#fff1a8, #4a4015);
+  --ruled-line: light-dark(#e3e9f3, #2e3140);
+  --margin-line: light-dark(#f0c4c0, #553436);
 }
 
 body { background: var(--desk) }

@@ -1,7 +1,9 @@
 // What the examiner has in front of her. The views read it, and change it by these functions.
 import fields
+import router
 import extra/data_table { Query, column }
 import ./pack/pack
+import ./rules/boundary { Boundary }
 import ./rules/marking { Answer }
 
 // The fields that the table sorts by.
@@ -32,3 +34,22 @@ pub live table = data_table.table(
   default_sort: "id",
   on.query: @sort = value.sort,
 )
+
+// The open answer is in the address, so that Back retraces her steps and a link can be shared.
+pub live opened: Answer? = answer_named(router.query("answer"))
+
+// Until she opens an answer, she's shown the one at the top of the table.
+pub live shown: Answer? = if @opened is none {
+  @table.page.first().map(row => pack.answer(row.record.id))
+} else {
+  @opened
+}
+
+// The neighbors come from the whole pack, and not from the rows.
+pub live boundary = @shown.map(answer => Boundary(pack.answers, answer))
+
+fn answer_named(id: Text?) -> Answer? { pack.find_answer(try id?.to_int()) }
+
+pub fn open(id: Int) {
+  if @opened?.id != id { router.step(router.with_current_query("/?answer={id}")) }
+}

@@ -7,6 +7,11 @@
 .answers :global(:is(td, th)) { height: 28px; padding: 0 8px; text-align: start }
 .answers :global(:is(td, th):first-child) { padding-inline-start: 16px }
 
+.answers :global(tbody tr) { --row-background: var(--paper) }
+.answers :global(tbody tr:hover) { --row-background: var(--desk) }
+.answers :global(tbody tr:has([aria-current])) { --row-background: var(--chosen) }
+.answers :global(td:has([aria-current])) { box-shadow: inset 3px 0 var(--ink) }
+
 .words { color: var(--ink); font: italic .9375rem var(--font-script) }
 
 .pips { display: flex; gap: 3px }

@@ -16,7 +16,14 @@ pub view Catalog() {
 
 view Cell(answer: Answer, field: Str) {
   match field {
-    "id" => "{answer.id}"
+    "id" => <button
+      class="plain row-link"
+      aria-label="Answer {answer.id}"
+      aria-current={if desk.shown?.id == answer.id { "true" }}
+      on.click={desk.open(answer.id)}
+    >
+      "{answer.id}"
+    </button>
     "question" => <span><b>"Q{answer.question}"</b>" {pack.question(answer.question).title}"</span>
     "mark" => <Mark answer={answer}/>
     "points" => <Pips answer={answer}/>

@@ -1,0 +1,32 @@
+import ./marking { Point }
+import ./samples { sample }
+
+fn description(side: Side, points: Str, other_points: Str) -> Text {
+  titles = ["Method", "Value", "Unit"]
+  question = Question {
+    number: 1,
+    title: "",
+    prompt: "",
+    points: titles.map(title => Point { title, scheme: "" }),
+  }
+
+  Boundary([sample(2, other_points)], sample(1, points)).describe(side, question)
+}
+
+test "a single deciding point is named" {
+  expect description(:above, "+--", "+-+") == "Gains MP3 Unit"
+  expect description(:below, "++-", "+--") == "Loses MP2 Value"
+}
+
+test "a swap of points is spelled out" {
+  expect description(:above, "+--", "-++") == "Gains MP2 Value and MP3 Unit, but loses MP1 Method"
+  expect description(:below, "-++", "+--") == "Loses MP2 Value and MP3 Unit, but gains MP1 Method"
+}
+
+test "a missing neighbor is explained" {
+  expect description(:below, "---", "+--")
+    == "This answer scored nothing, so there’s no mark to lose."
+  expect description(:above, "+++", "++-") == "This answer has full marks, so there’s none to gain."
+  expect description(:above, "++-", "---") == "No sample answer to Q1 scored 3 out of 3."
+  expect description(:below, "+--", "+++") == "No sample answer to Q1 scored 0 out of 3."
+}

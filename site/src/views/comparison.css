@@ -1,0 +1,41 @@
+.comparison { container-type: inline-size; padding: 10px 16px 14px }
+.comparison :is(h2, h3, p) { margin: 0 }
+.nothing-open { margin: 0; padding: 64px 16px; color: var(--muted-foreground); text-align: center }
+
+.question { display: flex; align-items: center; justify-content: space-between; gap: 8px 24px; margin-bottom: 10px }
+.question h2 { font-size: 1.125rem }
+.question p { max-width: 105ch; color: var(--muted-foreground); line-height: 1.35 }
+
+/* The three answers share their rows, so that a point can be read straight across. */
+.sheets { display: grid; grid-template-columns: repeat(3, minmax(0, 1fr)); gap: 0 10px }
+.sheets > article { grid-row: span calc(var(--points) + 2); border-radius: 8px }
+
+.paper { display: grid; grid-template-rows: subgrid; overflow: clip; border: 1px solid var(--faint); background: var(--paper) }
+.paper.open { border-color: var(--ink); box-shadow: 0 0 0 1px var(--ink), 0 6px 18px #1b264422 }
+
+.paper > header {
+  display: grid;
+  grid-template-columns: auto minmax(0, 1fr) auto;
+  align-content: start;
+  align-items: center;
+  gap: 1px 10px;
+  padding: 8px 10px;
+  border-bottom: 1px solid var(--border);
+}
+.score { grid-row: 1 / 3; font: 1.375rem var(--font-heading) }
+.eyebrow { color: var(--muted-foreground); font-size: .6875rem; font-weight: 700; letter-spacing: .05em; text-transform: uppercase }
+h3 { font: 700 .875rem/1.25 var(--font-sans); letter-spacing: 0 }
+.paper h3 { grid-area: 2 / 2 }
+.paper button { grid-area: 1 / 3 / 3 }
+
+.absent {
+  display: grid;
+  place-content: center;
+  justify-items: center;
+  gap: 6px;
+  padding: 24px;
+  border: 1px dashed var(--faint);
+  text-align: center;
+}
+.absent p { color: var(--muted-foreground) }
+.absent :global(svg) { width: 24px; height: 24px; color: var(--muted-foreground) }

@@ -1,0 +1,77 @@
+// The open answer, between the most similar ones that scored one mark less and one mark more.
+import icons { Icon }
+import ../desk
+import ../pack/pack
+import ../rules/boundary { Boundary }
+import ../rules/marking { Answer }
+import ../rules/neighbors { Side }
+import ./labels { Mark }
+import ./marked { Highlights, Rulings, Script }
+
+table side_title(side: Side) -> Str {
+  :below => "One mark less"
+  :above => "One mark more"
+}
+
+pub view Comparison() {
+  if desk.boundary is some(boundary) {
+    question = pack.question(boundary.answer.question)
+    <section class="comparison" aria-label="Comparison">
+      <header class="question">
+        <div><h2>"Q{question.number} {question.title}"</h2><p>{question.prompt}</p></div>
+      </header>
+      <div class="sheets" style.--points={question.points.size}>
+        <Neighbor boundary={boundary} side={:below}/>
+        <OpenAnswer boundary={boundary}/>
+        <Neighbor boundary={boundary} side={:above}/>
+      </div>
+    </section>
+  } else {
+    <p class="nothing-open">"An answer will be shown here, between its two neighbors."</p>
+  }
+}
+
+view OpenAnswer(boundary: Boundary) {
+  answer = boundary.answer
+  highlights = Highlights { below: boundary.deciding(:below), above: boundary.deciding(:above) }
+
+  <article class="paper open" aria-label="Open answer">
+    <Heading answer={answer} title="Open answer"><h3>"Answer {answer.id}"</h3></Heading>
+    <Script answer={answer} highlights={highlights}/>
+    <Rulings answer={answer} highlights={highlights}/>
+  </article>
+}
+
+view Neighbor(boundary: Boundary, side: Side) {
+  description = boundary.describe(side, pack.question(boundary.answer.question))
+
+  if boundary.neighbor(side) is some(answer) {
+    highlights = Highlights.on(side, boundary.deciding(side))
+    <article class="paper side-{side.name}" aria-label={side_title(side)}>
+      <Heading answer={answer} title={side_title(side)}>
+        <h3>{description}</h3>
+        <button class="small" aria-label="Open answer {answer.id}" on.click={desk.open(answer.id)}>
+          if side == :below { <Icon name={icons.arrow_left}/> }
+          "{answer.id}"
+          if side == :above { <Icon name={icons.arrow_right}/> }
+        </button>
+      </Heading>
+      <Script answer={answer} highlights={highlights}/>
+      <Rulings answer={answer} highlights={highlights}/>
+    </article>
+  } else {
+    <article class="absent side-{side.name}" aria-label={side_title(side)}>
+      <Icon name={icons.circle_slash}/>
+      <h3>"No answer with {side_title(side).lower_ascii()}"</h3>
+      <p>{description}</p>
+    </article>
+  }
+}
+
+view Heading(answer: Answer, title: Str, children: view()) {
+  <header>
+    <div class="score"><Mark answer={answer}/></div>
+    <p class="eyebrow">{title}</p>
+    children()
+  </header>
+}

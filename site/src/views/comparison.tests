@@ -1,0 +1,66 @@
+import test_tabs { css, open_tab }
+
+with test_tabs
+
+test "the top row is shown until she opens another, and Back retraces her steps" {
+  tab = open_tab("/")
+  expect tab.texts(css(".open h3")) == ["Answer 101"]
+  tab.click("Answer 401")
+  expect tab.texts(css(".question h2")) == ["Q4 Gas pressure"]
+  tab.click("Open answer 402")
+  expect tab.texts(css(".open h3")) == ["Answer 402"]
+  expect tab.texts(css("tbody [aria-current]")) == ["402"]
+  tab.click("Answer 402")
+  tab.back()
+  expect tab.texts(css(".open h3")) == ["Answer 401"]
+}
+
+test "an answer has its words, and each point with its reason" {
+  tab = open_tab("/?answer=601")
+  expect tab.texts(css(".open .phrase")) == [
+    "500 − 20 = 480, 80 − 20 = 60",
+    "480 → 240 → 120 → 60 is 4 half-lives",
+    "18 ÷ 4 = 4.5 hours",
+  ]
+  expect tab.texts(css(".open sup")) == ["✓1", "✗2", "✓3"]
+  expect tab.texts(css(".open .point b")) == ["MP1 Background", "MP2 Halvings", "MP3 Half-life"]
+  expect tab.texts(css(".open .verdict")) == ["given", "withheld", "given"]
+  expect tab.texts(css(".open .reason")) == [
+    "The background is taken from both readings.",
+    "The readings are counted, and not the steps between them.",
+    "4.5 hours follows from their four half-lives.",
+  ]
+  expect tab.texts(css(".open .slip")) == ["Wrong method", "Error carried forward"]
+  expect tab.texts(css(".open .slip.costly")) == ["Wrong method"]
+}
+
+test "the deciding point is highlighted on both sides of each boundary" {
+  tab = open_tab("/?answer=401")
+  expect tab.texts(css(".paper .mark")) == ["1/3", "2/3", "3/3"]
+  expect tab.texts(css(".paper h3"))
+    == ["Loses MP1 Faster particles", "Answer 401", "Gains MP2 More frequent hits"]
+  expect tab.texts(css(".phrase.decides-below"))
+    == ["The particles move more", "The particles move faster"]
+  expect tab.texts(css(".phrase.decides-above")) == [
+    "there are more collisions with the walls",
+    "there are more collisions per second with the walls",
+  ]
+  expect tab.texts(css(".decides-below .verdict")) == ["withheld", "given"]
+  expect tab.texts(css(".decides-above b")) == ["MP2 More frequent hits", "MP2 More frequent hits"]
+}
+
+test "the page says when there's no neighbor, and why" {
+  tab = open_tab("/?answer=102")
+  expect tab.texts(css(".absent h3")) == ["No answer with one mark more"]
+  expect tab.texts(css(".absent p")) == ["This answer has full marks, so there’s none to gain."]
+  tab.click("Answer 505")
+  expect tab.texts(css(".absent p")) == [
+    "This answer scored nothing, so there’s no mark to lose.",
+    "No sample answer to Q5 scored 1 out of 5.",
+  ]
+}
+
+test "an address that names no answer shows the top row" {
+  tab = open_tab("/?answer={each("999", "x", "")}")
+  expect tab.texts(css(".open h3")) == ["Answer 101"]
+}

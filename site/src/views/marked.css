@@ -1,0 +1,51 @@
+.given { --verdict: var(--given) }
+.withheld { --verdict: var(--withheld) }
+
+.decides-below { background: var(--highlight-below) }
+.decides-above { background: var(--highlight-above) }
+.decides-below.decides-above {
+  background: linear-gradient(90deg, var(--highlight-below) 35%, var(--highlight-above) 65%);
+}
+
+/* The background is ruled like an answer booklet, with a margin down the side. */
+.script {
+  margin: 0;
+  padding: 0 10px 6px 36px;
+  border: 0;
+  background:
+    linear-gradient(90deg, transparent 27px, var(--margin-line) 27px 28px, transparent 28px),
+    repeating-linear-gradient(transparent 0 25px, var(--ruled-line) 25px 26px);
+  color: var(--ink);
+  font: italic 1.0625rem/26px var(--font-script);
+}
+.script p { margin: 0; line-height: inherit }
+.phrase { padding: 1px 2px; border-radius: 3px; box-decoration-break: clone }
+.phrase.withheld { text-decoration: underline wavy var(--withheld) 1px; text-underline-offset: 4px }
+sup { color: var(--verdict); font: normal 700 .6875rem/0 var(--font-sans); white-space: nowrap }
+
+.rulings { display: grid; grid-row: span var(--points); grid-template-rows: subgrid; margin: 0; padding: 0 }
+.rulings li {
+  display: grid;
+  grid-template-columns: 20px minmax(0, 1fr);
+  align-content: start;
+  gap: 1px 6px;
+  margin: 0;
+  padding: 6px 10px;
+  border-top: 1px solid var(--border);
+  line-height: 1.35;
+}
+.rulings :global(svg) { width: 17px; height: 17px; color: var(--verdict); stroke-width: 3 }
+.rulings p { grid-column: 2; margin: 0; line-height: inherit }
+.point { display: flex; flex-wrap: wrap; align-items: baseline; gap: 0 6px }
+.verdict { color: var(--verdict) }
+.reason { opacity: .85 }
+.deciding {
+  margin-inline-start: auto;
+  padding: 1px 5px;
+  border-radius: 3px;
+  background: var(--foreground);
+  color: var(--paper);
+  font-size: .625rem;
+  letter-spacing: .04em;
+  text-transform: uppercase;
+}
