@@ -28,14 +28,14 @@ pub fn neighbor(answers: [Answer], answer: Answer, side: Side) -> Answer? {
   candidates.min_by(other => distance(answer, other))
 }
 
-// Points come first, since a boundary is plainest where just one of them changes. Then come the
-// slips, and then the wording. Of two that tie on all three, the earlier in the pack is taken.
-fn distance(answer: Answer, other: Answer) -> (Int, Int, Int) {
-  (
-    deciding_points(answer, other).size,
-    unlike_slips(answer, other),
-    100 - shared_wording(answer, other),
-  )
+// A point with a different slip counts as much as this percentage of different wording.
+const slip_weight = 10
+
+// Points come first, since a boundary is plainest where just one of them changes. Wording and slips
+// settle the rest, and of two that still tie, the earlier in the pack is taken.
+fn distance(answer: Answer, other: Answer) -> (Int, Int) {
+  unlike_wording = 100 - likeness(terms(answer.words()), terms(other.words()))
+  (deciding_points(answer, other).size, unlike_wording + slip_weight * unlike_slips(answer, other))
 }
 
 // Returns the indexes of the points that one answer was given and the other wasn't.
@@ -59,10 +59,6 @@ pub proof fn a_better_answer_has_a_deciding_point(answer: Answer, better: Answer
 fn unlike_slips(answer: Answer, other: Answer) -> Int {
   common_points(answer, other)
     .count(index => answer.rulings[index].slip != other.rulings[index].slip)
-}
-
-pub fn shared_wording(answer: Answer, other: Answer) -> Int {
-  likeness(terms(answer.words()), terms(other.words()))
 }
 
 fn common_points(answer: Answer, other: Answer) -> List<Int> {

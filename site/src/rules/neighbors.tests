@@ -23,10 +23,14 @@ test "points count for more than slips or wording" {
   ]) == 3
 }
 
-test "slips count for more than wording" {
-  answer = sample(1, "+--", words: "a b c", slip: :rounding)
-  same_words = sample(2, "++-", words: "a b c", slip: :arithmetic)
-  expect nearest(:above, [answer, same_words, sample(3, "++-", slip: :rounding)]) == 3
+test "the same slip outweighs a little wording, but not a lot" {
+  words = "a b c d e f g h i j k l"
+  answer = sample(1, "+--", words: words, slip: :rounding)
+  same_words = sample(2, "++-", words: words, slip: :arithmetic)
+  one_more_word = sample(3, "++-", words: "{words} m", slip: :rounding)
+  other_words = sample(4, "++-", words: "a b c d e f", slip: :rounding)
+  expect nearest(:above, [answer, same_words, one_more_word]) == 3
+  expect nearest(:above, [answer, other_words, same_words]) == 2
 }
 
 test "wording settles the rest, and a tie goes to the earlier answer" {
