@@ -1,4 +1,5 @@
-.app { display: grid; grid-template: auto minmax(0, 1fr) / minmax(0, 1fr); height: 100dvh }
+.app { display: grid; grid-template: auto minmax(0, 1fr) / 16.5rem minmax(0, 1fr); height: 100dvh }
+aside { overflow-y: auto; border-inline-end: 1px solid var(--faint); scrollbar-width: thin }
 
 .masthead {
   grid-column: 1 / -1;

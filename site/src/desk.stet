@@ -1,10 +1,20 @@
 // What the examiner has in front of her. The views read it, and change it by these functions.
+// The filter and the open answer are kept in the address, so that Back retraces her steps and a
+// link can be shared.
 import fields
 import router
 import extra/data_table { Query, column }
 import ./pack/pack
 import ./rules/boundary { Boundary }
+import ./rules/choices { read_facets, write_facets }
+import ./rules/facets { Facet, Filter }
+import ./rules/listing { Listing }
 import ./rules/marking { Answer }
+
+pub live filter = Filter { chosen: read_facets(router.query("only") else "", pack.questions) }
+pub live is_filtered = @filter != Filter {}
+pub live listing = Listing { answers: pack.answers, filter: @filter }
+pub live rows = @listing.rows()
 
 // The fields that the table sorts by.
 pub data Row { id: Int, question: Int, mark: Int }
@@ -27,7 +37,7 @@ var sort = ""
 
 // One page holds the whole pack, so that every row is drawn and can be scrolled to.
 pub live table = data_table.table(
-  pack.answers.map(row_for),
+  @rows.map(row_for),
   row => "{row.id}",
   @columns,
   Query { sort: @sort, page_size: pack.answers.size },
@@ -35,7 +45,6 @@ pub live table = data_table.table(
   on.query: @sort = value.sort,
 )
 
-// The open answer is in the address, so that Back retraces her steps and a link can be shared.
 pub live opened: Answer? = answer_named(router.query("answer"))
 
 // Until she opens an answer, she's shown the one at the top of the table.
@@ -48,8 +57,25 @@ pub live shown: Answer? = if @opened is none {
 // The neighbors come from the whole pack, and not from the rows.
 pub live boundary = @shown.map(answer => Boundary(pack.answers, answer))
 
+// The question whose marking points are offered as facets.
+pub live question_in_hand: Int? = if @filter.question_number() is some(number) {
+  number
+} else {
+  @shown?.question
+}
+
 fn answer_named(id: Text?) -> Answer? { pack.find_answer(try id?.to_int()) }
 
 pub fn open(id: Int) {
   if @opened?.id != id { router.step(router.with_current_query("/?answer={id}")) }
+}
+
+pub fn toggle(facet: Facet) {
+  narrow(if @filter.chosen.has(facet) { @filter.without(facet) } else { @filter.choosing(facet) })
+}
+
+pub fn clear_filters() { narrow(Filter {}) }
+
+fn narrow(next: Filter) {
+  router.step(router.with_current_query("/?only={write_facets(next.chosen)}"))
 }

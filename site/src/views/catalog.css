@@ -1,5 +1,8 @@
 .catalog { display: flex; flex-direction: column; height: 100%; min-height: 0; background: var(--paper) }
 
+.no-rows { margin: auto; padding: 16px; text-align: center }
+.no-rows p { margin: 0 0 10px }
+
 .answers { flex: 1; min-height: 0; border: 0; border-radius: 0 }
 .answers :global(table) { table-layout: fixed; width: 100% }
 .answers :global(th button) { flex-direction: row }

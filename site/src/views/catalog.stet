@@ -5,13 +5,26 @@ import ../pack/pack
 import ../rules/marking { Answer, point_code }
 import ../rules/slips { Slip }
 import ./labels { Mark, SlipTag, verdict }
+import ./toolbar { Toolbar }
 
 pub view Catalog() {
   <section class="catalog" aria-label="Catalog">
-    <data_table.Table table={desk.table} label="Sample answers" class="answers">
-      view cell(row, field) { <Cell answer={pack.answer(row.id)} field={field}/> }
-    </data_table.Table>
+    <Toolbar/>
+    if desk.rows.is_empty() { <NoRows/> } else { <Answers/> }
   </section>
+}
+
+view NoRows() {
+  <div class="no-rows">
+    <p>"No sample answer matches all of these filters."</p>
+    <button on.click={desk.clear_filters()}>"Show every answer"</button>
+  </div>
+}
+
+view Answers() {
+  <data_table.Table table={desk.table} label="Sample answers" class="answers">
+    view cell(row, field) { <Cell answer={pack.answer(row.id)} field={field}/> }
+  </data_table.Table>
 }
 
 view Cell(answer: Answer, field: Str) {

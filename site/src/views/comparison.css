@@ -3,8 +3,8 @@
 .nothing-open { margin: 0; padding: 64px 16px; color: var(--muted-foreground); text-align: center }
 
 .question { display: flex; align-items: center; justify-content: space-between; gap: 8px 24px; margin-bottom: 10px }
-.question h2 { font-size: 1.125rem }
-.question p { max-width: 105ch; color: var(--muted-foreground); line-height: 1.35 }
+.question h2 { display: inline; margin-inline-end: 8px; font: 700 1.0625rem/1.1 var(--font-heading) }
+.question p { display: inline; color: var(--muted-foreground) }
 
 /* The three answers share their rows, so that a point can be read straight across. */
 .sheets { display: grid; grid-template-columns: repeat(3, minmax(0, 1fr)); gap: 0 10px }
@@ -24,6 +24,8 @@
 }
 .score { grid-row: 1 / 3; font: 1.375rem var(--font-heading) }
 .eyebrow { color: var(--muted-foreground); font-size: .6875rem; font-weight: 700; letter-spacing: .05em; text-transform: uppercase }
+.eyebrow { display: flex; flex-wrap: wrap; gap: 0 8px }
+.filtered-out { display: flex; align-items: center; gap: 3px; font-weight: 400; letter-spacing: 0; text-transform: none }
 h3 { font: 700 .875rem/1.25 var(--font-sans); letter-spacing: 0 }
 .paper h3 { grid-area: 2 / 2 }
 .paper button { grid-area: 1 / 3 / 3 }

@@ -71,7 +71,12 @@ view Neighbor(boundary: Boundary, side: Side) {
 view Heading(answer: Answer, title: Str, children: view()) {
   <header>
     <div class="score"><Mark answer={answer}/></div>
-    <p class="eyebrow">{title}</p>
+    <p class="eyebrow">
+      {title}
+      if not desk.filter.admits(answer) {
+        <span class="filtered-out"><Icon name={icons.eye_off}/>"Outside your filters"</span>
+      }
+    </p>
     children()
   </header>
 }

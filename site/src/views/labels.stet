@@ -1,9 +1,20 @@
 // Small labels that look the same wherever they're shown.
-import ../rules/marking { Answer }
+import ../pack/pack
+import ../rules/facets { Facet }
+import ../rules/marking { Answer, point_code }
 import ../rules/slips { Slip }
 
 pub fn verdict(is_given: Bool) -> Str {
   if is_given { "given" } else { "withheld" }
+}
+
+pub fn facet_name(facet: Facet) -> Text {
+  match facet {
+    :question(number) => "Q{number} {pack.question(number).title}"
+    :point(number, index, is_given) => "Q{number} {point_code(index)} {verdict(is_given)}"
+    :slip(slip) => slip.label
+    :mark(mark) => mark.with_noun("mark", "marks")
+  }
 }
 
 pub view Mark(answer: Answer) {

@@ -14,9 +14,9 @@
   border: 0;
   background:
     linear-gradient(90deg, transparent 27px, var(--margin-line) 27px 28px, transparent 28px),
-    repeating-linear-gradient(transparent 0 25px, var(--ruled-line) 25px 26px);
+    repeating-linear-gradient(transparent 0 23px, var(--ruled-line) 23px 24px);
   color: var(--ink);
-  font: italic 1.0625rem/26px var(--font-script);
+  font: italic 1rem/24px var(--font-script);
 }
 .script p { margin: 0; line-height: inherit }
 .phrase { padding: 1px 2px; border-radius: 3px; box-decoration-break: clone }
@@ -30,7 +30,7 @@ sup { color: var(--verdict); font: normal 700 .6875rem/0 var(--font-sans); white
   align-content: start;
   gap: 1px 6px;
   margin: 0;
-  padding: 6px 10px;
+  padding: 5px 10px;
   border-top: 1px solid var(--border);
   line-height: 1.35;
 }

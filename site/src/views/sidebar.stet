@@ -1,0 +1,71 @@
+// The facets, each with the number of answers that choosing it gives.
+import icons { Icon }
+import ../desk
+import ../pack/pack
+import ../rules/choices { top_mark }
+import ../rules/facets { Facet }
+import ../rules/marking { Question, point_code }
+import ../rules/slips { Slip }
+import ./labels { facet_name }
+
+pub view Facets() {
+  <div class="facets">
+    <section>
+      <h2>"Question"</h2>
+      for question in pack.questions {
+        <Choice facet={:question(question.number)}>
+          <b>"Q{question.number}"</b>" {question.title}"
+        </Choice>
+      }
+    </section>
+    <section class="points">
+      if desk.question_in_hand is some(number) {
+        <Points question={pack.question(number)}/>
+      } else {
+        <h2>"Marking points"</h2>
+        <p class="muted">"Choose a question to see its points."</p>
+      }
+    </section>
+    <section>
+      <h2>"Kind of slip"</h2>
+      for slip in Slip.all { <Choice facet={:slip(slip)}>{slip.label}</Choice> }
+    </section>
+    <section class="marks">
+      <h2>"Mark"</h2>
+      for mark in 0..=top_mark(pack.questions) {
+        <Choice facet={:mark(mark)}>{facet_name(:mark(mark))}</Choice>
+      }
+    </section>
+  </div>
+}
+
+view Points(question: Question) {
+  <h2>"Marking points in Q{question.number}"</h2>
+  for index, point in question.points key index {
+    <div class="point">
+      <span data-tip="Mark scheme: {point.scheme}"><b>{point_code(index)}</b>" {point.title}"</span>
+      <Choice facet={:point(question.number, index, true)} class="given" data-tip="Given">
+        <Icon name={icons.check}/>
+      </Choice>
+      <Choice facet={:point(question.number, index, false)} class="withheld" data-tip="Withheld">
+        <Icon name={icons.x}/>
+      </Choice>
+    </div>
+  }
+}
+
+view Choice(facet: Facet, children: view(), ...button) {
+  live count = desk.listing.count(facet)
+
+  <button
+    class="plain facet"
+    class.none={@count == 0}
+    aria-label="{facet_name(facet)}, {@count.with_noun("answer", "answers")}"
+    aria-pressed={desk.filter.chosen.has(facet)}
+    on.click={desk.toggle(facet)}
+    ...
+  >
+    <span>children()</span>
+    <span class="count">"{@count}"</span>
+  </button>
+}

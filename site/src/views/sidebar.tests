@@ -1,0 +1,79 @@
+import test_tabs { css, open_tab }
+import ../rules/choices { all_facets }
+import ./reading_back { facet, listed }
+
+with test_tabs
+
+test "she narrows by question, slip and point, and widens again" {
+  tab = open_tab("/")
+  tab.click(facet("Q1 Heating water"))
+  tab.click(facet("Missing unit"))
+  expect listed(tab) == "101 104 105 107 110"
+  tab.click(facet("Q1 MP3 given"))
+  expect listed(tab) == "101 105 110"
+  tab.click(facet("Q1 MP3 withheld"))
+  expect listed(tab) == "104 107"
+  expect tab.texts(css(".total")) == ["2 of 112 answers"]
+  expect tab.texts(css(".chosen")) == ["Q1 Heating water", "Missing unit", "Q1 MP3 withheld"]
+  expect tab.count(css(".facet[aria-pressed=true]")) == 3
+
+  tab.click(facet("Q6 Half-life"))
+  expect listed(tab) == "603 612"
+  tab.click("Remove Missing unit")
+  expect tab.texts(css(".total")) == ["15 of 112 answers"]
+  tab.click(facet("Q6 Half-life"))
+  expect tab.texts(css(".total")) == ["112 of 112 answers"]
+}
+
+test "every count is the number of rows that choosing it gives" {
+  set_time_limit(120s)
+  tab = open_tab(each("/", "/?only=q3.q3-mp2-given.mark-3", "/?only=carried_forward&answer=501"))
+  var tried = 0
+  for choice in all_facets(pack.questions) {
+    target = ".facet[aria-pressed=false][aria-label^=\"{facet_name(choice)},\"]"
+    if tab.count(css(target)) == 0 { continue }
+    promised = tab.texts(css("{target} .count"))
+    tab.click(css(target))
+    expect promised == ["{listed(tab).words().list().size}"]
+    tab.back()
+    tried += 1
+  }
+
+  expect tried > 25 and tried == tab.count(css(".facet[aria-pressed=false]"))
+}
+
+test "neighbors are shown even when the filters hide them" {
+  tab = open_tab("/?answer=401")
+  expect tab.count(css(".filtered-out")) == 0
+  tab.click(facet("2 marks"))
+  expect tab.texts(css(".paper button")) == ["403", "402"]
+  expect tab.count(css(".filtered-out")) == 2 and tab.count(css(".open .filtered-out")) == 0
+  tab.click("Open answer 402")
+  expect tab.count(css(".open .filtered-out")) == 1
+  expect tab.texts(css(".chosen")) == ["2 marks"]
+}
+
+test "the points on offer are the chosen question's, or else the open answer's" {
+  tab = open_tab("/?answer=601")
+  expect tab.texts(css(".points .count")) == ["9", "6", "8", "7", "8", "7"]
+  tab.click(facet("Q4 Gas pressure"))
+  expect tab.texts(css(".points .count")) == ["11", "7", "9", "9", "8", "10"]
+}
+
+test "an empty table says so, and offers a way out" {
+  tab = open_tab("/?only=q5.mark-1")
+  expect tab.is_visible("No sample answer matches all of these filters.")
+  expect tab.count(css(".paper")) == 0
+  tab.click("Show every answer")
+  expect tab.count(css("tbody tr")) == 112 and tab.count(css(".paper")) == 3
+}
+
+test "a reload keeps her place, and clearing the filters keeps the open answer" {
+  tab = open_tab("/")
+  tab.click(facet("Contradiction"))
+  tab.click("Answer 319")
+  tab.reload()
+  expect listed(tab) == "212 216 220 319 415"
+  tab.click("Clear all")
+  expect tab.count(css("tbody tr")) == 112 and tab.texts(css(".open h3")) == ["Answer 319"]
+}

@@ -1,0 +1,24 @@
+// The bar above the table, which says what's listed and why.
+import icons { Icon }
+import ../desk
+import ../pack/pack
+import ../rules/choices { token }
+import ./labels { facet_name }
+
+pub view Toolbar() {
+  <div class="toolbar" tabindex="-1">
+    <p class="total" role="status"><b>"{desk.rows.size}"</b>" of {pack.answers.size} answers"</p>
+    for facet in desk.filter.chosen key token(facet) {
+      <Chip label={facet_name(facet)} on.remove={desk.toggle(facet)}/>
+    }
+    if desk.is_filtered {
+      <button class="link" on.click={desk.clear_filters()}>"Clear all"</button>
+    }
+  </div>
+}
+
+view Chip(label: Str, on.remove) {
+  <button class="plain chosen" aria-label="Remove {label}" on.click={on.remove()}>
+    <span>{label}</span><Icon name={icons.x}/>
+  </button>
+}
