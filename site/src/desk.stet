@@ -1,5 +1,5 @@
 // What the examiner has in front of her. The views read it, and change it by these functions.
-// The filter and the open answer are kept in the address, so that Back retraces her steps and a
+// The filters and the open answer are kept in the address, so that Back retraces her steps and a
 // link can be shared.
 import fields
 import router
@@ -10,10 +10,15 @@ import ./rules/choices { read_facets, write_facets }
 import ./rules/facets { Facet, Filter }
 import ./rules/listing { Listing }
 import ./rules/marking { Answer }
+import ./rules/search { search }
 
 pub live filter = Filter { chosen: read_facets(router.query("only") else "", pack.questions) }
-pub live is_filtered = @filter != Filter {}
-pub live listing = Listing { answers: pack.answers, filter: @filter }
+pub live search_text = router.query("search") else ""
+pub live is_filtered = @filter != Filter {} or not @search_text.is_blank()
+
+// The search comes first, so that the facets' counts allow for it.
+live found = search(pack.answers, @search_text)
+pub live listing = Listing { answers: @found, filter: @filter }
 pub live rows = @listing.rows()
 
 // The fields that the table sorts by.
@@ -71,11 +76,13 @@ pub fn open(id: Int) {
 }
 
 pub fn toggle(facet: Facet) {
-  narrow(if @filter.chosen.has(facet) { @filter.without(facet) } else { @filter.choosing(facet) })
-}
-
-pub fn clear_filters() { narrow(Filter {}) }
-
-fn narrow(next: Filter) {
+  next = if @filter.chosen.has(facet) { @filter.without(facet) } else { @filter.choosing(facet) }
   router.step(router.with_current_query("/?only={write_facets(next.chosen)}"))
 }
+
+// The name makes a run of keystrokes one step for Back.
+pub fn search_for(text: Str) {
+  router.step(router.with_current_query("/?search={text}"), name: "search")
+}
+
+pub fn clear_filters() { router.step(router.with_current_query("/?only=&search=")) }

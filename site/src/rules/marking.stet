@@ -33,8 +33,8 @@ pub fn Answer.lost_point_to(self, slip: Slip) -> Bool {
   @rulings.any(ruling => ruling.slip == slip and not ruling.is_given)
 }
 
-// The candidate's words as one line of text.
-pub fn Answer.words(self, line_break: Str = " ") -> Text {
+// The candidate's words as plain text.
+pub fn Answer.words(self, line_break: Str = "\n") -> Text {
   @lines.map(line => line.map(phrase => phrase.text).join("")).join(line_break)
 }
 

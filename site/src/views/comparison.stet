@@ -73,7 +73,7 @@ view Heading(answer: Answer, title: Str, children: view()) {
     <div class="score"><Mark answer={answer}/></div>
     <p class="eyebrow">
       {title}
-      if not desk.filter.admits(answer) {
+      if not desk.rows.has(answer) {
         <span class="filtered-out"><Icon name={icons.eye_off}/>"Outside your filters"</span>
       }
     </p>

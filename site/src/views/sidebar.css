@@ -9,6 +9,7 @@ h2 {
   text-transform: uppercase;
 }
 p { margin: 0 8px }
+input { width: 100%; background-color: var(--paper) }
 
 .facet {
   display: flex;

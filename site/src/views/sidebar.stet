@@ -10,6 +10,14 @@ import ./labels { facet_name }
 
 pub view Facets() {
   <div class="facets">
+    <input
+      id="search"
+      type="search"
+      aria-label="Search"
+      placeholder="Search words and reasons"
+      value={desk.search_text}
+      on.input={desk.search_for(value)}
+    />
     <section>
       <h2>"Question"</h2>
       for question in pack.questions {

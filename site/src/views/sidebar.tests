@@ -77,3 +77,25 @@ test "a reload keeps her place, and clearing the filters keeps the open answer" 
   tab.click("Clear all")
   expect tab.count(css("tbody tr")) == 112 and tab.texts(css(".open h3")) == ["Answer 319"]
 }
+
+test "the counts allow for the search" {
+  tab = open_tab("/")
+  tab.type("Search", "parachute")
+  expect listed(tab) == "217"
+  expect tab.count(css(".filtered-out")) == 2
+  tab.type("Search", "630000 ")
+  expect tab.value("Search") == "630000 " and listed(tab) == "103 110"
+  tab.click("Missing unit, 1 answer")
+  expect listed(tab) == "110"
+  tab.click("Remove “630000”")
+  expect tab.value("Search") == "" and tab.texts(css(".chosen")) == ["Missing unit"]
+}
+
+test "any search survives a reload, and is cleared with the facets" {
+  tab = open_tab("/?only=q1")
+  tab.type("Search", "a+b &only=q2 #% Δθ")
+  tab.reload()
+  expect tab.texts(css(".chosen")) == ["Q1 Heating water", "“a+b &only=q2 #% Δθ”"]
+  tab.click("Clear all")
+  expect tab.value("Search") == "" and tab.count(css("tbody tr")) == 112
+}

@@ -11,6 +11,9 @@ pub view Toolbar() {
     for facet in desk.filter.chosen key token(facet) {
       <Chip label={facet_name(facet)} on.remove={desk.toggle(facet)}/>
     }
+    if not desk.search_text.is_blank() {
+      <Chip label="“{desk.search_text.trim()}”" on.remove={desk.search_for("")}/>
+    }
     if desk.is_filtered {
       <button class="link" on.click={desk.clear_filters()}>"Clear all"</button>
     }
