@@ -1,6 +1,7 @@
 // The table of sample answers.
 import extra/data_table
 import ../desk
+import ../narrowing
 import ../pack/pack
 import ../rules/marking { Answer, point_code }
 import ../rules/slips { Slip }
@@ -10,14 +11,14 @@ import ./toolbar { Toolbar }
 pub view Catalog() {
   <section class="catalog" aria-label="Catalog">
     <Toolbar/>
-    if desk.rows.is_empty() { <NoRows/> } else { <Answers/> }
+    if narrowing.rows.is_empty() { <NoRows/> } else { <Answers/> }
   </section>
 }
 
 view NoRows() {
   <div class="no-rows">
     <p>"No sample answer matches all of these filters."</p>
-    <button on.click={desk.clear_filters()}>"Show every answer"</button>
+    <button on.click={narrowing.clear_filters()}>"Show every answer"</button>
   </div>
 }
 

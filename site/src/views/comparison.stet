@@ -1,6 +1,7 @@
 // The open answer, between the most similar ones that scored one mark less and one mark more.
 import icons { Icon }
 import ../desk
+import ../narrowing
 import ../pack/pack
 import ../rules/boundary { Boundary }
 import ../rules/marking { Answer }
@@ -73,7 +74,7 @@ view Heading(answer: Answer, title: Str, children: view()) {
     <div class="score"><Mark answer={answer}/></div>
     <p class="eyebrow">
       {title}
-      if not desk.rows.has(answer) {
+      if not narrowing.rows.has(answer) {
         <span class="filtered-out"><Icon name={icons.eye_off}/>"Outside your filters"</span>
       }
     </p>

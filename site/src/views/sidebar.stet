@@ -1,6 +1,7 @@
 // The facets, each with the number of answers that choosing it gives.
 import icons { Icon }
 import ../desk
+import ../narrowing
 import ../pack/pack
 import ../rules/choices { top_mark }
 import ../rules/facets { Facet }
@@ -15,8 +16,8 @@ pub view Facets() {
       type="search"
       aria-label="Search"
       placeholder="Search words and reasons"
-      value={desk.search_text}
-      on.input={desk.search_for(value)}
+      value={narrowing.search_text}
+      on.input={narrowing.search_for(value)}
     />
     <section>
       <h2>"Question"</h2>
@@ -63,14 +64,14 @@ view Points(question: Question) {
 }
 
 view Choice(facet: Facet, children: view(), ...button) {
-  live count = desk.listing.count(facet)
+  live count = narrowing.listing.count(facet)
 
   <button
     class="plain facet"
     class.none={@count == 0}
     aria-label="{facet_name(facet)}, {@count.with_noun("answer", "answers")}"
-    aria-pressed={desk.filter.chosen.has(facet)}
-    on.click={desk.toggle(facet)}
+    aria-pressed={narrowing.filter.chosen.has(facet)}
+    on.click={narrowing.toggle(facet)}
     ...
   >
     <span>children()</span>

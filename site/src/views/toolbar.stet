@@ -1,21 +1,24 @@
 // The bar above the table, which says what's listed and why.
 import icons { Icon }
 import ../desk
+import ../narrowing
 import ../pack/pack
 import ../rules/choices { token }
 import ./labels { facet_name }
 
 pub view Toolbar() {
   <div class="toolbar" tabindex="-1">
-    <p class="total" role="status"><b>"{desk.rows.size}"</b>" of {pack.answers.size} answers"</p>
-    for facet in desk.filter.chosen key token(facet) {
-      <Chip label={facet_name(facet)} on.remove={desk.toggle(facet)}/>
+    <p class="total" role="status">
+      <b>"{narrowing.rows.size}"</b>" of {pack.answers.size} answers"
+    </p>
+    for facet in narrowing.filter.chosen key token(facet) {
+      <Chip label={facet_name(facet)} on.remove={narrowing.toggle(facet)}/>
     }
-    if not desk.search_text.is_blank() {
-      <Chip label="“{desk.search_text.trim()}”" on.remove={desk.search_for("")}/>
+    if not narrowing.search_text.is_blank() {
+      <Chip label="“{narrowing.search_text.trim()}”" on.remove={narrowing.search_for("")}/>
     }
-    if desk.is_filtered {
-      <button class="link" on.click={desk.clear_filters()}>"Clear all"</button>
+    if narrowing.is_filtered {
+      <button class="link" on.click={narrowing.clear_filters()}>"Clear all"</button>
     }
   </div>
 }
