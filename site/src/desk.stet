@@ -6,33 +6,48 @@ import ./narrowing
 import ./pack/pack
 import ./rules/boundary { Boundary }
 import ./rules/marking { Answer }
+import ./rules/wording { likeness, terms }
 
-// The fields that the table sorts by.
-pub data Row { id: Int, question: Int, mark: Int }
-pub Row is fields.Fields
-
-fn row_for(answer: Answer) -> Row {
-  Row { id: answer.id, question: answer.question, mark: answer.mark() }
-}
-
-live columns = [
-  column("id", "Answer", width: 88),
-  column("question", "Question", width: 156),
-  column("mark", "Mark", width: 72),
-  column("points", "Points", width: 120, has_data: false),
-  column("words", "Candidate’s words", has_data: false),
-  column("slips", "Slips", width: 330, has_data: false),
-]
+// The answer that she's marking. It's a real candidate's work, so it stays out of the address.
+pub var typed_answer = ""
+live typed_terms = terms(@typed_answer)
+pub live is_ranking = not @typed_terms.is_empty()
 
 var sort = ""
 
+// The fields that the table sorts by.
+pub data Row { id: Int, question: Int, mark: Int, likeness: Int }
+pub Row is fields.Fields
+
+live rows = narrowing.rows.map(answer => Row {
+  id: answer.id,
+  question: answer.question,
+  mark: answer.mark(),
+  likeness: if @is_ranking { likeness(@typed_terms, terms(answer.words())) } else { 0 },
+})
+
+live columns = [
+  column("id", "Answer", width: 84),
+  column("likeness", "Match", hidden: not @is_ranking, width: 92),
+  column(
+    "question",
+    "Question",
+    hidden: narrowing.filter.question_number() is not none,
+    width: 140,
+  ),
+  column("mark", "Mark", width: 60),
+  column("points", "Points", width: 114, has_data: false),
+  column("words", "Candidate’s words", has_data: false),
+  column("slips", "Slips", width: 320, has_data: false),
+]
+
 // One page holds the whole pack, so that every row is drawn and can be scrolled to.
 pub live table = data_table.table(
-  narrowing.rows.map(row_for),
+  @rows,
   row => "{row.id}",
   @columns,
   Query { sort: @sort, page_size: pack.answers.size },
-  default_sort: "id",
+  default_sort: if @is_ranking { "-likeness" } else { "id" },
   on.query: @sort = value.sort,
 )
 
@@ -59,4 +74,15 @@ fn answer_named(id: Text?) -> Answer? { pack.find_answer(try id?.to_int()) }
 
 pub fn open(id: Int) {
   if @opened?.id != id { router.step(router.with_current_query("/?answer={id}")) }
+}
+
+pub fn close() {
+  if @opened is not none { router.step(router.with_current_query("/?answer=")) }
+}
+
+// Her own order and her open answer give way, so that the closest precedent is shown as she types.
+pub fn rank_by(text: Str) {
+  @typed_answer = text
+  @sort = ""
+  if @is_ranking { close() }
 }

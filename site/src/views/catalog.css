@@ -17,6 +17,15 @@
 
 .words { color: var(--ink); font: italic .9375rem var(--font-script) }
 
+.likeness {
+  display: block;
+  min-width: 4rem;
+  padding: 0 6px;
+  border-radius: 3px;
+  background: linear-gradient(90deg, color-mix(in srgb, var(--ink) 30%, transparent) var(--share), var(--desk) 0);
+  font-variant-numeric: tabular-nums;
+}
+
 .pips { display: flex; gap: 3px }
 .pip {
   display: grid;

@@ -24,11 +24,13 @@ view NoRows() {
 
 view Answers() {
   <data_table.Table table={desk.table} label="Sample answers" class="answers">
-    view cell(row, field) { <Cell answer={pack.answer(row.id)} field={field}/> }
+    view cell(row, field) { <Cell row={row} field={field}/> }
   </data_table.Table>
 }
 
-view Cell(answer: Answer, field: Str) {
+view Cell(row: desk.Row, field: Str) {
+  answer = pack.answer(row.id)
+
   match field {
     "id" => <button
       class="plain row-link"
@@ -39,6 +41,7 @@ view Cell(answer: Answer, field: Str) {
       "{answer.id}"
     </button>
     "question" => <span><b>"Q{answer.question}"</b>" {pack.question(answer.question).title}"</span>
+    "likeness" => <span class="likeness" style.--share="{row.likeness}%">"{row.likeness}%"</span>
     "mark" => <Mark answer={answer}/>
     "points" => <Pips answer={answer}/>
     "slips" => <Slips answer={answer}/>

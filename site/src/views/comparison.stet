@@ -37,7 +37,12 @@ view OpenAnswer(boundary: Boundary) {
   highlights = Highlights { below: boundary.deciding(:below), above: boundary.deciding(:above) }
 
   <article class="paper open" aria-label="Open answer">
-    <Heading answer={answer} title="Open answer"><h3>"Answer {answer.id}"</h3></Heading>
+    <Heading
+      answer={answer}
+      title={if desk.opened is none { "Top of the table" } else { "Open answer" }}
+    >
+      <h3>"Answer {answer.id}"</h3>
+    </Heading>
     <Script answer={answer} highlights={highlights}/>
     <Rulings answer={answer} highlights={highlights}/>
   </article>

@@ -15,3 +15,6 @@
 .chosen { display: flex; align-items: center; gap: 4px; padding: 2px 6px 2px 9px; border-radius: 12px; background: var(--chosen); color: var(--ink) }
 .chosen span { max-width: 18rem; overflow: hidden; text-overflow: ellipsis; white-space: nowrap }
 .chosen :global(svg) { width: 13px; height: 13px }
+
+.match { flex: 1 1 16rem; max-width: 28rem; margin-inline-start: auto }
+.match input { text-overflow: ellipsis }

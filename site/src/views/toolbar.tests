@@ -1,0 +1,35 @@
+import test_tabs { css, open_tab }
+import ./reading_back { listed }
+
+with test_tabs
+
+const field = "The answer you’re marking"
+
+test "typing an answer brings up its closest precedent" {
+  tab = open_tab("/?answer=101")
+  tab.click(css("th button", text: "Mark"))
+  tab.type(field, "Particles go faster so they hit the walls with more pressure")
+
+  // Answer 413 has these 11 words, and also "often" and "and".
+  expect listed(tab).starts_with("413 414 ")
+  expect tab.texts(css(".likeness"))[0] == "84%"
+  expect tab.texts(css(".open h3")) == ["Answer 413"]
+  expect tab.count(css("tbody tr")) == 112
+  expect not tab.address().contains("Particles")
+}
+
+test "it ranks just the rows that the filters leave" {
+  tab = open_tab("/?only=q1.missing_unit")
+  tab.type(field, "1.5 x 4200 x 100 = 630,000")
+  expect listed(tab) == "110 101 104 107 105"
+}
+
+test "clearing it restores the order, and keeps an answer that she opened" {
+  tab = open_tab("/?only=q1.missing_unit")
+  tab.type(field, "630000")
+  tab.click(css("th button", text: "Match"))
+  tab.click("Answer 107")
+  tab.type(field, each("", " = "))
+  expect listed(tab) == "101 104 105 107 110" and tab.count(css(".likeness")) == 0
+  expect tab.texts(css(".open h3")) == ["Answer 107"]
+}
