@@ -6,6 +6,7 @@ import ./narrowing
 import ./pack/pack
 import ./rules/boundary { Boundary }
 import ./rules/marking { Answer }
+import ./rules/slips { Slip }
 import ./rules/wording { likeness, terms }
 
 // The answer that she's marking. It's a real candidate's work, so it stays out of the address.
@@ -38,8 +39,17 @@ live columns = [
   column("mark", "Mark", width: 60),
   column("points", "Points", width: 114, has_data: false),
   column("words", "Candidate’s words", has_data: false),
-  column("slips", "Slips", width: 320, has_data: false),
+  if narrowing.filter.latest_slip() is some(slip) {
+    column("slips", treatment_of(slip), has_data: false)
+  } else {
+    column("slips", "Slips", width: 320, has_data: false)
+  },
 ]
+
+fn treatment_of(slip: Slip) -> Text {
+  costly = narrowing.rows.count(answer => answer.lost_point_to(slip))
+  "{slip.label}: cost a point in {costly}, let through in {narrowing.rows.size - costly}"
+}
 
 // One page holds the whole pack, so that every row is drawn and can be scrolled to.
 pub live table = data_table.table(

@@ -50,6 +50,10 @@ pub fn Filter.question_number(self) -> Int? {
   @chosen.filter_map(facet => facet.question_number()).first()
 }
 
+pub fn Filter.latest_slip(self) -> Slip? {
+  @chosen.filter_map(facet => if facet is :slip(slip) { some(slip) } else { none }).last()
+}
+
 pub fn Filter.choosing(self, facet: Facet) -> Filter {
   claim result.chosen.has(facet)
   claim every other in @chosen { result.chosen.has(other) == not are_rivals(other, facet) }

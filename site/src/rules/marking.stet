@@ -33,6 +33,12 @@ pub fn Answer.lost_point_to(self, slip: Slip) -> Bool {
   @rulings.any(ruling => ruling.slip == slip and not ruling.is_given)
 }
 
+// The index of the point that best shows how a slip was treated, which is one that it lost, if any.
+pub fn Answer.point_with(self, slip: Slip) -> Int? {
+  is_costly = @lost_point_to(slip)
+  @rulings.find_where(ruling => ruling.slip == slip and ruling.is_given != is_costly)
+}
+
 // The candidate's words as plain text.
 pub fn Answer.words(self, line_break: Str = "\n") -> Text {
   @lines.map(line => line.map(phrase => phrase.text).join("")).join(line_break)

@@ -20,3 +20,9 @@ test "the words are the phrases of every line" {
   ]
   expect Answer { ..sample(1, "+"), lines }.words(line_break: " / ") == "E = 2 × 3 / 6 J"
 }
+
+test "a slip that's let through once and then costs a point is shown by that point" {
+  forgiven = Ruling { is_given: true, reason: "", slip: :rounding }
+  answer = Answer { ..sample(1, ""), rulings: [forgiven, Ruling { ..forgiven, is_given: false }] }
+  expect answer.point_with(:rounding) == 1 and answer.point_with(:arithmetic) is none
+}

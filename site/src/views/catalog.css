@@ -17,6 +17,9 @@
 
 .words { color: var(--ink); font: italic .9375rem var(--font-script) }
 
+.treatment b { color: var(--withheld) }
+.treatment b.given { color: var(--given) }
+
 .likeness {
   display: block;
   min-width: 4rem;

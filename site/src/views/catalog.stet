@@ -44,7 +44,11 @@ view Cell(row: desk.Row, field: Str) {
     "likeness" => <span class="likeness" style.--share="{row.likeness}%">"{row.likeness}%"</span>
     "mark" => <Mark answer={answer}/>
     "points" => <Pips answer={answer}/>
-    "slips" => <Slips answer={answer}/>
+    "slips" => if narrowing.filter.latest_slip() is some(slip) {
+      <Treatment answer={answer} slip={slip}/>
+    } else {
+      <Slips answer={answer}/>
+    }
     else => <span class="words">{answer.words(line_break: "; ")}</span>
   }
 }
@@ -68,4 +72,15 @@ view Slips(answer: Answer) {
   for slip in Slip.all if answer.has_slip(slip) {
     <SlipTag slip={slip} lost_point={answer.lost_point_to(slip)}/>
   }
+}
+
+// Once she has chosen a slip, she can read down the column to see how it was treated each time.
+view Treatment(answer: Answer, slip: Slip) {
+  index = answer.point_with(slip) else return
+  ruling = answer.rulings[index]
+
+  <span class="treatment">
+    <b class.given={ruling.is_given}>"{point_code(index)} {verdict(ruling.is_given)}."</b>
+    " {ruling.reason}"
+  </span>
 }

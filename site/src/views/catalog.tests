@@ -22,3 +22,16 @@ test "the table sorts by mark" {
   tab.click(css("th button", text: "Mark"))
   expect tab.texts(css("tbody .mark"))[0] == "5/5"
 }
+
+test "choosing a slip lists how it was treated each time" {
+  tab = open_tab("/?only=q6.conversion")
+  expect tab.texts(css(".treatment")) == [
+    "MP3 given. 2.25 h follows from their 8. The wrong conversion after it is ignored.",
+    "MP3 withheld. Their division gives 2 h 15 min, and 2.25 h is never seen.",
+  ]
+
+  tab.visit("/?only=q1.missing_unit")
+  expect tab.texts(css("th")).last() == "Missing unit: cost a point in 4, let through in 1"
+  tab.visit("/?only=q1.missing_unit.arithmetic")
+  expect tab.texts(css(".treatment b")) == ["MP3 withheld."]
+}
