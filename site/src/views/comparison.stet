@@ -8,6 +8,7 @@ import ../rules/marking { Answer }
 import ../rules/neighbors { Side }
 import ./labels { Mark }
 import ./marked { Highlights, Rulings, Script }
+import ./spread { Spread }
 
 table side_title(side: Side) -> Str {
   :below => "One mark less"
@@ -20,6 +21,7 @@ pub view Comparison() {
     <section class="comparison" aria-label="Comparison">
       <header class="question">
         <div><h2>"Q{question.number} {question.title}"</h2><p>{question.prompt}</p></div>
+        <Spread boundary={boundary}/>
       </header>
       <div class="sheets" style.--points={question.points.size}>
         <Neighbor boundary={boundary} side={:below}/>

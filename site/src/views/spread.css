@@ -1,0 +1,20 @@
+.spread { display: flex; flex: none; align-items: end; gap: 6px; color: var(--muted-foreground); font-size: .6875rem }
+.spread p { width: 3rem; margin: 0 2px 8px 0; line-height: 1.2; text-align: end }
+
+.heap { line-height: 1.3; text-align: center }
+.dots {
+  display: flex;
+  flex-wrap: wrap-reverse;
+  justify-content: center;
+  gap: 1px;
+  width: 47px;
+  padding-bottom: 2px;
+  border-bottom: 1px solid var(--faint);
+}
+
+.dot { width: 11px; height: 11px; min-height: 0; border-radius: 50%; background: var(--faint) }
+.dot:hover { background: var(--muted-foreground) }
+.dot:is(.below, .above) { box-shadow: inset 0 0 0 1px var(--ink) }
+.dot.below { background: #8fc0fa }
+.dot.above { background: #ffdc3d }
+.dot.current { background: var(--foreground) }

@@ -1,0 +1,14 @@
+import test_tabs { css, open_tab }
+
+with test_tabs
+
+test "the dots are heaped by mark, and each opens its answer" {
+  tab = open_tab("/?answer=501")
+  heaps = [1, 2, 3, 4, 5, 6].map(place => tab.count(css(".heap:nth-of-type({place}) .dot")))
+  expect heaps == [1, 0, 3, 6, 6, 3]
+
+  tab.click("Go to answer 507")
+  expect tab.texts(css(".open h3")) == ["Answer 507"]
+  picked_out = ["below", "current", "above"].map(name => tab.name_of(css(".dot.{name}")))
+  expect picked_out == ["Go to answer 518", "Go to answer 507", "Go to answer 508"]
+}
