@@ -93,7 +93,7 @@ answer 310
 
 answer 311
 > [1 current = 6/1200 = 0.005]
-> [3 charge = 0.005 ×] [2 300] [3 = 1.5] [4 Q]
+> charge = 0.005 × [2 300] = [3 1.5] [4 Q]
 1 given missing_unit: A step on the way needs no unit.
 2 given
 3 given
@@ -101,7 +101,7 @@ answer 311
 
 answer 312
 > [1 current = 6/1200 = 0.005]
-> [3 charge = 0.005 ×] [2 300] [3 = 1.5] [4 A s]
+> charge = 0.005 × [2 300] = [3 1.5] [4 A s]
 1 given missing_unit: A step on the way needs no unit.
 2 given
 3 given
@@ -109,7 +109,7 @@ answer 312
 
 answer 313
 > [1 current = 1200/6 = 200]
-> [3 charge = 200 ×] [2 300] [3 = 60 000] [4 A/s]
+> charge = 200 × [2 300] = [3 60 000] [4 A/s]
 1 withheld wrong_method: V = IR is rearranged upside down.
 2 given
 3 given carried_forward: 60 000 follows from their current, however unlikely it is.
@@ -124,7 +124,7 @@ answer 314
 
 answer 315
 > [1 I = V/R = 6/1200 = 0.005 A]
-> [3 Q = I/t = 0.005/][2 300] [3 = 1.7 × 10⁻⁵] [4 C]
+> Q = I/t = 0.005/[2 300] = [3 1.7 × 10⁻⁵] [4 C]
 1 given
 2 given: 300 is seen, though it’s in a wrong equation.
 3 withheld wrong_method: The current is divided by the time.

@@ -87,7 +87,7 @@ answer 611
 3 given carried_forward: 6.8 hours follows from their 2.64.
 
 answer 612
-> [2 n = ln(][1 480/60][2 ) ÷ ln 2 = 3]
+> n = ln[1 (480/60)] ÷ ln 2 = [2 3]
 > [3 18 hours ÷ 3 = 6]
 1 given
 2 given: Logarithms are a valid method.

@@ -72,6 +72,10 @@ fn read_answer(block: Str, question: Int, entries: [PointEntry]) -> Answer {
 
   if answer.lines.is_empty() { fail unreadable(heading, "has no words") }
   if answer.rulings.size < entries.size { fail unreadable(heading, "leaves a point unmarked") }
+
+  // Each bracket is drawn with a tick or a cross, and a second tick would look like a second mark.
+  judged = answer.lines.flat_map(line => line.filter_map(phrase => phrase.point))
+  if Set.of(judged).size < judged.size { fail unreadable(heading, "brackets a point twice") }
   answer
 }
 

@@ -59,6 +59,7 @@ test "a mistyped ruling is refused" {
 
 test "mistyped words are refused" {
   expect problem_with("1 given\n2 given") == "has no words"
+  expect problem_with("> [1 4]\n> [1 4]\n1 given\n2 given") == "brackets a point twice"
   expect problem_with("> [1 4") == "has an open bracket"
   expect problem_with("> [{each("0", "3", "x")} 4]") == "names no point"
 }

@@ -49,6 +49,33 @@ test "the deciding point is highlighted on both sides of each boundary" {
   expect tab.texts(css(".decides-above b")) == ["MP2 More frequent hits", "MP2 More frequent hits"]
 }
 
+test "every answer's mark is its ticks, and its neighbors are one away in its question" {
+  set_time_limit(120s)
+  number = each(1..7)
+  tab = open_tab("/?only=q{number}")
+  ids = tab.texts(css("tbody .row-link"))
+  marks = tab.texts(css("tbody .mark b"))
+  expect ids.size >= 15
+
+  for row, id in ids {
+    tab.click("Answer {id}")
+    given = tab.texts(css(".open .verdict")).count(verdict => verdict == "given")
+    expect marks[row] == "{given}" and tab.texts(css(".open .mark b")) == ["{given}"]
+    expect tab.texts(css(".open sup")).count(tick => tick.starts_with("✓")) == given
+    expect tab.count(css("tr:has([aria-current]) .pip.given")) == given
+
+    for (side, mark) in [("below", given - 1), ("above", given + 1)] {
+      if not marks.has("{mark}") {
+        expect tab.is_visible(css(".absent.side-{side}"))
+        continue
+      }
+
+      place = ids.find(tab.texts(css(".side-{side} button"))[0]) else panic("another question's")
+      expect marks[place] == "{mark}" and tab.count(css(".side-{side} li.given")) == mark
+    }
+  }
+}
+
 test "the page says when there's no neighbor, and why" {
   tab = open_tab("/?answer=102")
   expect tab.texts(css(".absent h3")) == ["No answer with one mark more"]
