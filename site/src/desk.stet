@@ -34,9 +34,9 @@ live columns = [
     "question",
     "Question",
     hidden: narrowing.filter.question_number() is not none,
-    width: 140,
+    width: 146,
   ),
-  column("mark", "Mark", width: 60),
+  column("mark", "Mark", width: 68),
   column("points", "Points", width: 114, has_data: false),
   column("words", "Candidate’s words", has_data: false),
   if narrowing.filter.latest_slip() is some(slip) {

@@ -17,4 +17,4 @@
 .chosen :global(svg) { width: 13px; height: 13px }
 
 .match { flex: 1 1 16rem; max-width: 28rem; margin-inline-start: auto }
-.match input { text-overflow: ellipsis }
+.match input { background-image: none; text-overflow: ellipsis }
