@@ -1,8 +1,10 @@
 import icons { Icon }
 import extra/panes { Pane, Panes }
 import widgets/tooltips
+import ./keys
 import ./views/catalog { Catalog }
 import ./views/comparison { Comparison }
+import ./views/help { Help }
 import ./views/sidebar { Facets }
 
 const layout = [
@@ -11,10 +13,13 @@ const layout = [
 ]
 
 view Page() at "/" {
-  <div class="app">
+  <div class="app" on.keydown={keys.press(event)}>
     <header class="masthead">
       <h1><Icon name={icons.check_check}/>"Borderline Answer Finder"</h1>
       <p>"Physics Paper 1 · the senior team’s sample pack · all answers are made up"</p>
+      <button class="plain" aria-label="Help" on.click={keys.show_help(true)}>
+        <Icon name={icons.circle_question_mark}/><span>"Help"</span>
+      </button>
     </header>
     <aside aria-label="Filters"><Facets/></aside>
     <main>
@@ -24,6 +29,7 @@ view Page() at "/" {
         }
       </Panes>
     </main>
+    if keys.shows_help { <Help on.close={keys.show_help(false)}/> }
     <tooltips.Tooltips/>
   </div>
 }

@@ -61,14 +61,20 @@ pub live table = data_table.table(
   on.query: @sort = value.sort,
 )
 
+pub live order: List<Int> = @table.page.map(row => row.record.id)
+
+// Like the filters, the open answer is kept in the address.
 pub live opened: Answer? = answer_named(router.query("answer"))
 
 // Until she opens an answer, she's shown the one at the top of the table.
 pub live shown: Answer? = if @opened is none {
-  @table.page.first().map(row => pack.answer(row.record.id))
+  @order.first().map(id => pack.answer(id))
 } else {
   @opened
 }
+
+// This is none if the filters hide the answer that's shown.
+pub live shown_row: Int? = @order.find_where(id => id == @shown?.id)
 
 // The neighbors come from the whole pack, and not from the rows.
 pub live boundary = @shown.map(answer => Boundary(pack.answers, answer))
@@ -84,6 +90,13 @@ fn answer_named(id: Text?) -> Answer? { pack.find_answer(try id?.to_int()) }
 
 pub fn open(id: Int) {
   if @opened?.id != id { router.step(router.with_current_query("/?answer={id}")) }
+}
+
+// Opens the row that's `step` places down the table, or the top one if she isn't on a row.
+pub fn move_by(step: Int) {
+  id = @order.get(@shown_row.map(row => row + step) else 0) else return
+  open(id)
+  Window.focus("answer-{id}")
 }
 
 pub fn close() {

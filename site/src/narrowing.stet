@@ -26,4 +26,6 @@ pub fn search_for(text: Str) {
   router.step(router.with_current_query("/?search={text}"), name: "search")
 }
 
-pub fn clear_filters() { router.step(router.with_current_query("/?only=&search=")) }
+pub fn clear_filters() {
+  if @is_filtered { router.step(router.with_current_query("/?only=&search=")) }
+}

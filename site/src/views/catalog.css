@@ -3,7 +3,7 @@
 .no-rows { margin: auto; padding: 16px; text-align: center }
 .no-rows p { margin: 0 0 10px }
 
-.answers { flex: 1; min-height: 0; border: 0; border-radius: 0 }
+.answers { flex: 1; min-height: 0; border: 0; border-radius: 0; scroll-padding-block: 40px 12px }
 .answers :global(table) { table-layout: fixed; width: 100% }
 .answers :global(th button) { flex-direction: row }
 .answers :global(td) { overflow: hidden; text-overflow: ellipsis }

@@ -23,23 +23,49 @@ view NoRows() {
 }
 
 view Answers() {
-  <data_table.Table table={desk.table} label="Sample answers" class="answers">
+  task start_at_the_top {
+    restart on desk.order
+
+    Window.scroll("answers", 0, 0)
+  }
+
+  task reveal_the_shown_row {
+    restart on desk.shown?.id
+
+    if desk.shown_row is some(row) { Window.scroll_into_view("answer-{desk.order[row]}") }
+  }
+
+  <data_table.Table
+    table={desk.table}
+    label="Sample answers"
+    id="answers"
+    class="answers"
+    on.keydown.down.prevent={desk.move_by(1)}
+    on.keydown.up.prevent={desk.move_by(-1)}
+  >
     view cell(row, field) { <Cell row={row} field={field}/> }
   </data_table.Table>
+}
+
+// The Tab key stops at just one row, and the arrow keys reach the rest.
+view Opener(id: Int) {
+  <button
+    id="answer-{id}"
+    class="plain row-link"
+    tabindex={if desk.order.get(desk.shown_row else 0) == id { 0 } else { -1 }}
+    aria-label="Answer {id}"
+    aria-current={if desk.shown?.id == id { "true" }}
+    on.click={desk.open(id)}
+  >
+    "{id}"
+  </button>
 }
 
 view Cell(row: desk.Row, field: Str) {
   answer = pack.answer(row.id)
 
   match field {
-    "id" => <button
-      class="plain row-link"
-      aria-label="Answer {answer.id}"
-      aria-current={if desk.shown?.id == answer.id { "true" }}
-      on.click={desk.open(answer.id)}
-    >
-      "{answer.id}"
-    </button>
+    "id" => <Opener id={row.id}/>
     "question" => <span><b>"Q{answer.question}"</b>" {pack.question(answer.question).title}"</span>
     "likeness" => <span class="likeness" style.--share="{row.likeness}%">"{row.likeness}%"</span>
     "mark" => <Mark answer={answer}/>

@@ -1,0 +1,36 @@
+// The keyboard's shortcuts, and the help that lists them.
+import widgets/shortcuts { Command }
+import ./desk
+import ./narrowing
+import ./rules/neighbors { Side }
+
+pub type Action = next | previous | neighbor(Side) | search | rank | clear | help
+
+pub const commands: List<Command<Action>> = [
+  Command { id: :next, label: "Next row", keys: "j" },
+  Command { id: :previous, label: "Previous row", keys: "k" },
+  Command { id: :neighbor(:below), label: "One mark less", keys: "left" },
+  Command { id: :neighbor(:above), label: "One mark more", keys: "right" },
+  Command { id: :rank, label: "Type the answer you’re marking", keys: "t" },
+  Command { id: :search, label: "Search", keys: "/" },
+  Command { id: :clear, label: "Clear the filters", keys: "c" },
+  Command { id: :help, label: "Help", keys: "?" },
+]
+
+var listener = shortcuts.Listener()
+pub var shows_help = false
+
+pub fn show_help(is_shown: Bool) { @shows_help = is_shown }
+
+pub fn press(event: KeyEvent) {
+  chosen = @listener.press(event, commands) else return
+  match chosen {
+    :next => desk.move_by(1)
+    :previous => desk.move_by(-1)
+    :neighbor(side) => if desk.boundary?.neighbor(side) is some(answer) { desk.open(answer.id) }
+    :search => Window.focus("search")
+    :rank => Window.focus("match")
+    :clear => narrowing.clear_filters()
+    :help => show_help(true)
+  }
+}

@@ -1,0 +1,60 @@
+import test_tabs { BrowserTab, css, open_tab }
+
+with test_tabs
+
+// Presses each key in turn, and returns the answer that's shown after each.
+fn trail(tab: BrowserTab, keys: Str) -> Text {
+  var ids = List<Text>()
+  for key in keys.words() {
+    tab.press(key)
+    ids.push(tab.texts(css(".open h3")).join("").replace("Answer ", ""))
+  }
+
+  ids.join(" ")
+}
+
+test "the keys go through the rows in order, and stop at the ends" {
+  tab = open_tab("/?only=q2.contradiction")
+  expect trail(tab, "k j down j up") == "212 216 220 220 216"
+  expect tab.is_focused("Answer 216")
+  tab.click(css("th button", text: "Answer"))
+  expect trail(tab, "j") == "212"
+}
+
+test "the arrows climb the marks, and stop where there's no neighbor" {
+  expect trail(open_tab("/?answer=403"), "right right right left") == "401 402 402 401"
+}
+
+test "from an answer that the filters hide, the next row is the top one" {
+  expect trail(open_tab("/?only=q2&answer=403"), "j") == "201"
+}
+
+test "with no rows the keys do nothing, until the filters are cleared" {
+  expect trail(open_tab("/?only=q5.mark-1"), "j k left right c").trim() == "101"
+}
+
+test "a field keeps its own keys" {
+  (key, field) = each(("/", "Search"), ("t", "The answer you’re marking"))
+  tab = open_tab("/?answer=403")
+  tab.press(key)
+  expect tab.is_focused(field) and tab.value(field) == ""
+  expect trail(tab, "right") == "403"
+}
+
+test "the help opens and closes, and the page behind it stays as it is" {
+  tab = open_tab("/")
+  tab.press("?")
+  expect tab.is_visible("How to read this page") and trail(tab, "j") == "101"
+  tab.press("escape")
+  expect not tab.is_visible("How to read this page")
+  tab.click("Help")
+  tab.click("Close")
+  expect not tab.is_visible("How to read this page")
+}
+
+test "the table scrolls to the open answer, and back to the top when it's sorted" {
+  tab = open_tab("/?answer=510")
+  expect tab.bounding_box(css("#answer-510")).overlaps(tab.bounding_box(css("#answers")))
+  tab.click(css("th button", text: "Mark"))
+  expect tab.bounding_box(css("#answer-107")).overlaps(tab.bounding_box(css("#answers")))
+}

@@ -1,0 +1,26 @@
+// Explains the page's marks and colors, and lists its keys.
+import widgets/dialog
+import widgets/shortcuts
+import ../keys
+import ./labels { SlipTag }
+
+pub view Help(on.close) {
+  <dialog.Dialog aria-label="How to read this page" class="stack" on.close={on.close()}>
+    <h2>"How to read this page"</h2>
+    <p>
+      "Each marking point (MP) is worth one mark. A slip like "
+      <SlipTag slip={:missing_unit} lost_point={true}/>
+      "cost a point, and one like "
+      <SlipTag slip={:missing_unit} lost_point={false}/>
+      "was let through."
+    </p>
+    <p>
+      "An answer’s neighbors are one mark away in the same question, whatever your filters are. "
+      "The most similar is the one with the fewest points marked differently, and then with the "
+      "closest wording and slips. Blue highlights what decides one mark less, and yellow what "
+      "decides one mark more."
+    </p>
+    <shortcuts.Sheet commands={keys.commands}/>
+    <button class="primary" on.click={on.close()}>"Close"</button>
+  </dialog.Dialog>
+}
