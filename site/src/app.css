@@ -16,3 +16,7 @@ aside { overflow-y: auto; border-inline-end: 1px solid var(--faint); scrollbar-w
 .masthead p { margin: 0; overflow: hidden; color: #b9c2dc; text-overflow: ellipsis; white-space: nowrap }
 .masthead button { display: flex; align-items: center; gap: 5px; margin-inline-start: auto; padding: 6px 8px; border-radius: 5px; outline-color: #fff }
 .masthead button:hover { background: #fff2 }
+
+@media (width < 50rem) {
+  .masthead p, .masthead button span { display: none }
+}

@@ -2,14 +2,16 @@ import icons { Icon }
 import extra/panes { Pane, Panes }
 import widgets/tooltips
 import ./keys
+import ./screen
 import ./views/catalog { Catalog }
 import ./views/comparison { Comparison }
 import ./views/help { Help }
 import ./views/sidebar { Facets }
+import ./views/small_layout { SmallLayout }
 
 const layout = [
-  Pane { label: "Catalog", least: 200 },
-  Pane { label: "Comparison", size: 490, least: 160 },
+  Pane { label: "Catalog", least: 240 },
+  Pane { label: "Comparison", size: 480, least: 160 },
 ]
 
 view Page() at "/" {
@@ -21,15 +23,19 @@ view Page() at "/" {
         <Icon name={icons.circle_question_mark}/><span>"Help"</span>
       </button>
     </header>
-    <aside aria-label="Filters"><Facets/></aside>
-    <main>
-      <Panes panes={layout} is_stacked={true}>
-        view pane(index) {
-          if index == 0 { <Catalog/> } else { <Comparison/> }
-        }
-      </Panes>
-    </main>
+    if screen.is_small { <SmallLayout/> } else { <WideLayout/> }
     if keys.shows_help { <Help on.close={keys.show_help(false)}/> }
     <tooltips.Tooltips/>
   </div>
+}
+
+view WideLayout() {
+  <aside aria-label="Filters"><Facets/></aside>
+  <main>
+    <Panes panes={layout} is_stacked={true}>
+      view pane(index) {
+        if index == 0 { <Catalog/> } else { <Comparison/> }
+      }
+    </Panes>
+  </main>
 }

@@ -8,6 +8,7 @@ import ./rules/boundary { Boundary }
 import ./rules/marking { Answer }
 import ./rules/slips { Slip }
 import ./rules/wording { likeness, terms }
+import ./screen
 
 // The answer that she's marking. It's a real candidate's work, so it stays out of the address.
 pub var typed_answer = ""
@@ -42,7 +43,7 @@ live columns = [
   if narrowing.filter.latest_slip() is some(slip) {
     column("slips", treatment_of(slip), has_data: false)
   } else {
-    column("slips", "Slips", width: 320, has_data: false)
+    column("slips", "Slips", has_data: false)
   },
 ]
 
@@ -55,7 +56,7 @@ fn treatment_of(slip: Slip) -> Text {
 pub live table = data_table.table(
   @rows,
   row => "{row.id}",
-  @columns,
+  @columns.filter(column => not column.hidden),  // A phone would offer to sort by a hidden one.
   Query { sort: @sort, page_size: pack.answers.size },
   default_sort: if @is_ranking { "-likeness" } else { "id" },
   on.query: @sort = value.sort,
@@ -66,8 +67,8 @@ pub live order: List<Int> = @table.page.map(row => row.record.id)
 // Like the filters, the open answer is kept in the address.
 pub live opened: Answer? = answer_named(router.query("answer"))
 
-// Until she opens an answer, she's shown the one at the top of the table.
-pub live shown: Answer? = if @opened is none {
+// Until she opens an answer, she's shown the one at the top of the table, if there's room.
+pub live shown: Answer? = if @opened is none and not screen.is_small {
   @order.first().map(id => pack.answer(id))
 } else {
   @opened

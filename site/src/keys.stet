@@ -3,6 +3,7 @@ import widgets/shortcuts { Command }
 import ./desk
 import ./narrowing
 import ./rules/neighbors { Side }
+import ./screen
 
 pub type Action = next | previous | neighbor(Side) | search | rank | clear | help
 
@@ -28,7 +29,10 @@ pub fn press(event: KeyEvent) {
     :next => desk.move_by(1)
     :previous => desk.move_by(-1)
     :neighbor(side) => if desk.boundary?.neighbor(side) is some(answer) { desk.open(answer.id) }
-    :search => Window.focus("search")
+    :search => {
+      screen.show_facets(true)
+      Window.focus("search")
+    }
     :rank => Window.focus("match")
     :clear => narrowing.clear_filters()
     :help => show_help(true)

@@ -4,18 +4,11 @@
 .no-rows p { margin: 0 0 10px }
 
 .answers { flex: 1; min-height: 0; border: 0; border-radius: 0; scroll-padding-block: 40px 12px }
-.answers :global(table) { table-layout: fixed; width: 100% }
-.answers :global(th button) { flex-direction: row }
-.answers :global(td) { overflow: hidden; text-overflow: ellipsis }
-.answers :global(:is(td, th)) { height: 28px; padding: 0 8px; text-align: start }
-.answers :global(:is(td, th):first-child) { padding-inline-start: 16px }
-
 .answers :global(tbody tr) { --row-background: var(--paper) }
 .answers :global(tbody tr:hover) { --row-background: var(--desk) }
 .answers :global(tbody tr:has([aria-current])) { --row-background: var(--chosen) }
-.answers :global(td:has([aria-current])) { box-shadow: inset 3px 0 var(--ink) }
 
-.words { color: var(--ink); font: italic .9375rem var(--font-script) }
+.words { color: var(--ink); font: italic .875rem var(--font-script) }
 
 .treatment b { color: var(--withheld) }
 .treatment b.given { color: var(--given) }
@@ -41,3 +34,25 @@
   font-size: .625rem;
 }
 .pip.given { border-color: transparent; background: var(--given); color: var(--paper); font-weight: 700 }
+
+.slips { display: flex; flex-wrap: wrap; row-gap: 2px; padding-block: 2px; line-height: 1.25 }
+
+@media (width > 48rem) {
+  .answers :global(table) { table-layout: fixed; width: 100% }
+  .answers :global(th button) { flex-direction: row }
+  .answers:not(:has(.treatment)) :global(th:last-child) { width: clamp(11rem, 36vw - 12rem, 28rem) }
+  .answers :global(td) { overflow: hidden; text-overflow: ellipsis }
+  .answers :global(:is(td, th)) { height: 28px; padding: 0 8px; text-align: start }
+  .answers :global(:is(td, th):first-child) { padding-inline-start: 16px }
+  .answers :global(td:has([aria-current])) { box-shadow: inset 3px 0 var(--ink) }
+}
+
+/* Here the table's rows are cards, each with its figures on one line. */
+@media (width <= 48rem) {
+  .answers { margin: 0; padding-inline: 16px }
+  .answers :global(tbody tr) { display: flex; flex-wrap: wrap; align-items: center; gap: 3px 10px; padding: 8px 0 }
+  .answers :global(td) { flex: none; width: auto; min-height: 0; margin: 0; padding: 0 }
+  .answers :global(td:has(.mark)) { margin-inline-start: auto }
+  .answers :global(td:nth-last-child(-n + 2)) { width: 100%; max-width: none; white-space: normal }
+  .answers :global(tbody :is(tr, td)::before), .answers :global(tbody tr::after) { content: none }
+}

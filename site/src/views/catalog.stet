@@ -29,8 +29,8 @@ view Answers() {
     Window.scroll("answers", 0, 0)
   }
 
-  task reveal_the_shown_row {
-    restart on desk.shown?.id
+  task reveal_the_open_row {
+    restart on desk.opened?.id
 
     if desk.shown_row is some(row) { Window.scroll_into_view("answer-{desk.order[row]}") }
   }
@@ -95,9 +95,11 @@ view Pips(answer: Answer) {
 }
 
 view Slips(answer: Answer) {
-  for slip in Slip.all if answer.has_slip(slip) {
-    <SlipTag slip={slip} lost_point={answer.lost_point_to(slip)}/>
-  }
+  <span class="slips">
+    for slip in Slip.all if answer.has_slip(slip) {
+      <SlipTag slip={slip} lost_point={answer.lost_point_to(slip)}/>
+    }
+  </span>
 }
 
 // Once she has chosen a slip, she can read down the column to see how it was treated each time.

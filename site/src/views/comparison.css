@@ -41,3 +41,21 @@ h3 { font: 700 .875rem/1.25 var(--font-sans); letter-spacing: 0 }
 }
 .absent p { color: var(--muted-foreground) }
 .absent :global(svg) { width: 24px; height: 24px; color: var(--muted-foreground) }
+
+.swipe-hint { display: none; justify-content: space-between; color: var(--muted-foreground) }
+
+/* On a phone the neighbors peek in from either side, and are a swipe away. */
+@container (width < 44rem) {
+  .question { flex-direction: column }
+  .swipe-hint { display: flex }
+  .sheets {
+    grid-template-columns: repeat(3, 92cqw);
+    gap: 0 6px;
+    margin-inline: -16px;
+    padding: 6px 16px;
+    overflow-x: auto;
+    scroll-snap-type: x mandatory;
+  }
+  .sheets > article { scroll-snap-align: center }
+  .paper.open { box-shadow: 0 0 0 1px var(--ink) }
+}

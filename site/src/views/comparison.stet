@@ -6,6 +6,7 @@ import ../pack/pack
 import ../rules/boundary { Boundary }
 import ../rules/marking { Answer }
 import ../rules/neighbors { Side }
+import ../screen
 import ./labels { Mark }
 import ./marked { Highlights, Rulings, Script }
 import ./spread { Spread }
@@ -23,6 +24,7 @@ pub view Comparison() {
         <div><h2>"Q{question.number} {question.title}"</h2><p>{question.prompt}</p></div>
         <Spread boundary={boundary}/>
       </header>
+      <p class="swipe-hint"><span>"← One mark less"</span>"Swipe"<span>"One mark more →"</span></p>
       <div class="sheets" style.--points={question.points.size}>
         <Neighbor boundary={boundary} side={:below}/>
         <OpenAnswer boundary={boundary}/>
@@ -35,10 +37,18 @@ pub view Comparison() {
 }
 
 view OpenAnswer(boundary: Boundary) {
+  task return_to_the_middle {
+    run while screen.is_small
+    restart on boundary.answer.id
+
+    await next_draw()
+    Window.scroll_into_view("open-answer")
+  }
+
   answer = boundary.answer
   highlights = Highlights { below: boundary.deciding(:below), above: boundary.deciding(:above) }
 
-  <article class="paper open" aria-label="Open answer">
+  <article id="open-answer" class="paper open" aria-label="Open answer">
     <Heading
       answer={answer}
       title={if desk.opened is none { "Top of the table" } else { "Open answer" }}

@@ -1,4 +1,4 @@
-.spread { display: flex; flex: none; align-items: end; gap: 6px; color: var(--muted-foreground); font-size: .6875rem }
+.spread { display: flex; flex: none; align-items: end; gap: 8px; color: var(--muted-foreground); font-size: .6875rem }
 .spread p { width: 3rem; margin: 0 2px 8px 0; line-height: 1.2; text-align: end }
 
 .heap { line-height: 1.3; text-align: center }
@@ -18,3 +18,7 @@
 .dot.below { background: #8fc0fa }
 .dot.above { background: #ffdc3d }
 .dot.current { background: var(--foreground) }
+
+@container (width < 24rem) {
+  .dots { width: 35px }
+}

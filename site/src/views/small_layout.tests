@@ -1,0 +1,46 @@
+import test_tabs { BrowserTab, css, open_tab, wait }
+import ./reading_back { facet, listed }
+
+with test_tabs
+
+fn open_phone(address: Str) -> BrowserTab {
+  tab = open_tab(address)
+  tab.resize(390, 800)
+  tab
+}
+
+test "on a phone she filters, opens an answer and comes back" {
+  tab = open_phone("/")
+  expect tab.count(css(".facet")) == 0 and tab.count(css(".paper")) == 0
+  tab.click("Filters")
+  tab.click(facet("Contradiction"))
+  tab.click("Show 5 answers")
+  tab.click("Answer 220")
+  tab.press("right")
+  expect tab.texts(css(".open h3")) == ["Answer 219"]
+  tab.click("Back to the table")
+  expect tab.count(css("dialog")) == 0 and listed(tab) == "212 216 220 319 415"
+}
+
+test "the search key brings up the facets" {
+  tab = open_phone(each("/", "/?answer=101"))
+  tab.press("/")
+  expect tab.is_focused("Search")
+}
+
+test "the open answer stays when the window grows" {
+  tab = open_phone("/?answer=220")
+  tab.resize(1400, 900)
+  expect tab.count(css("dialog")) == 0 and tab.texts(css(".open h3")) == ["Answer 220"]
+}
+
+test "the page fits, and the table keeps its place while an answer is open" {
+  tab = open_phone("/?only=q5")
+  expect not tab.overflows_horizontally(css("html"))
+  tab.click("Answer 518")
+  wait(1s)
+  paper = tab.bounding_box(css("#open-answer"))
+  expect paper.x >= 0.0 and paper.x + paper.width <= 390.0
+  tab.click("Back to the table")
+  expect tab.bounding_box(css("#answer-518")).overlaps(tab.bounding_box(css("#answers")))
+}
