@@ -16,12 +16,12 @@ fn found(query: Str) -> List<Int> {
 test "a blank search finds everything" { expect found(each("", "  ")) == [71, 72, 73] }
 
 test "it reads the number, the words and the reasons, however they're typed" {
-  expect found(each("71", "504000", "504,000", "1.5 x 80")) == [71]
+  expect found(each("71", "504000", "504,000", "504 000", "1.5 x 80")) == [71]
   expect found("it's DRAG") == [72]
   expect found("drag 504") == []
 }
 
 test "numbers on two lines aren't run together" {
-  expect found("480") == [73]
+  expect found(each("480", "60 480")) == [73]
   expect found("60480") == []
 }

@@ -3,20 +3,23 @@ import text_search
 
 const keyboard_forms: List<(Text, Text)> = [
   ("×", "*"), (" x ", " * "), ("÷", "/"), ("−", "-"), ("’", "'"), ("½", "0.5"),
-  ("⁻", "-"), ("¹", "^1"), ("²", "^2"), ("³", "^3"), ("⁵", "^5"), ("-^", "^-"),
+  ("⁻", "-"), ("¹", "^1"), ("²", "^2"), ("³", "^3"), ("⁵", "^5"), ("⁶", "^6"), ("-^", "^-"),
 ]
 
 // Returns the text as it would be typed, so that "1.5 × 504 000" is "1.5 * 504000".
 pub fn plain(text: Str) -> Text {
   var typed: Text = text
   for (symbol, keys) in keyboard_forms { typed = typed.replace(symbol, keys) }
-  join_thousands(text_search.fold(typed))
+  join_thousands(text_search.fold(typed), "")
 }
 
-fn join_thousands(text: Str) -> Text {
+// Keeps a number such as 504 000 from being broken over two lines.
+pub fn unbroken(text: Str) -> Text { join_thousands(text, "\u{a0}") }
+
+fn join_thousands(text: Str, joint: Str) -> Text {
   var joined = List<u8>()
   for at, byte in text.bytes {
-    if not is_thousands_gap(text.bytes, at) { joined.push(byte) }
+    if is_thousands_gap(text.bytes, at) { joined.extend(joint) } else { joined.push(byte) }
   }
 
   joined.utf8_lossy()

@@ -22,3 +22,7 @@ test "likeness is a percentage, and the same from either side" (first: Text, sec
   percent = likeness(terms(first), terms(second))
   expect 0 <= percent <= 100 and percent == likeness(terms(second), terms(first))
 }
+
+test "only the gaps inside a number are made unbreakable" {
+  expect unbroken("12 = 30 000 J") == "12 = 30\u{a0}000 J"
+}

@@ -3,6 +3,7 @@ import icons { Icon }
 import ../pack/pack
 import ../rules/marking { Answer, point_code }
 import ../rules/neighbors { Side }
+import ../rules/wording { unbroken }
 import ./labels { SlipTag, verdict }
 
 // The indexes of the points that decide the boundary on each side.
@@ -28,7 +29,7 @@ pub view Script(answer: Answer, highlights: Highlights) {
               class.decides-below={highlights.below.has(index)}
               class.decides-above={highlights.above.has(index)}
             >
-              {phrase.text}
+              {unbroken(phrase.text)}
             </span>
             <sup
               class={if is_given { "given" } else { "withheld" }}
@@ -38,7 +39,7 @@ pub view Script(answer: Answer, highlights: Highlights) {
               if is_given { "✓{index + 1}" } else { "✗{index + 1}" }
             </sup>
           } else {
-            {phrase.text}
+            {unbroken(phrase.text)}
           }
         }
       </p>
@@ -64,7 +65,7 @@ pub view Rulings(answer: Answer, highlights: Highlights) {
         </div>
         <p>
           if ruling.slip is some(slip) { <SlipTag slip={slip} lost_point={not ruling.is_given}/> }
-          <span class="reason">{ruling.reason}</span>
+          <span class="reason">{unbroken(ruling.reason)}</span>
         </p>
       </li>
     }
