@@ -1,4 +1,5 @@
 import icons { Icon }
+import site
 import extra/panes { Pane, Panes }
 import widgets/tooltips
 import ./keys
@@ -9,12 +10,15 @@ import ./views/help { Help }
 import ./views/sidebar { Facets }
 import ./views/small_layout { SmallLayout }
 
+// The built site works in any folder.
+const config = site.Config { base: "./" }
+
 const layout = [
   Pane { label: "Catalog", least: 240 },
   Pane { label: "Comparison", size: 480, least: 160 },
 ]
 
-view Page() at "/" {
+view Page() {
   <div class="app" on.keydown={keys.press(event)}>
     <header class="masthead">
       <h1><Icon name={icons.check_check}/>"Borderline Answer Finder"</h1>

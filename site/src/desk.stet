@@ -90,7 +90,7 @@ pub live question_in_hand: Int? = if narrowing.filter.question_number() is some(
 fn answer_named(id: Text?) -> Answer? { pack.find_answer(try id?.to_int()) }
 
 pub fn open(id: Int) {
-  if @opened?.id != id { router.step(router.with_current_query("/?answer={id}")) }
+  if @opened?.id != id { router.step(router.with_current_query("?answer={id}")) }
 }
 
 // Opens the row that's `step` places down the table, or the top one if she isn't on a row.
@@ -101,7 +101,7 @@ pub fn move_by(step: Int) {
 }
 
 pub fn close() {
-  if @opened is not none { router.step(router.with_current_query("/?answer=")) }
+  if @opened is not none { router.step(router.with_current_query("?answer=")) }
 }
 
 // Her own order and her open answer give way, so that the closest precedent is shown as she types.

@@ -18,14 +18,14 @@ pub live rows = @listing.rows()
 
 pub fn toggle(facet: Facet) {
   next = if @filter.chosen.has(facet) { @filter.without(facet) } else { @filter.choosing(facet) }
-  router.step(router.with_current_query("/?only={write_facets(next.chosen)}"))
+  router.step(router.with_current_query("?only={write_facets(next.chosen)}"))
 }
 
 // The name makes a run of keystrokes one step for Back.
 pub fn search_for(text: Str) {
-  router.step(router.with_current_query("/?search={text}"), name: "search")
+  router.step(router.with_current_query("?search={text}"), name: "search")
 }
 
 pub fn clear_filters() {
-  if @is_filtered { router.step(router.with_current_query("/?only=&search=")) }
+  if @is_filtered { router.step(router.with_current_query("?only=&search=")) }
 }
