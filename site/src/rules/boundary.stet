@@ -11,6 +11,15 @@ pub type Boundary { pub readonly answer: Answer, below: Answer?, above: Answer? 
   }
 
 pub fn Boundary.new(answers: [Answer], answer: Answer) -> Boundary {
+  claim result.answer == answer
+
+  // A side is never left empty while the pack has an answer for it.
+  claim every side: Side {
+    (result.neighbor(side) is none) == not answers.any(
+      other => other.question == answer.question and other.mark() == answer.mark() + side.step
+    )
+  }
+
   Boundary {
     answer,
     below: neighbor(answers, answer, :below),

@@ -18,6 +18,16 @@ pub fn Facet.matches(self, answer: Answer) -> Bool {
   }
 }
 
+// A point's two facets divide its question's answers between them, and take in no others.
+pub proof fn a_point_is_given_or_withheld(answer: Answer, number: Int, index: Int) {
+  require 0 <= index < answer.rulings.size
+
+  spec is_given = Facet.point(number, index, true).matches(answer)
+  spec is_withheld = Facet.point(number, index, false).matches(answer)
+  claim not (is_given and is_withheld)
+  claim (is_given or is_withheld) == Facet.question(number).matches(answer)
+}
+
 // The question that a facet belongs to. Slips and marks belong to none.
 pub fn Facet.question_number(self) -> Int? {
   match self {
