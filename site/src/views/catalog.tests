@@ -35,3 +35,17 @@ test "choosing a slip lists how it was treated each time" {
   tab.visit("/?only=q1.missing_unit.arithmetic")
   expect tab.texts(css(".treatment b")) == ["MP3 withheld."]
 }
+
+test "the table sorts by question" {
+  tab = open_tab("/?only=contradiction")
+  for _ in 0..2 { tab.click(css("th button", text: "Question")) }
+  expect tab.texts(css("tbody .row-link"))[..2] == ["415", "319"]
+}
+
+test "a row shows which points were given, and which slips cost one" {
+  tab = open_tab("/?answer=110")
+  row = "tr:has([aria-current])"
+  expect tab.texts(css("{row} .pip.given")) == ["2", "3"]
+  expect tab.texts(css("{row} .slip.costly")) == ["Missing unit", "Wrong value used"]
+  expect tab.texts(css("{row} .slip:not(.costly)")) == ["Error carried forward"]
+}

@@ -23,8 +23,7 @@
   border-bottom: 1px solid var(--border);
 }
 .score { grid-row: 1 / 3; font: 1.375rem var(--font-heading) }
-.eyebrow { color: var(--muted-foreground); font-size: .6875rem; font-weight: 700; letter-spacing: .05em; text-transform: uppercase }
-.eyebrow { display: flex; flex-wrap: wrap; gap: 0 8px }
+.eyebrow { display: flex; flex-wrap: wrap; gap: 0 8px; color: var(--muted-foreground); font-size: .6875rem; font-weight: 700; letter-spacing: .05em; text-transform: uppercase }
 .filtered-out { display: flex; align-items: center; gap: 3px; font-weight: 400; letter-spacing: 0; text-transform: none }
 h3 { font: 700 .875rem/1.25 var(--font-sans); letter-spacing: 0 }
 .paper h3 { grid-area: 2 / 2 }

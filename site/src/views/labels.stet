@@ -1,4 +1,5 @@
 // Small labels that look the same wherever they're shown.
+import icons { Icon }
 import ../pack/pack
 import ../rules/facets { Facet }
 import ../rules/marking { Answer, point_code }
@@ -15,6 +16,10 @@ pub fn facet_name(facet: Facet) -> Text {
     :slip(slip) => slip.label
     :mark(mark) => mark.with_noun("mark", "marks")
   }
+}
+
+pub view Tick(is_given: Bool) {
+  <Icon name={if is_given { icons.check } else { icons.x }}/>
 }
 
 pub view Mark(answer: Answer) {

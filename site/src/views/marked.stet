@@ -1,10 +1,9 @@
 // One answer as the senior team marked it: the candidate's words, and the ruling on each point.
-import icons { Icon }
 import ../pack/pack
 import ../rules/marking { Answer, point_code }
 import ../rules/neighbors { Side }
 import ../rules/wording { unbroken }
-import ./labels { SlipTag, verdict }
+import ./labels { SlipTag, Tick, verdict }
 
 // The indexes of the points that decide the boundary on each side.
 pub data Highlights { below: List<Int> = [], above: List<Int> = [] }
@@ -57,7 +56,7 @@ pub view Rulings(answer: Answer, highlights: Highlights) {
         class.decides-below={is_below}
         class.decides-above={is_above}
       >
-        <Icon name={if ruling.is_given { icons.check } else { icons.x }}/>
+        <Tick is_given={ruling.is_given}/>
         <div class="point">
           <b data-tip="Mark scheme: {point.scheme}">"{point_code(index)} {point.title}"</b>
           <span class="verdict">{verdict(ruling.is_given)}</span>

@@ -1,5 +1,4 @@
 // The facets, each with the number of answers that choosing it gives.
-import icons { Icon }
 import ../desk
 import ../narrowing
 import ../pack/pack
@@ -7,7 +6,7 @@ import ../rules/choices { top_mark }
 import ../rules/facets { Facet }
 import ../rules/marking { Question, point_code }
 import ../rules/slips { Slip }
-import ./labels { facet_name }
+import ./labels { Tick, facet_name, verdict }
 
 pub view Facets() {
   <div class="facets">
@@ -53,12 +52,15 @@ view Points(question: Question) {
   for index, point in question.points key index {
     <div class="point">
       <span data-tip="Mark scheme: {point.scheme}"><b>{point_code(index)}</b>" {point.title}"</span>
-      <Choice facet={:point(question.number, index, true)} class="given" data-tip="Given">
-        <Icon name={icons.check}/>
-      </Choice>
-      <Choice facet={:point(question.number, index, false)} class="withheld" data-tip="Withheld">
-        <Icon name={icons.x}/>
-      </Choice>
+      for is_given in [true, false] {
+        <Choice
+          facet={:point(question.number, index, is_given)}
+          class={if is_given { "given" } else { "withheld" }}
+          data-tip="{point_code(index)} {verdict(is_given)}"
+        >
+          <Tick is_given={is_given}/>
+        </Choice>
+      }
     </div>
   }
 }
