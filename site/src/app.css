@@ -11,10 +11,31 @@ aside { overflow-y: auto; border-inline-end: 1px solid var(--faint); scrollbar-w
   background: #1b2644;
   color: #fff;
 }
-.masthead h1 { display: flex; align-items: center; gap: 8px; margin: 0; font-size: 1.1875rem; white-space: nowrap }
+.masthead h1 {
+  display: flex;
+  align-items: center;
+  gap: 8px;
+  margin: 0;
+  font-size: 1.1875rem;
+  white-space: nowrap;
+}
 .masthead h1 :global(svg) { color: #ffe066 }
-.masthead p { margin: 0; overflow: hidden; color: #b9c2dc; text-overflow: ellipsis; white-space: nowrap }
-.masthead button { display: flex; align-items: center; gap: 5px; margin-inline-start: auto; padding: 6px 8px; border-radius: 5px; outline-color: #fff }
+.masthead p {
+  margin: 0;
+  overflow: hidden;
+  color: #b9c2dc;
+  text-overflow: ellipsis;
+  white-space: nowrap;
+}
+.masthead button {
+  display: flex;
+  align-items: center;
+  gap: 5px;
+  margin-inline-start: auto;
+  padding: 6px 8px;
+  border-radius: 5px;
+  outline-color: #fff;
+}
 .masthead button:hover { background: #fff2 }
 
 @media (width < 50rem) {

@@ -1,4 +1,10 @@
-.catalog { display: flex; flex-direction: column; height: 100%; min-height: 0; background: var(--paper) }
+.catalog {
+  display: flex;
+  flex-direction: column;
+  height: 100%;
+  min-height: 0;
+  background: var(--paper);
+}
 
 .no-rows { margin: auto; padding: 16px; text-align: center }
 .no-rows p { margin: 0 0 10px }
@@ -33,7 +39,12 @@
   color: var(--muted-foreground);
   font-size: .625rem;
 }
-.pip.given { border-color: transparent; background: var(--given); color: var(--paper); font-weight: 700 }
+.pip.given {
+  border-color: transparent;
+  background: var(--given);
+  color: var(--paper);
+  font-weight: 700;
+}
 
 .slips { display: flex; flex-wrap: wrap; row-gap: 2px; padding-block: 2px; line-height: 1.25 }
 
@@ -50,7 +61,13 @@
 /* Here the table's rows are cards, each with its figures on one line. */
 @media (width <= 48rem) {
   .answers { margin: 0; padding-inline: 16px }
-  .answers :global(tbody tr) { display: flex; flex-wrap: wrap; align-items: center; gap: 3px 10px; padding: 8px 0 }
+  .answers :global(tbody tr) {
+    display: flex;
+    flex-wrap: wrap;
+    align-items: center;
+    gap: 3px 10px;
+    padding: 8px 0;
+  }
   .answers :global(td) { flex: none; width: auto; min-height: 0; margin: 0; padding: 0 }
   .answers :global(td:has(.mark)) { margin-inline-start: auto }
   .answers :global(td:nth-last-child(-n + 2)) { width: 100%; max-width: none; white-space: normal }

@@ -23,7 +23,13 @@
 .phrase.withheld { text-decoration: underline wavy var(--withheld) 1px; text-underline-offset: 4px }
 sup { color: var(--verdict); font: normal 700 .6875rem/0 var(--font-sans); white-space: nowrap }
 
-.rulings { display: grid; grid-row: span var(--points); grid-template-rows: subgrid; margin: 0; padding: 0 }
+.rulings {
+  display: grid;
+  grid-row: span var(--points);
+  grid-template-rows: subgrid;
+  margin: 0;
+  padding: 0;
+}
 .rulings li {
   display: grid;
   grid-template-columns: 20px minmax(0, 1fr);

@@ -27,7 +27,13 @@ input { width: 100%; background-color: var(--paper) }
 
 /* There's room for five points, so that the slips don't move when the question changes. */
 .points { min-height: calc(5 * (var(--facet-height, 24px) + 2px) + 17px) }
-.point { display: grid; grid-template-columns: 1fr 42px 42px; align-items: center; gap: 3px; padding: 1px 0 1px 8px }
+.point {
+  display: grid;
+  grid-template-columns: 1fr 42px 42px;
+  align-items: center;
+  gap: 3px;
+  padding: 1px 0 1px 8px;
+}
 .point .facet { padding: 0 5px }
 .point :global(svg) { display: block; width: 13px; height: 13px; stroke-width: 3 }
 .given { color: var(--given) }

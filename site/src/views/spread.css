@@ -1,4 +1,11 @@
-.spread { display: flex; flex: none; align-items: end; gap: 8px; color: var(--muted-foreground); font-size: .6875rem }
+.spread {
+  display: flex;
+  flex: none;
+  align-items: end;
+  gap: 8px;
+  color: var(--muted-foreground);
+  font-size: .6875rem;
+}
 .spread p { width: 3rem; margin: 0 2px 8px 0; line-height: 1.2; text-align: end }
 
 .heap { line-height: 1.3; text-align: center }

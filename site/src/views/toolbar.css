@@ -12,7 +12,15 @@
 .total { margin: 0 6px 0 0; color: var(--muted-foreground) }
 .total b { color: var(--foreground); font-size: .9375rem }
 
-.chosen { display: flex; align-items: center; gap: 4px; padding: 2px 6px 2px 9px; border-radius: 12px; background: var(--chosen); color: var(--ink) }
+.chosen {
+  display: flex;
+  align-items: center;
+  gap: 4px;
+  padding: 2px 6px 2px 9px;
+  border-radius: 12px;
+  background: var(--chosen);
+  color: var(--ink);
+}
 .chosen span { max-width: 18rem; overflow: hidden; text-overflow: ellipsis; white-space: nowrap }
 .chosen :global(svg) { width: 13px; height: 13px }
 
