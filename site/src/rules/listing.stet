@@ -5,7 +5,9 @@ import ./marking { Answer }
 pub data Listing { answers: List<Answer>, filter: Filter }
 
 pub fn Listing.rows(self) -> List<Answer> {
-  claim every answer in @answers { result.has(answer) == @filter.admits(answer) }
+  claim every answer in @answers {
+    result.has(answer) == every facet in @filter.chosen { facet.matches(answer) }
+  }
 
   // No row lacks something that she asked for.
   claim every row in result {
