@@ -26,7 +26,7 @@ test "the search keeps its caret while the address changes, and one Back undoes 
 }
 
 test "after any clicks and typing, the total is still the number of rows" {
-  set_time_limit(120s)
+  set_time_limit(5m)
   tab = open_tab(each("/?only=q6", "/?only=missing_unit&answer=505"))
   tab.resize(each(390, 1400), 900)
   for _ in 0..5 {

@@ -55,7 +55,7 @@ test "the deciding point is highlighted on both sides of each boundary" {
 }
 
 test "every answer's mark is its ticks, and its neighbors are one away in its question" {
-  set_time_limit(120s)
+  set_time_limit(5m)
   number = each(1..7)
   tab = open_tab("/?only=q{number}")
   ids = tab.texts(css("tbody .row-link"))

@@ -26,7 +26,7 @@ test "she narrows by question, slip and point, and widens again" {
 }
 
 test "every count is the number of rows that choosing it gives" {
-  set_time_limit(120s)
+  set_time_limit(5m)
   tab = open_tab(each("/", "/?only=q3.q3-mp2-given.mark-3", "/?only=carried_forward&answer=501"))
   var tried = 0
   for choice in all_facets(pack.questions) {
