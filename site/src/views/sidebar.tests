@@ -1,6 +1,6 @@
 import test_tabs { css, open_tab }
 import ../rules/choices { all_facets }
-import ./reading_back { facet, listed }
+import ./reading_back { cross, facet, listed, tick }
 
 with test_tabs
 
@@ -58,6 +58,14 @@ test "the points on offer are the chosen question's, or else the open answer's" 
   expect tab.texts(css(".points .count")) == ["9", "6", "8", "7", "8", "7"]
   tab.click(facet("Q4 Gas pressure"))
   expect tab.texts(css(".points .count")) == ["11", "7", "9", "9", "8", "10"]
+}
+
+test "a point's tick lists the answers that were given it, and its cross lists the rest" {
+  tab = open_tab("/?only=q1.missing_unit")
+  tab.click(css(".points .point:nth-of-type(3) .facet.given:has({tick})"))
+  expect listed(tab) == "101 105 110"
+  tab.click(css(".points .point:nth-of-type(3) .facet.withheld:has({cross})"))
+  expect listed(tab) == "104 107"
 }
 
 test "an empty table says so, and offers a way out" {
