@@ -10,6 +10,11 @@ fn points_in(tab: BrowserTab, rulings: Str) -> List<Int> {
   })
 }
 
+// The page keeps a long number on one line, with spaces that don't break.
+fn words_in(tab: BrowserTab, selector: Str) -> List<Text> {
+  tab.texts(css(selector)).map(text => text.replace("\u{a0}", " "))
+}
+
 fn points_of(answer: Answer) -> List<Int> { List.filled_by(answer.rulings.size, index => index) }
 
 fn neighbor_on(tab: BrowserTab, side: Side) -> Answer? {
@@ -36,16 +41,70 @@ fn expect_verdicts(tab: BrowserTab, sheet: Str, answer: Answer) {
   expect tab.texts(css("{sheet} .phrase.withheld + sup.withheld")) == crosses
 }
 
-test "every answer and its neighbors are drawn as they were marked" {
+fn expect_words_and_reasons(tab: BrowserTab, sheet: Str, answer: Answer) {
+  expect words_in(tab, "{sheet} .reason") == answer.rulings.map(ruling => ruling.reason)
+  expect tab.texts(css("{sheet} .slip"))
+    == answer.rulings.filter_map(ruling => ruling.slip.map(slip => Text(slip.label)))
+
+  var words = words_in(tab, "{sheet} .script p").join("\n")
+  for sign in tab.texts(css("{sheet} sup")) { words = words.replace(sign, "") }
+  expect words == answer.words()
+}
+
+// These points have this side's highlight, in the rulings and in the words, and no others do.
+fn expect_highlights(tab: BrowserTab, sheet: Str, answer: Answer, side: Side, points: [Int]) {
+  expect points_in(tab, "{sheet} li.decides-{side.name}") == points
+  phrases = answer.lines.flat_map(line => {
+    line.filter(phrase => phrase.point is some(index) and points.has(index))
+  })
+
+  expect words_in(tab, "{sheet} .phrase.decides-{side.name}") == phrases.map(phrase => phrase.text)
+}
+
+test "every answer and its neighbors are drawn as marked, with just their differences highlighted" {
   set_time_limit(5m)
   number = pack.questions[each(0..pack.questions.size)].number
   tab = open_tab("/?only=q{number}")
   for answer in pack.answers.filter(answer => answer.question == number) {
     tab.click("Answer {answer.id}")
     expect_verdicts(tab, ".open", answer)
-    for side in Side.all {
-      other = neighbor_on(tab, side) else continue
-      expect_verdicts(tab, ".side-{side.name}", other)
+    expect_words_and_reasons(tab, ".open", answer)
+
+    var on_either_side = List<Int>()
+    for (side, far_side) in [(Side.below, Side.above), (Side.above, Side.below)] {
+      other = neighbor_on(tab, side) else {
+        expect_highlights(tab, ".open", answer, side, [])
+        continue
+      }
+
+      sheet = ".side-{side.name}"
+      expect_verdicts(tab, sheet, other)
+      expect_words_and_reasons(tab, sheet, other)
+
+      differing = points_of(answer)
+        .filter(index => answer.rulings[index].is_given != other.rulings[index].is_given)
+      expect_highlights(tab, ".open", answer, side, differing)
+      expect_highlights(tab, sheet, other, side, differing)
+      expect_highlights(tab, sheet, other, far_side, [])
+      expect points_in(tab, "{sheet} li:has(.deciding)") == differing
+      on_either_side.extend(differing)
     }
+
+    expect points_in(tab, ".open li:has(.deciding)")
+      == points_of(answer).filter(index => on_either_side.has(index))
   }
+}
+
+test "a neighbor that differs in three points has all three highlighted" {
+  tab = open_tab("/?answer=314")
+  expect neighbor_on(tab, :above)?.id == 318
+  expect tab.texts(css(".side-above li.decides-above b"))
+    == ["MP1 Current", "MP2 Time in seconds", "MP3 Charge"]
+  expect tab.texts(css(".side-above .deciding")).size == 3
+}
+
+test "the last of five points can be the deciding one" {
+  tab = open_tab("/?answer=514")
+  expect neighbor_on(tab, :above)?.id == 502
+  expect tab.texts(css("li.decides-above b")) == ["MP5 Unit", "MP5 Unit"]
 }
