@@ -11,39 +11,46 @@
 //
 // A ruling's slip is optional. A plain "1 given" takes the point's usual reason.
 import ../rules/marking { Answer, Phrase, Point, Question, Ruling }
+import ../rules/sample_pack { Misfit, Pack }
 import ../rules/slips { Slip }
 
-pub data Pack { questions: List<Question> = [], answers: List<Answer> = [] }
 pub data Unreadable { line: Text, problem: Text }
 
 type PointEntry { point: Point, usual_reason: Text }
 
 pub fn read_pack(files: [Str]) -> Pack {
-  var pack = Pack {}
-  for file in files { pack.add_file(file) }
+  var pack = Pack()
+  for file in files { add_file(edit pack, file) }
   pack
 }
 
-fn Pack.add_file(edit self, file: Str) {
+fn add_file(edit pack: Pack, file: Str) {
   blocks = file.trim().split_text("\n\n").list()
   head = blocks[0].lines()
   [heading, prompt, _, ..] = head else fail unreadable(blocks[0], "needs a prompt and a point")
   (label, title) = heading.cut(':')
   number = read_number(label, "question")
-  if @questions.any(other => other.number == number) { fail unreadable(heading, "is repeated") }
 
   entries = head[2..].map(line => read_point(line))
   points = entries.map(entry => entry.point)
-  @questions.push(Question { number, title: (title else "").trim(), prompt, points })
+  question = Question { number, title: (title else "").trim(), prompt, points }
+  pack.add_question(question) catch misfit { fail unreadable(heading, problem_of(misfit)) }
 
   for block in blocks[1..] {
     answer = read_answer(block, number, entries)
-    if @answers.any(other => other.id == answer.id) {
-      fail unreadable("answer {answer.id}", "is repeated")
+    pack.add_answer(answer) catch misfit {
+      fail unreadable("answer {answer.id}", problem_of(misfit))
     }
-
-    @answers.push(answer)
   }
+}
+
+table problem_of(misfit: Misfit) -> Str {
+  :repeated         => "is repeated"
+  :no_such_question => "names no question"
+  :too_few_rulings  => "leaves a point unmarked"
+  :too_many_rulings => "has a ruling too many"
+  :no_such_point    => "names no point"
+  :bracketed_twice  => "brackets a point twice"
 }
 
 fn read_number(line: Str, word: Str) -> Int {
@@ -71,11 +78,6 @@ fn read_answer(block: Str, question: Int, entries: [PointEntry]) -> Answer {
   }
 
   if answer.lines.is_empty() { fail unreadable(heading, "has no words") }
-  if answer.rulings.size < entries.size { fail unreadable(heading, "leaves a point unmarked") }
-
-  // Each bracket is drawn with a tick or a cross, and a second tick would look like a second mark.
-  judged = answer.lines.flat_map(line => line.filter_map(phrase => phrase.point))
-  if Set.of(judged).size < judged.size { fail unreadable(heading, "brackets a point twice") }
   answer
 }
 

@@ -12,8 +12,8 @@ pub data Ruling { is_given: Bool, reason: Text, slip: Slip? = none }
 // A run of the candidate's words, with the index of the point that was judged on them, if any.
 pub data Phrase { text: Text, point: Int? = none }
 
-// There's a ruling for each of the question's points, in the same order. The mark isn't stored,
-// so it can't disagree with them.
+// A Pack holds it to one ruling for each of the question's points, which are in the same order. The
+// mark isn't stored, so it can't disagree with them.
 pub data Answer { key id: Int, question: Int, lines: List<List<Phrase>>, rulings: List<Ruling> }
 
 pub fn Answer.mark(self) -> Int {
@@ -37,6 +37,11 @@ pub fn Answer.lost_point_to(self, slip: Slip) -> Bool {
 pub fn Answer.point_with(self, slip: Slip) -> Int? {
   is_costly = @lost_point_to(slip)
   @rulings.find_where(ruling => ruling.slip == slip and ruling.is_given != is_costly)
+}
+
+// The indexes of the points that were judged on some of the candidate's words, as they're written.
+pub fn Answer.bracketed_points(self) -> List<Int> {
+  @lines.flat_map(line => line.filter_map(phrase => phrase.point))
 }
 
 // The candidate's words as plain text.

@@ -1,5 +1,6 @@
 // Small answers for the tests of the rules.
-import ./marking { Answer, Phrase, Ruling }
+import ./marking { Answer, Phrase, Point, Question, Ruling }
+import ./sample_pack { Pack }
 import ./slips { Slip }
 
 // In `points`, "+" is a point that's given and "-" is one that's withheld, because of `slip`.
@@ -15,4 +16,13 @@ pub fn sample(
   })
 
   Answer { id, question, lines: [[Phrase { text: words }]], rulings }
+}
+
+// A pack with these answers to its one question, which has three points.
+pub fn pack_of(answers: [Answer]) -> Pack {
+  points = ["Method", "Value", "Unit"].map(title => Point { title, scheme: "" })
+  var pack = Pack()
+  pack.add_question(Question { number: 1, title: "", prompt: "", points })
+  for answer in answers { pack.add_answer(answer) }
+  pack
 }
