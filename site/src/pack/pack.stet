@@ -1,5 +1,6 @@
 // The sample pack. It's read when the page is built, so a mistake in a file stops the build.
 import ../rules/marking { Answer, Question }
+import ../rules/sample_pack { Pack }
 import ./reading { read_pack }
 
 const heating_water: Str = embed "1-heating-water.txt"
@@ -9,7 +10,7 @@ const gas_pressure: Str = embed "4-gas-pressure.txt"
 const roller_coaster: Str = embed "5-roller-coaster.txt"
 const half_life: Str = embed "6-half-life.txt"
 
-const contents = read_pack([
+pub const contents: Pack = read_pack([
   heating_water,
   terminal_velocity,
   charge_flow,

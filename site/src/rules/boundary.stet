@@ -1,29 +1,49 @@
 // An answer with its two neighbors, and the points that lie between them.
 import ./marking { Answer, Question, point_code }
-import ./neighbors { Side, deciding_points, neighbor }
+import ./neighbors { Side, deciding_points, is_closest, is_one_mark_away, neighbor }
+import ./sample_pack { Pack }
 
-pub type Boundary { pub readonly answer: Answer, below: Answer?, above: Answer? }
+pub type Boundary {
+  pub readonly answer: Answer,
+  below: Answer?,
+  above: Answer?,
+  pack: ProofOnly<Pack>,
+}
   claim if @below is some(other) {
     other.question == @answer.question and other.mark() == @answer.mark() - 1
   }
   claim if @above is some(other) {
     other.question == @answer.question and other.mark() == @answer.mark() + 1
   }
+  // All three come from the pack, where each neighbor is the closest answer on its side.
+  claim @pack.answers.has(@answer)
+  claim is_best_on_side(@pack, @answer, :below, @below)
+  claim is_best_on_side(@pack, @answer, :above, @above)
 
-pub fn Boundary.new(answers: [Answer], answer: Answer) -> Boundary {
-  claim result.answer == answer
+spec fn is_best_on_side(pack: Pack, answer: Answer, side: Side, found: Answer?) -> Bool {
+  match found {
+    some(other) => is_closest(pack.answers, answer, side, other)
+    none => every other in pack.answers { not is_one_mark_away(answer, other, side) }
+  }
+}
+
+// This takes a Pack and not a list, so that it can't be given the rows that the filters have left.
+pub fn Boundary.new(pack: Pack, answer: Answer) -> Boundary {
+  require pack.answers.has(answer)
+  claim result.answer == answer and result.pack == pack
 
   // A side is never left empty while the pack has an answer for it.
   claim every side: Side {
-    (result.neighbor(side) is none) == not answers.any(
+    (result.neighbor(side) is none) == not pack.answers.any(
       other => other.question == answer.question and other.mark() == answer.mark() + side.step
     )
   }
 
   Boundary {
     answer,
-    below: neighbor(answers, answer, :below),
-    above: neighbor(answers, answer, :above),
+    below: neighbor(pack.answers, answer, :below),
+    above: neighbor(pack.answers, answer, :above),
+    pack: proof_only(pack),
   }
 }
 
@@ -32,13 +52,30 @@ pub fn Boundary.neighbor(self, side: Side) -> Answer? {
     other.question == @answer.question and other.mark() == @answer.mark() + side.step
   }
 
+  claim is_best_on_side(@pack, @answer, side, result)
+
   match side {
     :below => @below
     :above => @above
   }
 }
 
+// The indexes of the points to highlight on that side.
 pub fn Boundary.deciding(self, side: Side) -> List<Int> {
+  claim if @neighbor(side) is none { result.is_empty() }
+  claim if @neighbor(side) is some(other) {
+    other.rulings.size == @answer.rulings.size and every index: Int {
+      result.has(index)
+        == (0 <= index < @answer.rulings.size
+          and @answer.rulings[index].is_given != other.rulings[index].is_given)
+    }
+  }
+
+  // She's never shown a neighbor without a point that explains why one of the two scored more.
+  claim if @neighbor(side) is some(other) {
+    any index in result { other.rulings[index].is_given == (side == :above) }
+  }
+
   other = @neighbor(side) else return []
   deciding_points(@answer, other)
 }

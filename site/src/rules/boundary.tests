@@ -1,16 +1,8 @@
-import ./marking { Point }
-import ./samples { sample }
+import ./samples { pack_of, sample }
 
 fn description(side: Side, points: Str, other_points: Str) -> Text {
-  titles = ["Method", "Value", "Unit"]
-  question = Question {
-    number: 1,
-    title: "",
-    prompt: "",
-    points: titles.map(title => Point { title, scheme: "" }),
-  }
-
-  Boundary([sample(2, other_points)], sample(1, points)).describe(side, question)
+  pack = pack_of([sample(1, points), sample(2, other_points)])
+  Boundary(pack, pack.answers[0]).describe(side, pack.questions[0])
 }
 
 test "a single deciding point is named" {

@@ -8,6 +8,24 @@ pub table Side | step: Int {
   above        | 1
 }
 
+pub spec fn is_one_mark_away(answer: Answer, other: Answer, side: Side) -> Bool {
+  other.question == answer.question
+    and other.mark() - answer.mark() == if side == :below { -1 } else { 1 }
+}
+
+// `found` is one of the answers, none that's one mark away is closer, and no earlier one is as
+// close.
+pub spec fn is_closest(answers: [Answer], answer: Answer, side: Side, found: Answer) -> Bool {
+  any place in 0..answers.size {
+    answers[place] == found and every at, other in answers {
+      if is_one_mark_away(answer, other, side) {
+        distance(answer, found) < distance(answer, other)
+          or (distance(answer, found) == distance(answer, other) and place <= at)
+      }
+    }
+  }
+}
+
 pub fn neighbor(answers: [Answer], answer: Answer, side: Side) -> Answer? {
   spec wanted = if side == :below { answer.mark() - 1 } else { answer.mark() + 1 }
   claim if result is some(found) {
@@ -22,6 +40,8 @@ pub fn neighbor(answers: [Answer], answer: Answer, side: Side) -> Answer? {
       distance(answer, found) <= distance(answer, other)
     }
   }
+
+  claim if result is some(found) { is_closest(answers, answer, side, found) }
 
   mark = answer.mark() + side.step
   candidates = answers.filter(other => other.question == answer.question and other.mark() == mark)
