@@ -79,6 +79,7 @@ pub live shown_row: Int? = @order.find_where(id => id == @shown?.id)
 
 // The neighbors come from the whole pack, and not from the rows.
 pub live boundary = @shown.map(answer => Boundary(pack.contents, answer))
+tested claim @boundary?.answer == @shown
 
 // The question whose marking points are offered as facets.
 pub live question_in_hand: Int? = if narrowing.filter.question_number() is some(number) {

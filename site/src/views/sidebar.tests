@@ -1,5 +1,5 @@
 import test_tabs { css, open_tab }
-import ../rules/choices { all_facets }
+import ../rules/choices { all_facets, token }
 import ./reading_back { cross, facet, listed, tick }
 
 with test_tabs
@@ -51,6 +51,30 @@ test "neighbors are shown even when the filters hide them" {
   tab.click("Open answer 402")
   expect tab.count(css(".open .filtered-out")) == 1
   expect tab.texts(css(".chosen")) == ["2 marks"]
+}
+
+test "no facet changes an answer's neighbors, or what's highlighted" {
+  set_time_limit(5m)
+  tab = open_tab("/?answer=314")
+  drawn = css(".sheets h3, .sheets button, .decides-below, .decides-above")
+  unfiltered = tab.texts(drawn)
+  expect unfiltered.has("306") and unfiltered.has("318")
+  for choice in all_facets(pack.questions) {
+    tab.visit("/?answer=314&only={token(choice)}")
+    expect tab.texts(css(".chosen")) == [facet_name(choice)]
+    expect tab.texts(drawn) == unfiltered
+  }
+}
+
+test "a search or a typed answer doesn't change the neighbors, and the keys still reach them" {
+  tab = open_tab("/?only=left_out")
+  tab.type("The answer you’re marking", "Q = 5 × 5 = 25 C")
+  tab.click("Answer 314")
+  tab.type("Search", each("314", "zebra"))
+  expect tab.texts(css(".paper button")) == ["306", "318"]
+  expect tab.count(css(".dot")) == 20
+  tab.press_in("Open answer 306", "right")
+  expect tab.texts(css(".open h3")) == ["Answer 318"]
 }
 
 test "the points on offer are the chosen question's, or else the open answer's" {
