@@ -54,6 +54,13 @@ const slip_weight = 10
 // Points come first, since a boundary is plainest where just one of them changes. Wording and slips
 // settle the rest, and of two that still tie, the earlier in the pack is taken.
 fn distance(answer: Answer, other: Answer) -> (Int, Int) {
+  spec points = range_list(0, min(answer.rulings.size, other.rulings.size))
+  spec verdicts_apart =
+    points.count(at => answer.rulings[at].is_given != other.rulings[at].is_given)
+  spec slips_apart = points.count(at => answer.rulings[at].slip != other.rulings[at].slip)
+  claim result.0 == verdicts_apart
+  claim result.1 == 100 - likeness(terms(answer.words()), terms(other.words())) + 10 * slips_apart
+
   unlike_wording = 100 - likeness(terms(answer.words()), terms(other.words()))
   (deciding_points(answer, other).size, unlike_wording + slip_weight * unlike_slips(answer, other))
 }

@@ -23,6 +23,16 @@ test "likeness is a percentage, and the same from either side" (first: Text, sec
   expect 0 <= percent <= 100 and percent == likeness(terms(second), terms(first))
 }
 
+type Term = drag | weight | force | speed | mass | joules
+
+test "likeness agrees with a plain count" (first: List<Term>, second: List<Term>) {
+  in_both = Term.all.count(term => first.has(term) and second.has(term))
+  in_either = Term.all.count(term => first.has(term) or second.has(term))
+  first_text = first.map(term => term.name).join(" ")
+  second_text = second.map(term => term.name.upper_ascii()).join(", ")
+  expect likeness(terms(first_text), terms(second_text)) == 100 * in_both / max(in_either, 1)
+}
+
 test "only the gaps inside a number are made unbreakable" {
   expect unbroken("12 = 30 000 J") == "12 = 30\u{a0}000 J"
 }
