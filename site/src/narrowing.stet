@@ -7,9 +7,9 @@ import ./rules/facets { Facet, Filter }
 import ./rules/listing { Listing }
 import ./rules/search { search }
 
-pub live filter = Filter { chosen: read_facets(router.query("only") else "", pack.questions) }
+pub live filter = read_facets(router.query("only") else "", pack.questions)
 pub live search_text = router.query("search") else ""
-pub live is_filtered = @filter != Filter {} or not @search_text.is_blank()
+pub live is_filtered = @filter != Filter() or not @search_text.is_blank()
 
 // The search comes first, so that the facets' counts allow for it.
 live found = search(pack.answers, @search_text)

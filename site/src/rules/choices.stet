@@ -24,16 +24,16 @@ pub fn all_facets(questions: [Question]) -> List<Facet> {
 pub fn write_facets(facets: [Facet]) -> Text { facets.map(token).join(".") }
 
 // An address can be edited by hand, so unknown facets are dropped, and the last of two rivals wins.
-pub fn read_facets(text: Str, questions: [Question]) -> List<Facet> {
+pub fn read_facets(text: Str, questions: [Question]) -> Filter {
   offered = all_facets(questions)
-  var filter = Filter {}
+  var filter = Filter()
   for word in text.split('.') {
     if offered.first_where(facet => token(facet) == word) is some(found) {
       filter = filter.choosing(found)
     }
   }
 
-  filter.chosen
+  filter
 }
 
 pub fn token(facet: Facet) -> Text {

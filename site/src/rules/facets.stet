@@ -9,6 +9,22 @@ pub type Facet =
   | mark(Int)
 
 pub fn Facet.matches(self, answer: Answer) -> Bool {
+  claim if self is :question(number) { result == (answer.question == number) }
+  claim if self is :point(number, index, is_given) {
+    result
+      == (answer.question == number
+        and any at, ruling in answer.rulings { at == index and ruling.is_given == is_given })
+  }
+
+  // A slip counts whether it cost a point or was let through.
+  claim if self is :slip(slip) {
+    result == any ruling in answer.rulings { ruling.slip == slip }
+  }
+
+  claim if self is :mark(mark) {
+    result == (answer.rulings.count(ruling => ruling.is_given) == mark)
+  }
+
   match self {
     :question(number) => answer.question == number
     :point(number, index, is_given) =>
@@ -51,10 +67,34 @@ pub proof fn rivals_share_no_answer(first: Facet, second: Facet, answer: Answer)
   claim not (are_rivals(first, second) and first.matches(answer) and second.matches(answer))
 }
 
-// An answer has to match every facet that's chosen.
-pub data Filter { chosen: List<Facet> = [] }
+// Choosing does let go of another mark, of another question and its points, and of a point's
+// opposite. Keeping any of those would leave her with an empty table.
+pub proof fn alternatives_are_rivals(first: Facet, second: Facet) {
+  claim if first is :mark(a) and second is :mark(b) and a != b { are_rivals(first, second) }
+  claim if first is :question(a) | :point(a, _, _)
+      and second is :question(b) | :point(b, _, _)
+      and a != b {
+    are_rivals(first, second)
+  }
 
-pub fn Filter.admits(self, answer: Answer) -> Bool { @chosen.all(facet => facet.matches(answer)) }
+  claim if first is :point(number, index, is_given) {
+    are_rivals(first, :point(number, index, not is_given))
+  }
+}
+
+// An answer has to match every facet that's chosen.
+pub type Filter { pub readonly chosen: List<Facet> }
+  claim every first in @chosen {
+    every second in @chosen { not are_rivals(first, second) }
+  }
+
+pub fn Filter.new() -> Filter { Filter { chosen: [] } }
+
+pub fn Filter.admits(self, answer: Answer) -> Bool {
+  claim result == every facet in @chosen { facet.matches(answer) }
+
+  @chosen.all(facet => facet.matches(answer))
+}
 
 pub fn Filter.question_number(self) -> Int? {
   @chosen.filter_map(facet => facet.question_number()).first()

@@ -14,12 +14,19 @@ pub fn Listing.rows(self) -> List<Answer> {
     every facet in @filter.chosen { facet.matches(row) }
   }
 
+  // No row is made up or listed twice, so the table is as long as its count says.
+  claim every row in result { @answers.has(row) }
+  claim result.size == @answers.count(answer => @filter.admits(answer))
+
   @answers.filter(answer => @filter.admits(answer))
 }
 
 // This can't just count the rows that have the facet, since choosing it may let go of a rival.
 pub fn Listing.count(self, facet: Facet) -> Int {
   claim result == Listing { ..self, filter: @filter.choosing(facet) }.rows().size
+
+  // A facet that's already chosen shows the present size of the table.
+  claim if @filter.chosen.has(facet) { result == @rows().size }
 
   narrowed = @filter.choosing(facet)
   @answers.count(answer => narrowed.admits(answer))

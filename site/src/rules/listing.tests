@@ -1,7 +1,7 @@
 import ./samples { sample }
 
 fn listing(facets: [Facet]) -> Listing {
-  var filter = Filter {}
+  var filter = Filter()
   for facet in facets { filter = filter.choosing(facet) }
   answers: List<Answer> = [
     sample(1, "++"),

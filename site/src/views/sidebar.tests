@@ -27,7 +27,18 @@ test "she narrows by question, slip and point, and widens again" {
 
 test "every count is the number of rows that choosing it gives" {
   set_time_limit(5m)
-  tab = open_tab(each("/", "/?only=q3.q3-mp2-given.mark-3", "/?only=carried_forward&answer=501"))
+  tab = open_tab(
+    each(
+      "/",
+      "/?only=q3.q3-mp2-given.mark-3",
+      "/?only=carried_forward&answer=501",
+      "/?only=mark-2&search=unit",
+    )
+  )
+  present_size = "{tab.count(css("tbody tr"))}"
+  expect tab.texts(css(".facet[aria-pressed=true] .count"))
+    == List.filled(tab.count(css(".facet[aria-pressed=true]")), present_size)
+
   var tried = 0
   for choice in all_facets(pack.questions) {
     target = ".facet[aria-pressed=false][aria-label^=\"{facet_name(choice)},\"]"
