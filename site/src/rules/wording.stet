@@ -27,11 +27,19 @@ fn join_thousands(text: Str, joint: Str) -> Text {
 
 const digits = ascii_set("0123456789")
 
+// The gap has three digits after it, and up to three before it that aren't decimals. So "50 400" is
+// one number, while "4200 100" and "1.5 300" are two.
 fn is_thousands_gap(bytes: [u8], at: Int) -> Bool {
-  bytes[at] is ' ' | ','
-    and at > 0
+  if bytes[at] is not ' ' | ',' or bytes.skip(at + 1, digits) != at + 4 { return false }
+  start = (bytes[..at].find_last_where(byte => not byte.is_digit()) else -1) + 1
+  1 <= at - start <= 3 and not is_decimal_point(bytes, start - 1)
+}
+
+fn is_decimal_point(bytes: [u8], at: Int) -> Bool {
+  0 < at < bytes.size - 1
+    and bytes[at] == '.'
     and bytes[at - 1].is_digit()
-    and bytes.skip(at + 1, digits) == at + 4
+    and bytes[at + 1].is_digit()
 }
 
 type Kind = letter | digit | gap

@@ -5,6 +5,11 @@ test "notation is written as it would be typed" {
   expect plain("80 4200 20, 300 ") == "80 4200 20, 300 "
 }
 
+test "two numbers side by side aren't taken for one with a gap" {
+  text = each("4200 100", "0.005 300", "1.5,300", "is 300", " 300")
+  expect plain(text) == text and unbroken(text) == text
+}
+
 test "terms are whole words and numbers" {
   expected: List<Text> = ["δθ", "1.5", "kg", "is", "80"]
   expect terms("Δθ=1.5kg, KG is 80.") == Set.of(expected)
