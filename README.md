@@ -33,6 +33,11 @@ open over the table.
 - The most similar answer has the fewest points marked differently. Ties are settled by the
   percentage of words and numbers that aren't shared, plus 10 for each point whose slip differs, and
   then by the pack's order. If a neighbor differs in several points, all of them are highlighted.
+- The search lists the answers that have every word typed, in any order, in their number, their words
+  or their reasons. Case and accents don't count, and x, * and × are alike. Part of a word will do,
+  but a number has to be whole, so 50400 doesn't find 504 000, and 5 doesn't find 1.5.
+- "50 400", "50,400" and "50400" all find that number. The first could also be two numbers, like
+  "480 240", so it would find an answer that had both a whole 50 and a whole 400 as well.
 - The Match column goes by shared words and numbers alone. It knows no physics, and suggests no mark.
 - An open answer stays open when the filters hide it, and says so. Until one is opened, a wide
   screen shows the top row.

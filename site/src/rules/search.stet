@@ -1,16 +1,45 @@
 // Looks for words in what the candidates wrote, and in the senior team's reasons.
 import ./marking { Answer }
-import ./wording { plain }
+import ./wording { is_inside_number, plain }
 
-// Returns the answers that have every word of the query, in any order.
+// Returns the answers that have every word and number of the query, in any order.
 pub fn search(answers: [Answer], query: Str) -> List<Answer> {
-  // Each word is read alone, so that "480 240" is two numbers. The spaces let an "x" mean times.
-  words: List<Text> = query.words().list().map(word => Text(plain(" {word} ").trim()))
+  // The spaces let an "x" mean times.
+  var words = List<Text>()
+  for typed in query.words() {
+    for word in plain(" {typed} ").words() { words.push(word) }
+  }
+
   answers.filter(answer => words.is_empty() or has_all(answer, words))
 }
 
+// "50 400" looks just like the two numbers "480 240", so a run of words may be found as one. An
+// answer has them all if some way of cutting them into runs gets from the first word to the last.
 fn has_all(answer: Answer, words: [Text]) -> Bool {
   reasons = answer.rulings.map(ruling => ruling.reason).join("\n")
   text = plain("{answer.id}\n{answer.words()}\n{reasons}")
-  words.all(word => text.contains(word))
+
+  var is_found_up_to = List.filled_by(words.size + 1, place => place == 0)
+  for start in 0..words.size {
+    if not is_found_up_to[start] { continue }
+    for end in start + 1..=words.size {
+      run = plain(words[start..end].join(" "))
+      if not text.contains(run) { break }
+      if has_whole(text, run) { is_found_up_to[end] = true }
+    }
+  }
+
+  is_found_up_to[words.size]
+}
+
+// Part of a word will do, but not part of a number, since 50 400 is no precedent for 504 000.
+fn has_whole(text: [u8], run: [u8]) -> Bool {
+  var from = 0
+  while text[from..].find_bytes(run) is some(offset) {
+    at = from + offset
+    if not is_inside_number(text, at) and not is_inside_number(text, at + run.size) { return true }
+    from = at + 1
+  }
+
+  false
 }

@@ -1,5 +1,7 @@
+import ../pack/pack
 import ./marking { Phrase, Ruling }
 import ./samples { sample }
+import ./wording { unbroken }
 
 fn found(query: Str) -> List<Int> {
   answers = [
@@ -24,4 +26,81 @@ test "it reads the number, the words and the reasons, however they're typed" {
 test "numbers on two lines aren't run together" {
   expect found(each("480", "60 480")) == [73]
   expect found("60480") == []
+}
+
+fn finds(query: Str, words: Str) -> Bool {
+  not search([sample(7, "+", words: words)], query).is_empty()
+}
+
+test finds {
+  "504 000", "504 J and 3000 J"        => false
+  "504 000", "504 000 000"             => false
+  "50400", "504 000"                   => false
+  "400", "50 400"                      => false
+  "5", "1.5"                           => false
+  "1", "1.5"                           => false
+  "1.5", "11.5 or 1.55"                => false
+  "1.5", "11.5 or 1.5kg"               => true
+  "80", "It is 80."                    => true
+  "80 504 000 J", "J: 504,000 from 80" => true
+  "240 480", "480 → 240"               => true
+  "1.5 X 80", "1.5 × 80"               => true
+  "weight\u{a0}drag", "drag = weight"  => true
+  "chute", "Parachutes"                => true
+}
+
+fn found_in_pack(query: Str) -> List<Int> { search(pack.answers, query).map(answer => answer.id) }
+
+test "a long number lists just the samples that have it" {
+  expect found_in_pack(each("50 400", "50400", "50,400", "50\u{a0}400", " 50  400 ")) == [104, 120]
+  expect found_in_pack("504 000") == [101, 102, 104, 105, 108, 109, 115, 116]
+  expect found_in_pack("504 000 000") == [106]
+  expect found_in_pack("480 240") == [601, 602, 603, 614]
+}
+
+test "every sample is found by its number, and by any line or reason that's copied from it" {
+  for answer in pack.answers {
+    var queries = answer.rulings.map(ruling => ruling.reason)
+    queries.push("{answer.id}")
+    for line in answer.words().lines() { queries.push(line) }
+    expect queries.filter(query => search([answer], query).is_empty()) == []
+    expect queries.filter(query => search([answer], unbroken(query)).is_empty()) == []
+  }
+}
+
+// Most of these can be mistaken for part of another. `groups` are the digits between the gaps.
+table Number   | groups: Str {
+  five         | "5"
+  fifty        | "50"
+  decimal      | "5.04"
+  hundreds     | "504"
+  thousands    | "4 000"
+  zero_dropped | "50 400"
+  right        | "504 000"
+  grams        | "504 000 000"
+}
+
+table Notation | gap: Str {
+  solid        | ""
+  spaced       | " "
+  commas       | ","
+  as_shown     | "\u{a0}"
+}
+
+type Written = List<(Number, Notation)> where it.size <= 4
+
+fn write(numbers: Written) -> Text {
+  numbers.map(((number, notation)) => "{number.groups.replace(" ", notation.gap)} J ").join("")
+}
+
+test "it finds just the numbers that were written, in any notation" (
+  written: Written,
+  sought: Written,
+) {
+  has_each = sought.all(((number, _)) => written.any(((other, _)) => other == number))
+  expect finds(write(sought), write(written)) == has_each
+}
+
+test "no query makes it panic" (query: Text, words: Text) {
+  _ = finds(query, words)
 }

@@ -2,7 +2,7 @@
 import text_search
 
 const keyboard_forms: List<(Text, Text)> = [
-  ("×", "*"), (" x ", " * "), ("÷", "/"), ("−", "-"), ("’", "'"), ("½", "0.5"),
+  ("×", "*"), (" x ", " * "), (" X ", " * "), ("÷", "/"), ("−", "-"), ("’", "'"), ("½", "0.5"),
   ("⁻", "-"), ("¹", "^1"), ("²", "^2"), ("³", "^3"), ("⁵", "^5"), ("⁶", "^6"), ("-^", "^-"),
 ]
 
@@ -40,6 +40,13 @@ fn is_decimal_point(bytes: [u8], at: Int) -> Bool {
     and bytes[at] == '.'
     and bytes[at - 1].is_digit()
     and bytes[at + 1].is_digit()
+}
+
+// Whether a cut just before `at` would split a number, in text that's already plain.
+pub fn is_inside_number(bytes: [u8], at: Int) -> Bool {
+  (0 < at < bytes.size and bytes[at - 1].is_digit() and bytes[at].is_digit())
+    or is_decimal_point(bytes, at - 1)
+    or is_decimal_point(bytes, at)
 }
 
 type Kind = letter | digit | gap

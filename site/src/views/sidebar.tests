@@ -134,6 +134,14 @@ test "the counts allow for the search" {
   expect tab.value("Search") == "" and tab.texts(css(".chosen")) == ["Missing unit"]
 }
 
+test "a number that's typed with its gap lists and counts just the answers that have it" {
+  tab = open_tab("/")
+  tab.type("Search", "50 400")
+  expect listed(tab) == "104 120"
+  tab.click("Arithmetic, 1 answer")
+  expect listed(tab) == "104"
+}
+
 test "any search survives a reload, and is cleared with the facets" {
   tab = open_tab("/?only=q1")
   tab.type("Search", "a+b &only=q2 #% Δθ")
