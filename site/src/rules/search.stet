@@ -4,6 +4,8 @@ import ./wording { is_inside_number, plain }
 
 // Returns the answers that have every word and number of the query, in any order.
 pub fn search(answers: [Answer], query: Str) -> List<Answer> {
+  claim every answer in result { answers.has(answer) }
+
   // The spaces let an "x" mean times.
   var words = List<Text>()
   for typed in query.words() {
@@ -34,12 +36,32 @@ fn has_all(answer: Answer, words: [Text]) -> Bool {
 
 // Part of a word will do, but not part of a number, since 50 400 is no precedent for 504 000.
 fn has_whole(text: [u8], run: [u8]) -> Bool {
+  claim result == any at in 0..=text.size { is_whole_at(text, run, at) }
+
   var from = 0
   while text[from..].find_bytes(run) is some(offset) {
+    invariant every before in 0..from { not is_whole_at(text, run, before) }
+
     at = from + offset
+    proof appears_in_the_rest(text, run, from)
     if not is_inside_number(text, at) and not is_inside_number(text, at + run.size) { return true }
     from = at + 1
   }
 
+  proof appears_in_the_rest(text, run, from)
   false
+}
+
+spec fn is_whole_at(text: [u8], run: [u8], at: Int) -> Bool {
+  appears_at(text, run, at)
+    and not is_inside_number(text, at)
+    and not is_inside_number(text, at + run.size)
+}
+
+proof fn appears_in_the_rest(text: [u8], run: [u8], from: Int) {
+  claim every at in from..=text.size {
+    if from >= 0 {
+      appears_at(text, run, at) == appears_at(text[from..], run, at - from)
+    }
+  }
 }

@@ -101,6 +101,4 @@ test "it finds just the numbers that were written, in any notation" (
   expect finds(write(sought), write(written)) == has_each
 }
 
-test "no query makes it panic" (query: Text, words: Text) {
-  _ = finds(query, words)
-}
+test "no query makes it panic" (query: Text, words: Text) { _ = finds(query, words) }
