@@ -49,3 +49,20 @@ test "a row shows which points were given, and which slips cost one" {
   expect tab.texts(css("{row} .slip.costly")) == ["Missing unit", "Wrong value used"]
   expect tab.texts(css("{row} .slip:not(.costly)")) == ["Error carried forward"]
 }
+
+test "every row fills in just the points that were given, and its mark is their number" {
+  set_time_limit(2m)
+  number = pack.questions[each(0..pack.questions.size)].number
+  tab = open_tab("/?only=q{number}")
+  for answer in pack.answers.filter(answer => answer.question == number) {
+    row = "tr:has(#answer-{answer.id})"
+    var given = List<Text>(), withheld = List<Text>()
+    for index, ruling in answer.rulings {
+      if ruling.is_given { given.push("{index + 1}") } else { withheld.push("{index + 1}") }
+    }
+
+    expect tab.texts(css("{row} .pip.given[aria-label$=given]")) == given
+    expect tab.texts(css("{row} .pip:not(.given)[aria-label$=withheld]")) == withheld
+    expect tab.texts(css("{row} .mark")) == ["{given.size}/{pack.question(number).points.size}"]
+  }
+}

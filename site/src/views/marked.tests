@@ -29,6 +29,7 @@ fn expect_verdicts(tab: BrowserTab, sheet: Str, answer: Answer) {
   expect tab.texts(css("{sheet} .mark")) == ["{given.size}/{answer.rulings.size}"]
   expect points_in(tab, "{sheet} li:has({tick})") == given
   expect points_in(tab, "{sheet} li:has({cross})") == withheld
+  expect tab.texts(css("{sheet} li > svg")).size == answer.rulings.size  // None is hidden.
   expect points_in(tab, "{sheet} li.given") == given
   expect points_in(tab, "{sheet} li.withheld") == withheld
   expect tab.texts(css("{sheet} .verdict"))
@@ -37,11 +38,14 @@ fn expect_verdicts(tab: BrowserTab, sheet: Str, answer: Answer) {
   judged = answer.lines.flat_map(line => line.filter_map(phrase => phrase.point))
   ticks = judged.filter(index => given.has(index)).map(index => "✓{index + 1}")
   crosses = judged.filter(index => withheld.has(index)).map(index => "✗{index + 1}")
-  expect tab.texts(css("{sheet} .phrase:not(.withheld) + sup.given")) == ticks
-  expect tab.texts(css("{sheet} .phrase.withheld + sup.withheld")) == crosses
+  expect tab.texts(css("{sheet} .phrase:not(.withheld) + sup.given[aria-label$=given]")) == ticks
+  expect tab.texts(css("{sheet} .phrase.withheld + sup.withheld[aria-label$=withheld]")) == crosses
 }
 
 fn expect_words_and_reasons(tab: BrowserTab, sheet: Str, answer: Answer) {
+  points = pack.question(answer.question).points
+  expect tab.texts(css("{sheet} .point b"))
+    == List.filled_by(points.size, index => "MP{index + 1} {points[index].title}")
   expect words_in(tab, "{sheet} .reason") == answer.rulings.map(ruling => ruling.reason)
   expect tab.texts(css("{sheet} .slip"))
     == answer.rulings.filter_map(ruling => ruling.slip.map(slip => Text(slip.label)))
