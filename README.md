@@ -47,13 +47,22 @@ open over the table.
 
 | Rule | Proved, for any answers | Only tested |
 |-|-|-|
-| A facet's count matches what choosing it gives. | The count equals the number of rows after that choice. The rows are the answers that match every choice. A choice never drops an earlier one that an answer could also have met. | That each facet matches the answers that its label says, the search, and the trip through the address. From three starting points, a page test clicks every unchosen facet and counts the rows. |
-| A mark is the sum of the points shown as given. | The mark is the sum of the points that are given. | That the page draws those points. A page test opens all 112 answers and counts their ticks. |
-| Neighbors come from the same question, even if filtered out. | A neighbor has the same question and is exactly one mark away, and no such answer is closer by the measure above. The deciding points are just those that were marked differently. | The measure itself, the highlights, and that the page looks in the whole pack and not in the rows. |
+| A facet's count matches what choosing it gives. | The count equals the number of rows after that choice, and a chosen facet's is the present number. The rows are the answers that match every choice, and each facet matches just the answers with its question, verdict, slip or mark. A choice replaces its rivals, and never drops an earlier one that an answer could also have met. | The facets' labels and ticks, the trip through the address, and that the table draws those rows. From four starting points, one with a search, a page test clicks every unchosen facet and counts the rows. |
+| A mark is the sum of the points shown as given. | The mark is the sum of the points that are given. | That the page draws those points. For all 112 answers, page tests read back each point in the table, and its tick or cross and its verdict on all three sheets. |
+| An answer has one ruling for each of its question's points. | That holds in every pack, where no two answers or questions share a number either. The brackets that are found in an answer's words each name a different one of those points. An answer that fits is never refused. | Reading the files, including that the rulings are in the points' order, and finding the brackets. |
+| Neighbors come from the same question, even if filtered out. | A neighbor is one of the pack's answers to the same question, exactly one mark away. No such answer is closer by the measure above, and a tie goes to the earlier one. | The measure's percentage of shared wording, and that the page draws those neighbors. A page test keeps one answer open under every facet in turn, and another tries a search and a typed answer. |
+| The deciding points are highlighted. | They're just the points that the two answers were marked differently on, and always include one that only the better answer was given. | The highlights, which a page test reads back from the words and rulings of all 112 comparisons, and the heading that names the points. |
 | When there's no neighbor, the page says so. | There's none exactly when no answer to that question has that mark. | The words that say so. |
+| The search finds every word, and only whole numbers. | It makes up no answer. Each word is found exactly if it occurs somewhere that isn't judged to be inside a number. | That judgment, the notations, and splitting the query into words and requiring them all. Every sample is found by each of its own lines and reasons. |
 
-Everything else is only tested, including reading the pack, sorting, ranking, the keys and the small
-layout. It has been looked at only in Chromium, and not tried with a screen reader.
+The proofs are about the values in site/src/rules, and calls that return. None says what a view
+draws. The neighbors are worked out from a `Pack`, and package.stet lets only site/src/pack make one,
+so the filtered rows can't be passed in its place. That the open answer is in that pack
+is checked at run time, on every call.
+
+Everything else is only tested, including sorting, ranking, the keys and the small layout. The tests
+see which class a highlight or a verdict has, but its color is checked only by eye. The page has been
+looked at only in Chromium, and not tried with a screen reader.
 
 ## The code
 
