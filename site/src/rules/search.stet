@@ -40,15 +40,14 @@ fn has_whole(text: [u8], run: [u8]) -> Bool {
 
   var from = 0
   while text[from..].find_bytes(run) is some(offset) {
+    // Every earlier occurrence split a number.
     invariant every before in 0..from { not is_whole_at(text, run, before) }
 
     at = from + offset
-    proof appears_in_the_rest(text, run, from)
     if not is_inside_number(text, at) and not is_inside_number(text, at + run.size) { return true }
     from = at + 1
   }
 
-  proof appears_in_the_rest(text, run, from)
   false
 }
 
@@ -56,12 +55,4 @@ spec fn is_whole_at(text: [u8], run: [u8], at: Int) -> Bool {
   appears_at(text, run, at)
     and not is_inside_number(text, at)
     and not is_inside_number(text, at + run.size)
-}
-
-proof fn appears_in_the_rest(text: [u8], run: [u8], from: Int) {
-  claim every at in from..=text.size {
-    if from >= 0 {
-      appears_at(text, run, at) == appears_at(text[from..], run, at - from)
-    }
-  }
 }
