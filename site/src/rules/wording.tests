@@ -41,3 +41,11 @@ test "likeness agrees with a plain count" (first: List<Term>, second: List<Term>
 test "only the gaps inside a number are made unbreakable" {
   expect unbroken("12 = 30 000 J") == "12 = 30\u{a0}000 J"
 }
+
+test "a number keeps its value, however it's written" {
+  expect plain("2½ hours") == "2.5 hours"
+  expect plain("10¹² or 10⁻⁴") == "10^12 or 10^-4"
+  expect terms("I = .005") == terms("I = 0.005")
+  expect terms("v² 250").has("250")
+  expect terms("∆T 1.5x4200 50\u{2009}400") == terms("ΔT 1.5 × 4200 50 400")
+}
