@@ -49,3 +49,54 @@ test "a number keeps its value, however it's written" {
   expect terms("v² 250").has("250")
   expect terms("∆T 1.5x4200 50\u{2009}400") == terms("ΔT 1.5 × 4200 50 400")
 }
+
+table Fraction   | sign: Str | decimals: Str {
+  quarter        | "¼"       | "25"
+  half           | "½"       | "5"
+  three_quarters | "¾"       | "75"
+}
+
+table Gap | sign: Str {
+  solid   | ""
+  space   | " "
+  comma   | ","
+  fixed   | "\u{a0}"
+  thin    | "\u{2009}"
+  narrow  | "\u{202f}"
+}
+
+type Quantity =
+  | whole(u32, gap: Gap)
+  | decimal(units: u8?, decimals: u8)
+  | mixed(units: u8?, fraction: Fraction)
+  | power(base: u8, exponent: i8)
+
+// How a candidate might write it, and the same value in a keyboard's plainest form.
+fn spell(quantity: Quantity) -> (Text, Text) {
+  match quantity {
+    :whole(number, gap) => (Int(number).with_commas().replace(",", gap.sign), "{number}")
+    :decimal(none, decimals) => (".{decimals}", "0.{decimals}")
+    :decimal(some(units), decimals) => ("{units}.{decimals}", "{units}.{decimals}")
+    :mixed(none, fraction) => (fraction.sign, "0.{fraction.decimals}")
+    :mixed(some(units), fraction) => ("{units}{fraction.sign}", "{units}.{fraction.decimals}")
+    :power(base, exponent) => ("{base}{raised(exponent)}", "{base}^{exponent}")
+  }
+}
+
+fn raised(number: Int) -> Text {
+  signs = ["⁰", "¹", "²", "³", "⁴", "⁵", "⁶", "⁷", "⁸", "⁹"]
+  "{number}".bytes.map(byte => if byte == '-' { "⁻" } else { signs[byte - '0'] }).join("")
+}
+
+test "any product is read as the numbers that were meant" (factors: List<Quantity>) {
+  (times, star) = each((" × ", " * "), ("×", "*"), (" x ", " * "), ("x", "*"), ("X ", "* "))
+  written = factors.map(factor => spell(factor).0).join(times)
+  expect plain(written) == factors.map(factor => spell(factor).1).join(star)
+}
+
+test "only a whole number takes in the three digits after it" (quantity: Quantity) {
+  if quantity is :whole(_, _) { return }
+  (written, value) = spell(quantity)
+  expect plain("{written} 250") == "{value} 250"
+  if quantity is not :decimal(_, _) { expect plain("{written}250") == "{value} 250" }
+}
