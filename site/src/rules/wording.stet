@@ -1,17 +1,8 @@
 // Compares what two candidates wrote, whatever notation each of them used.
-import text_search
-
-const keyboard_forms: List<(Text, Text)> = [
-  ("×", "*"), (" x ", " * "), (" X ", " * "), ("÷", "/"), ("−", "-"), ("’", "'"), ("½", "0.5"),
-  ("⁻", "-"), ("¹", "^1"), ("²", "^2"), ("³", "^3"), ("⁵", "^5"), ("⁶", "^6"), ("-^", "^-"),
-]
+import ./notation { is_letter, keyboard_form }
 
 // Returns the text as it would be typed, so that "1.5 × 504 000" is "1.5 * 504000".
-pub fn plain(text: Str) -> Text {
-  var typed: Text = text
-  for (symbol, keys) in keyboard_forms { typed = typed.replace(symbol, keys) }
-  join_thousands(text_search.fold(typed), "")
-}
+pub fn plain(text: Str) -> Text { join_thousands(keyboard_form(text), "") }
 
 // Keeps a number such as 504 000 from being broken over two lines.
 pub fn unbroken(text: Str) -> Text { join_thousands(text, "\u{a0}") }
@@ -27,12 +18,13 @@ fn join_thousands(text: Str, joint: Str) -> Text {
 
 const digits = ascii_set("0123456789")
 
-// The gap has three digits after it, and up to three before it that aren't decimals. So "50 400" is
-// one number, while "4200 100" and "1.5 300" are two.
+// The gap has three digits after it, and up to three before it that aren't decimals or a power. So
+// "50 400" is one number, while "4200 100", "1.5 300" and "v^2 250" have two.
 fn is_thousands_gap(bytes: [u8], at: Int) -> Bool {
   if bytes[at] is not ' ' | ',' or bytes.skip(at + 1, digits) != at + 4 { return false }
   start = (bytes[..at].find_last_where(byte => not byte.is_digit()) else -1) + 1
-  1 <= at - start <= 3 and not is_decimal_point(bytes, start - 1)
+  is_power = bytes[..start].ends_with("^") or bytes[..start].ends_with("^-")
+  1 <= at - start <= 3 and not is_decimal_point(bytes, start - 1) and not is_power
 }
 
 fn is_decimal_point(bytes: [u8], at: Int) -> Bool {
@@ -52,7 +44,7 @@ pub fn is_inside_number(bytes: [u8], at: Int) -> Bool {
 type Kind = letter | digit | gap
 
 fn kind_of(char: Char) -> Kind {
-  if char is 'a'..='z' | 'α'..='ω' { :letter } else if char.is_digit() { :digit } else { :gap }
+  if is_letter(char) { :letter } else if char.is_digit() { :digit } else { :gap }
 }
 
 // Returns the distinct words and numbers in the text. "1.5kg" has two of them.
