@@ -58,6 +58,15 @@ test "a long number lists just the samples that have it" {
   expect found_in_pack("480 240") == [601, 602, 603, 614]
 }
 
+test "working is found when it's typed with no spaces, or with punctuation" {
+  expect found_in_pack("6/1200") == [302, 304, 307, 311, 312, 313, 314, 315, 316, 318]
+  expect found_in_pack("1.5x420") == [120]
+  expect found_in_pack("1500mC") == [305]
+  expect found_in_pack("630 000.") == [103, 110]
+  expect found_in_pack("upthrust, weight") == [208]
+  expect found_in_pack("\"whizz about\"") == [409]
+}
+
 test "every sample is found by its number, and by any line or reason that's copied from it" {
   for answer in pack.answers {
     var queries = answer.rulings.map(ruling => ruling.reason)
