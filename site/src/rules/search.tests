@@ -110,4 +110,65 @@ test "it finds just the numbers that were written, in any notation" (
   expect finds(write(sought), write(written)) == has_each
 }
 
+table Sign | printed: Str | typed: Str {
+  times    | "×"          | "x"
+  star     | "×"          | "*"
+  over     | "÷"          | "/"
+  less     | "−"          | "-"
+  plus     | "+"          | "+"
+  equals   | "="          | "="
+}
+
+table Unit | text: Str {
+  joules   | "J"
+  speed    | "m/s"
+  degrees  | "°C"
+}
+
+table Punctuation | opening: Str | closing: Str {
+  bare            | ""           | ""
+  comma           | ""           | ","
+  stop            | ""           | "."
+  semicolon       | ""           | ";"
+  quotes          | "“"          | "”"
+  single_quotes   | "'"          | "'"
+  brackets        | "("          | ")"
+}
+
+data Step { number: Number, unit: Unit?, sign: Sign }
+type Working = List<Step> where it.size <= 4
+
+// How one person lays out a line of working.
+data Hand { notation: Notation, is_spaced: Bool, is_typed: Bool, punctuation: Punctuation }
+
+fn Hand.write(self, steps: Working, last: Number) -> Text {
+  var pieces = List<Text>()
+  for step in steps {
+    pieces.push(step.number.groups.replace(" ", @notation.gap))
+    sign = if @is_typed { step.sign.typed } else { step.sign.printed }
+
+    // Nobody could read the x of "5Jx4" as a sign.
+    if step.unit is some(unit) {
+      pieces.push(if sign == "x" { "{unit.text} " } else { unit.text })
+    }
+
+    pieces.push(sign)
+  }
+
+  pieces.push(last.groups.replace(" ", @notation.gap))
+  working = pieces.join(if @is_spaced { " " } else { "" })
+  "{@punctuation.opening}{working}{@punctuation.closing}"
+}
+
+test "working is found by its numbers, however she and the candidate laid it out" (
+  steps: Working,
+  written: Number,
+  sought: Number,
+  candidate: Hand,
+  examiner: Hand,
+) {
+  has_each = sought == written or steps.any(step => step.number == sought)
+  expect finds(examiner.write(steps, sought), candidate.write(steps, written)) == has_each
+}
+
 test "no query makes it panic" (query: Text, words: Text) { _ = finds(query, words) }
