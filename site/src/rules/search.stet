@@ -1,18 +1,40 @@
 // Looks for words in what the candidates wrote, and in the senior team's reasons.
 import ./marking { Answer }
+import ./notation { is_letter }
 import ./wording { is_inside_number, plain }
 
 // Returns the answers that have every word and number of the query, in any order.
 pub fn search(answers: [Answer], query: Str) -> List<Answer> {
   claim every answer in result { answers.has(answer) }
 
-  // The spaces let an "x" mean times.
-  var words = List<Text>()
-  for typed in query.words() {
-    for word in plain(" {typed} ").words() { words.push(word) }
+  words = words_of(query)
+  answers.filter(answer => words.is_empty() or has_all(answer, words))
+}
+
+// Returns the query's words, numbers and signs, which are the same however it's spaced.
+fn words_of(query: Str) -> List<Text> {
+  // Each word is made plain by itself, since "480 240" may be two numbers.
+  chars = " {query.words().list().map(word => plain(word)).join(" ")} ".chars.list()
+  var spaced = ""
+  for at in 1..chars.size - 1 {
+    spaced.add(set_apart(chars[at - 1], chars[at], chars[at + 1]))
   }
 
-  answers.filter(answer => words.is_empty() or has_all(answer, words))
+  spaced.words().list().map(word => Text(word))
+}
+
+// Drops punctuation, and puts spaces round a sign and after a number. It leaves "1.5", "10^-5",
+// "m/s" and "isn't" whole.
+fn set_apart(before: Char, char: Char, after: Char) -> Text {
+  match char {
+    '.' if before.is_digit() and after.is_digit() => "."
+    '-' if before == '^' => "-"
+    '/' | '-' | '\'' if is_letter(before) and is_letter(after) => "{char}"
+    '.' | ',' | ';' | ':' | '?' | '!' | '(' | ')' | '"' | '\'' => " "
+    '+' | '-' | '*' | '/' | '=' | '<' | '>' | '√' | '→' | '≈' => " {char} "
+    '0'..='9' | '^' => "{char}"
+    else => if before.is_digit() { " {char}" } else { "{char}" }
+  }
 }
 
 // "50 400" looks just like the two numbers "480 240", so a run of words may be found as one. An

@@ -46,6 +46,10 @@ test finds {
   "240 480", "480 → 240"               => true
   "1.5 X 80", "1.5 × 80"               => true
   "weight\u{a0}drag", "drag = weight"  => true
+  "m/s", "mass = 6/2"                  => false
+  "10^-5", "10⁶ − 5"                   => false
+  "MP2", "2 amps"                      => false
+  "isn't", "it isn"                    => false
   "chute", "Parachutes"                => true
 }
 
