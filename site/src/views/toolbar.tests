@@ -33,3 +33,9 @@ test "clearing it restores the order, and keeps an answer that she opened" {
   expect listed(tab) == "101 104 105 107 110" and tab.count(css(".likeness")) == 0
   expect tab.texts(css(".open h3")) == ["Answer 107"]
 }
+
+test "halvings that are typed without their arrows bring up the answers that have them" {
+  tab = open_tab("/")
+  tab.type(field, each("480 240 120 60", "480,240,120,60"))
+  expect listed(tab).starts_with("603 601 602 614 ")
+}
