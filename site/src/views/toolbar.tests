@@ -39,3 +39,17 @@ test "halvings that are typed without their arrows bring up the answers that hav
   tab.type(field, each("480 240 120 60", "480,240,120,60"))
   expect listed(tab).starts_with("603 601 602 614 ")
 }
+
+test "any sample is a full match for its own words and numbers, with only spaces between them" {
+  set_time_limit(3m)
+  number = pack.questions[each(0..pack.questions.size)].number
+  tab = open_tab("/?only=q{number}")
+  for answer in pack.answers.filter(answer => answer.question == number) {
+    words =
+      answer.words().words().list().filter(word => word is not "=" | "×" | "÷" | "−" | "+" | "→")
+    tab.type(field, "")
+    tab.paste(field, words.join(" "))
+    expect (answer.id, tab.texts(css("tr:has(#answer-{answer.id}) .likeness")).join(""))
+      == (answer.id, "100%")
+  }
+}
