@@ -7,13 +7,12 @@ import ./pack/pack
 import ./rules/boundary { Boundary }
 import ./rules/marking { Answer }
 import ./rules/slips { Slip }
-import ./rules/wording { likeness, terms }
+import ./rules/wording { likeness_of_typed, terms }
 import ./screen
 
 // The answer that she's marking. It's a real candidate's work, so it stays out of the address.
 pub var typed_answer = ""
-live typed_terms = terms(@typed_answer)
-pub live is_ranking = not @typed_terms.is_empty()
+pub live is_ranking = not terms(@typed_answer).is_empty()
 
 var sort = ""
 
@@ -25,7 +24,7 @@ live rows = narrowing.rows.map(answer => Row {
   id: answer.id,
   question: answer.question,
   mark: answer.mark(),
-  likeness: if @is_ranking { likeness(@typed_terms, terms(answer.words())) } else { 0 },
+  likeness: if @is_ranking { likeness_of_typed(@typed_answer, answer.words()) } else { 0 },
 })
 
 live columns = [

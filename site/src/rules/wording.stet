@@ -47,20 +47,42 @@ fn kind_of(char: Char) -> Kind {
   if is_letter(char) { :letter } else if char.is_digit() { :digit } else { :gap }
 }
 
-// Returns the distinct words and numbers in the text. "1.5kg" has two of them.
-pub fn terms(text: Str) -> Set<Text> {
+// Returns the distinct words and numbers in the text. "1.5kg" has two of them. "480 240" is one
+// number, unless the terms that it's being compared `against` have only its parts.
+pub fn terms(text: Str, against: Set<Text> = Set()) -> Set<Text> {
   var spaced = "", previous = Kind.gap
-  for char in plain(text).chars {
-    kind = if char == '.' and previous == :digit { previous } else { kind_of(char) }
+  for char in unbroken(keyboard_form(text)).chars {
+    kind = if char is '.' | '\u{a0}' and previous == :digit { previous } else { kind_of(char) }
     if kind != previous { spaced.push(' ') }
     if kind != :gap { spaced.push_char(char) }
     previous = kind
   }
 
-  // A dot with no digit after it was the end of a sentence.
   var found = Set<Text>()
-  for word in spaced.words() { found.add(word.strip_suffix(".") else word) }
+  for word in spaced.words() {
+    // A dot with no digit after it was the end of a sentence.
+    groups = (word.strip_suffix(".") else word).split_text("\u{a0}").list()
+    for term in cut_into(against, groups) else [groups.join("")] { found.add(term) }
+  }
+
   found
+}
+
+// Reads groups of digits as a run of known numbers, taking the longest that fits each time.
+fn cut_into(known: Set<Text>, groups: [Str]) -> List<Text>? {
+  var numbers = List<Text>(), start = 0
+  while start < groups.size {
+    var end = groups.size
+    while not known.has(groups[start..end].join("")) {
+      end -= 1
+      if end == start { return none }
+    }
+
+    numbers.push(groups[start..end].join(""))
+    start = end
+  }
+
+  numbers
 }
 
 // Of all the terms in either text, the percentage that are in both, rounded down.
@@ -68,4 +90,10 @@ pub fn likeness(first: Set<Text>, second: Set<Text>) -> Int {
   shared = first.count(term => second.has(term))
   all = first.size + second.size - shared
   if all == 0 { 0 } else { 100 * shared / all }
+}
+
+// She leaves out signs and line breaks as she types, so the sample settles where her numbers end.
+pub fn likeness_of_typed(typed: Str, sample: Str) -> Int {
+  written = terms(sample)
+  likeness(terms(typed, against: written), written)
 }

@@ -100,3 +100,12 @@ test "only a whole number takes in the three digits after it" (quantity: Quantit
   expect plain("{written} 250") == "{value} 250"
   if quantity is not :decimal(_, _) { expect plain("{written}250") == "{value} 250" }
 }
+
+test likeness_of_typed {
+  "480 240", "480 → 240"       => 100
+  "480 240", "480 240"         => 100
+  "80 504 000", "80 = 504 000" => 100
+  "480240", "480 → 240"        => 0
+  "504 000", "504"             => 0
+  "6 300", "6300 = 6 × 300"    => 33
+}
