@@ -109,3 +109,7 @@ test likeness_of_typed {
   "504 000", "504"             => 0
   "6 300", "6300 = 6 × 300"    => 33
 }
+
+test "dots that trail off aren't part of a number" {
+  expect terms("so 80... then") == terms("so 80 then")
+}
