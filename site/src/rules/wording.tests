@@ -113,3 +113,10 @@ test likeness_of_typed {
 test "dots that trail off aren't part of a number" {
   expect terms("so 80... then") == terms("so 80 then")
 }
+
+test "no punctuation after a number changes it" (quantity: Quantity) {
+  (written, value) = spell(quantity)
+  ending = each(".", ",", ";", "?", ")", "…").repeat(each(1, 2, 3))
+  expect terms("{written}{ending} 7") == terms("{value} 7")
+  if ending != "." { expect terms("{written}{ending}7") == terms("{value} 7") }
+}
