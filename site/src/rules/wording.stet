@@ -51,8 +51,10 @@ fn kind_of(char: Char) -> Kind {
 // number, unless the terms that it's being compared `against` have only its parts.
 pub fn terms(text: Str, against: Set<Text> = Set()) -> Set<Text> {
   var spaced = "", previous = Kind.gap
-  for char in unbroken(keyboard_form(text)).chars {
-    kind = if char is '.' | '\u{a0}' and previous == :digit { previous } else { kind_of(char) }
+  chars = unbroken(keyboard_form(text)).chars.list()
+  for at, char in chars {
+    is_between_digits = previous == :digit and chars.get(at + 1)?.is_digit() == true
+    kind = if char is '.' | '\u{a0}' and is_between_digits { previous } else { kind_of(char) }
     if kind != previous { spaced.push(' ') }
     if kind != :gap { spaced.push_char(char) }
     previous = kind
@@ -60,8 +62,7 @@ pub fn terms(text: Str, against: Set<Text> = Set()) -> Set<Text> {
 
   var found = Set<Text>()
   for word in spaced.words() {
-    // A dot with no digit after it was the end of a sentence.
-    groups = (word.strip_suffix(".") else word).split_text("\u{a0}").list()
+    groups = word.split_text("\u{a0}").list()
     for term in cut_into(against, groups) else [groups.join("")] { found.add(term) }
   }
 
