@@ -53,3 +53,11 @@ test "any sample is a full match for its own words and numbers, with only spaces
       == (answer.id, "100%")
   }
 }
+
+test "Escape doesn't wipe the answer that she has typed" {
+  tab = open_tab("/?only=q4")
+  tab.tap(field)  // A touch needs Chromium, whose search fields have keys of their own.
+  tab.type(field, "They go faster")
+  tab.press("escape")
+  expect tab.value(field) == "They go faster"
+}
