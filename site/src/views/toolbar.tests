@@ -61,3 +61,21 @@ test "Escape doesn't wipe the answer that she has typed" {
   tab.press("escape")
   expect tab.value(field) == "They go faster"
 }
+
+test "only editing changes the typed answer, and no other key, step or change of layout does" {
+  set_time_limit(3m)
+  tab = open_tab("/?only=q4")
+  tab.tap(field)
+  tab.type(field, "They go faster")
+  for key in "escape shift+escape enter tab up down left right home end".words() {
+    tab.press_in(field, key)
+    expect (key, tab.value(field)) == (key, "They go faster")
+  }
+
+  tab.focus("Help")
+  for key in "j k left right ? escape c /".words() { tab.press(key) }
+  tab.back()
+  tab.resize(390, 800)
+  tab.resize(1400, 900)
+  expect tab.value(field) == "They go faster"
+}
