@@ -1,14 +1,13 @@
 // The bar above the table, which says what's listed and why.
 import icons { Icon }
 import ../desk
-import ../desk
 import ../narrowing
 import ../pack/pack
 import ../rules/choices { token }
 import ./labels { facet_name }
 
 pub view Toolbar() {
-  <div class="toolbar" tabindex="-1">
+  <div id="toolbar" class="toolbar" tabindex="-1">
     <p class="total" role="status">
       <b>"{narrowing.rows.size}"</b>" of {pack.answers.size} answers"
     </p>
@@ -32,9 +31,17 @@ pub view Toolbar() {
         spellcheck="false"
         value={desk.typed_answer}
         on.input={desk.rank_by(value)}
+        on.keydown={leave_on_escape(event)}
       />
     </div>
   </div>
+}
+
+// The browser would wipe the field, for good. This gives her the shortcuts back instead.
+fn leave_on_escape(event: KeyEvent) {
+  if event.key != "Escape" { return }
+  event.prevent_default()
+  Window.focus("toolbar")
 }
 
 view Chip(label: Str, on.remove) {

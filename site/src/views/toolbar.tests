@@ -59,7 +59,7 @@ test "Escape doesn't wipe the answer that she has typed" {
   tab.tap(field)  // A touch needs Chromium, whose search fields have keys of their own.
   tab.type(field, "They go faster")
   tab.press("escape")
-  expect tab.value(field) == "They go faster"
+  expect tab.value(field) == "They go faster" and not tab.is_focused(field)
 }
 
 test "only editing changes the typed answer, and no other key, step or change of layout does" {
