@@ -58,3 +58,12 @@ test "the table scrolls to the open answer, and back to the top when it's sorted
   tab.click(css("th button", text: "Mark"))
   expect tab.bounding_box(css("#answer-107")).overlaps(tab.bounding_box(css("#answers")))
 }
+
+test "Back restores a search that was removed with a key" {
+  tab = open_tab("/?answer=103")
+  tab.press("j")
+  tab.type("Search", "drag")
+  tab.press_in("Remove “drag”", "enter")
+  tab.back()
+  expect tab.value("Search") == "drag"
+}
