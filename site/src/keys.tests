@@ -67,3 +67,26 @@ test "Back restores a search that was removed with a key" {
   tab.back()
   expect tab.value("Search") == "drag"
 }
+
+test "whatever key she presses after a search, Back undoes just that" {
+  set_time_limit(3m)
+  tab = open_tab("/?only=q2")
+  tab.tap("Answer 201")  // A touch needs Chromium, where Escape empties a search field.
+  for (target, key) in [
+    ("Search", "escape"),
+    ("Remove “drag”", "enter"),
+    ("Remove Q2 Terminal velocity", "enter"),
+    ("Clear all", "enter"),
+    ("Help", "c"),
+    ("Help", "j"),
+    ("Help", "left"),
+  ] {
+    tab.type("Search", "drag")
+    searched = tab.address()
+    tab.press_in(target, key)
+    expect tab.address() != searched
+    tab.back()
+    expect tab.address() == searched
+    tab.back()
+  }
+}
