@@ -21,9 +21,11 @@ pub fn toggle(facet: Facet) {
   router.step(router.with_current_query("?only={write_facets(next.chosen)}"))
 }
 
-// The name makes a run of keystrokes one step for Back.
+// The name makes a run of keystrokes one step for Back. Emptying the search is a step of its own,
+// so that Back restores it.
 pub fn search_for(text: Str) {
-  router.step(router.with_current_query("?search={text}"), name: "search")
+  name = if text.is_empty() { "" } else { "search" }
+  router.step(router.with_current_query("?search={text}"), name: name)
 }
 
 pub fn clear_filters() {
