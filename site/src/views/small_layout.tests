@@ -44,3 +44,9 @@ test "the page fits, and the table keeps its place while an answer is open" {
   tab.click("Back to the table")
   expect tab.bounding_box(css("#answer-518")).overlaps(tab.bounding_box(css("#answers")))
 }
+
+test "the down arrow in the sort menu doesn't open an answer" {
+  tab = open_phone("/?only=q6")
+  tab.press_in("Sort by", "down")
+  expect tab.address() == "/?only=q6"
+}
