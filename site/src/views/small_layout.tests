@@ -50,3 +50,16 @@ test "the down arrow in the sort menu doesn't open an answer" {
   tab.press_in("Sort by", "down")
   expect tab.address() == "/?only=q6"
 }
+
+test "no field's keys open an answer or the help, or drop a facet" {
+  field = each("Sort by", "The answer you’re marking", "Search")
+  tab = open_phone("/?only=q6")
+  expect tab.count(css("input, select, textarea")) == 2
+  if field == "Search" { tab.click("Filters") }
+  covers = tab.count(css("dialog"))
+  for key in keys.commands.map(command => Text(command.keys)) + ["up", "down"] {
+    tab.press_in(field, key)
+    expect (key, tab.count(css("dialog"))) == (key, covers)
+    expect tab.is_focused(field) and tab.address().contains("only=q6")
+  }
+}
