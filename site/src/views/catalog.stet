@@ -40,11 +40,18 @@ view Answers() {
     label="Sample answers"
     id="answers"
     class="answers"
-    on.keydown.down.prevent={desk.move_by(1)}
-    on.keydown.up.prevent={desk.move_by(-1)}
+    on.keydown.down={move_by_arrow(event, 1)}
+    on.keydown.up={move_by_arrow(event, -1)}
   >
     view cell(row, field) { <Cell row={row} field={field}/> }
   </data_table.Table>
+}
+
+// A narrow table has a menu to sort by, which needs the arrows for itself.
+fn move_by_arrow(event: KeyEvent, step: Int) {
+  if event.in_text_field { return }
+  event.prevent_default()
+  desk.move_by(step)
 }
 
 // The Tab key stops at just one row, and the arrow keys reach the rest.
