@@ -1,4 +1,4 @@
-import test_tabs { BrowserTab, css, open_tab }
+import test_tabs { BrowserTab, css, open_tab, role, wait }
 
 with test_tabs
 
@@ -89,4 +89,22 @@ test "whatever key she presses after a search, Back undoes just that" {
     expect tab.address() == searched
     tab.back()
   }
+}
+
+// Presses Tab until it has been all round the page, and returns the tooltips that appeared.
+fn tips_by_tab(tab: BrowserTab) -> List<Text> {
+  var tips = List<Text>()
+  tab.focus("Help")
+  for _ in 0..tab.count(css(`:is(button, input, [tabindex]):not([tabindex="-1"])`)) {
+    tab.press("tab")
+    wait(1s)
+    tips.extend(tab.texts(role(:tooltip)))
+  }
+
+  tips
+}
+
+test "the mark scheme can be read without a mouse" {
+  set_time_limit(2m)
+  expect tips_by_tab(open_tab("/?only=q4")).has("Mark scheme: They hit the walls more often")
 }
