@@ -108,3 +108,11 @@ test "the mark scheme can be read without a mouse" {
   set_time_limit(2m)
   expect tips_by_tab(open_tab("/?only=q4")).has("Mark scheme: They hit the walls more often")
 }
+
+// The help says what a slip's tooltip does, and a dot's answer can be opened from the table.
+test "the Tab key brings up every tooltip, apart from those of the slips and the dots" {
+  set_time_limit(3m)
+  tab = open_tab("/?answer={each(505, 601)}")
+  unseen = tips_by_tab(tab).map(tip => ":not([data-tip=\"{tip}\"])").join("")
+  expect tab.texts(css("[data-tip]:not(.slip, .dot){unseen}")) == []
+}
