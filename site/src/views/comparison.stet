@@ -56,7 +56,7 @@ view OpenAnswer(boundary: Boundary) {
       <h3>"Answer {answer.id}"</h3>
     </Heading>
     <Script answer={answer} highlights={highlights}/>
-    <Rulings answer={answer} highlights={highlights}/>
+    <Rulings answer={answer} highlights={highlights} is_open={true}/>
   </article>
 }
 

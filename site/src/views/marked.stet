@@ -46,7 +46,8 @@ pub view Script(answer: Answer, highlights: Highlights) {
   </blockquote>
 }
 
-pub view Rulings(answer: Answer, highlights: Highlights) {
+// All three sheets have the same mark scheme, so the Tab key stops for it only on the open one.
+pub view Rulings(answer: Answer, highlights: Highlights, is_open: Bool = false) {
   <ol class="rulings">
     for index, ruling in answer.rulings key index {
       point = pack.question(answer.question).points[index]
@@ -58,7 +59,7 @@ pub view Rulings(answer: Answer, highlights: Highlights) {
       >
         <Tick is_given={ruling.is_given}/>
         <div class="point">
-          <b data-tip="Mark scheme: {point.scheme}">"{point_code(index)} {point.title}"</b>
+          <b tabindex={if is_open { 0 }} data-tip="Mark scheme: {point.scheme}">"{point_code(index)} {point.title}"</b>
           <span class="verdict">{verdict(ruling.is_given)}</span>
           if is_below or is_above { <strong class="deciding">"Deciding"</strong> }
         </div>
