@@ -63,3 +63,23 @@ test "no field's keys open an answer or the help, or drop a facet" {
     expect tab.is_focused(field) and tab.address().contains("only=q6")
   }
 }
+
+// Presses Tab all round the comparison, and returns the sheets that came fully into view.
+fn sheets_by_tab(id: Int) -> List<Text> {
+  tab = open_phone("/?answer={id}&search={id}")
+  var seen = Set<Text>()
+  for _ in 0..12 {
+    tab.press("tab")
+    wait(1s)
+    for label in ["One mark less", "Open answer", "One mark more"] {
+      sheet = tab.bounding_box(css("article[aria-label=\"{label}\"]"))
+      if sheet.x >= 0.0 and sheet.x + sheet.width <= 390.0 { seen.add(label) }
+    }
+  }
+
+  seen.keys().sorted()
+}
+
+test "in a narrow window, the keyboard can reach the words that say there's no neighbor" {
+  expect sheets_by_tab(504).has("One mark less")
+}
