@@ -83,3 +83,11 @@ fn sheets_by_tab(id: Int) -> List<Text> {
 test "in a narrow window, the keyboard can reach the words that say there's no neighbor" {
   expect sheets_by_tab(504).has("One mark less")
 }
+
+test "the Tab key brings all three sheets into view, whichever neighbors there are" {
+  set_time_limit(3m)
+
+  // These have both neighbors, just the lower, just the higher, and neither.
+  expect sheets_by_tab(each(501, 502, 504, 505))
+    == ["One mark less", "One mark more", "Open answer"]
+}
