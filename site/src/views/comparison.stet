@@ -36,6 +36,12 @@ pub view Comparison() {
   }
 }
 
+// Where the sheets are a swipe apart, Tab has to do the swiping. Scrolling whenever a sheet got the
+// focus would move its button out from under a click.
+fn follow_tab(event: KeyEvent, sheet: Str) {
+  if event.key == "Tab" and screen.is_small { Window.scroll_into_view(sheet) }
+}
+
 view OpenAnswer(boundary: Boundary) {
   task return_to_the_middle {
     run while screen.is_small
@@ -48,7 +54,7 @@ view OpenAnswer(boundary: Boundary) {
   answer = boundary.answer
   highlights = Highlights { below: boundary.deciding(:below), above: boundary.deciding(:above) }
 
-  <article id="open-answer" class="paper open" aria-label="Open answer">
+  <article id="open-answer" class="paper open" aria-label="Open answer" on.keyup={follow_tab(event, "open-answer")}>
     <Heading
       answer={answer}
       title={if desk.opened is none { "Top of the table" } else { "Open answer" }}
@@ -65,7 +71,7 @@ view Neighbor(boundary: Boundary, side: Side) {
 
   if boundary.neighbor(side) is some(answer) {
     highlights = Highlights.on(side, boundary.deciding(side))
-    <article class="paper side-{side.name}" aria-label={side_title(side)}>
+    <article id="side-{side.name}" class="paper side-{side.name}" aria-label={side_title(side)} on.keyup={follow_tab(event, "side-{side.name}")}>
       <Heading answer={answer} title={side_title(side)}>
         <h3>{description}</h3>
         <button class="small" aria-label="Open answer {answer.id}" on.click={desk.open(answer.id)}>
@@ -78,7 +84,7 @@ view Neighbor(boundary: Boundary, side: Side) {
       <Rulings answer={answer} highlights={highlights}/>
     </article>
   } else {
-    <article class="absent side-{side.name}" aria-label={side_title(side)}>
+    <article id="side-{side.name}" class="absent side-{side.name}" tabindex={if screen.is_small { 0 }} aria-label={side_title(side)} on.keyup={follow_tab(event, "side-{side.name}")}>
       <Icon name={icons.circle_slash}/>
       <h3>"No answer with {side_title(side).lower_ascii()}"</h3>
       <p>{description}</p>
