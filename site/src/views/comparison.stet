@@ -54,7 +54,12 @@ view OpenAnswer(boundary: Boundary) {
   answer = boundary.answer
   highlights = Highlights { below: boundary.deciding(:below), above: boundary.deciding(:above) }
 
-  <article id="open-answer" class="paper open" aria-label="Open answer" on.keyup={follow_tab(event, "open-answer")}>
+  <article
+    id="open-answer"
+    class="paper open"
+    aria-label="Open answer"
+    on.keyup={follow_tab(event, "open-answer")}
+  >
     <Heading
       answer={answer}
       title={if desk.opened is none { "Top of the table" } else { "Open answer" }}
@@ -71,7 +76,12 @@ view Neighbor(boundary: Boundary, side: Side) {
 
   if boundary.neighbor(side) is some(answer) {
     highlights = Highlights.on(side, boundary.deciding(side))
-    <article id="side-{side.name}" class="paper side-{side.name}" aria-label={side_title(side)} on.keyup={follow_tab(event, "side-{side.name}")}>
+    <article
+      id="side-{side.name}"
+      class="paper side-{side.name}"
+      aria-label={side_title(side)}
+      on.keyup={follow_tab(event, "side-{side.name}")}
+    >
       <Heading answer={answer} title={side_title(side)}>
         <h3>{description}</h3>
         <button class="small" aria-label="Open answer {answer.id}" on.click={desk.open(answer.id)}>
@@ -84,7 +94,13 @@ view Neighbor(boundary: Boundary, side: Side) {
       <Rulings answer={answer} highlights={highlights}/>
     </article>
   } else {
-    <article id="side-{side.name}" class="absent side-{side.name}" tabindex={if screen.is_small { 0 }} aria-label={side_title(side)} on.keyup={follow_tab(event, "side-{side.name}")}>
+    <article
+      id="side-{side.name}"
+      class="absent side-{side.name}"
+      tabindex={if screen.is_small { 0 }}
+      aria-label={side_title(side)}
+      on.keyup={follow_tab(event, "side-{side.name}")}
+    >
       <Icon name={icons.circle_slash}/>
       <h3>"No answer with {side_title(side).lower_ascii()}"</h3>
       <p>{description}</p>

@@ -1,4 +1,4 @@
-import test_tabs { css, open_tab }
+import test_tabs { BrowserTab, css, open_tab, wait }
 
 with test_tabs
 
@@ -95,4 +95,22 @@ test "the page says when there's no neighbor, and why" {
 test "an address that names no answer shows the top row" {
   tab = open_tab("/?answer={each("999", "x", "")}")
   expect tab.texts(css(".open h3")) == ["Answer 101"]
+}
+
+// She has read down to the last point of answer 501, in a window that's too short for all of it.
+fn scrolled_down(width: Int, height: Int) -> BrowserTab {
+  tab = open_tab("/?only=q5&answer=501")
+  tab.resize(width, height)
+  wait(1s)
+  tab.scroll_by(css(".open li:last-child"), 0.0, 1000.0)
+  wait(1s)
+  tab
+}
+
+test "an answer that she opens shows its words, though she had scrolled down the last one" {
+  tab = scrolled_down(1024, 600)
+  tab.press("j")
+  wait(1s)
+  table = tab.bounding_box(css("#answers"))
+  expect tab.bounding_box(css(".open .script")).y > table.y + table.height
 }
