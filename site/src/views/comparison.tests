@@ -114,3 +114,21 @@ test "an answer that she opens shows its words, though she had scrolled down the
   table = tab.bounding_box(css("#answers"))
   expect tab.bounding_box(css(".open .script")).y > table.y + table.height
 }
+
+test "however the answer changes, its heading and words are in view, in either layout" {
+  set_time_limit(3m)
+  (width, height) = each((1024, 600), (640, 360))
+  pane = ":has(> .comparison)"
+  tab = scrolled_down(width, height)
+  for key in ["j", "k", "left", "right", "back"] {
+    if key == "back" { tab.back() } else { tab.press(key) }
+    wait(1s)
+    for part in [".open .mark", ".open h3", ".open .script"] {
+      is_in_view = tab.bounding_box(css(part)).overlaps(tab.bounding_box(css(pane)))
+      expect (key, part, is_in_view) == (key, part, true)
+    }
+
+    tab.scroll_by(css(".open li:last-child"), 0.0, 1000.0)
+    wait(1s)
+  }
+}
