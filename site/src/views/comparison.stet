@@ -20,7 +20,7 @@ pub view Comparison() {
   if desk.boundary is some(boundary) {
     question = pack.question(boundary.answer.question)
     <section class="comparison" aria-label="Comparison">
-      <header class="question">
+      <header id="question" class="question">
         <div><h2>"Q{question.number} {question.title}"</h2><p>{question.prompt}</p></div>
         <Spread boundary={boundary}/>
       </header>
@@ -43,12 +43,12 @@ fn follow_tab(event: KeyEvent, sheet: Str) {
 }
 
 view OpenAnswer(boundary: Boundary) {
-  task return_to_the_middle {
-    run while screen.is_small
+  // She may have scrolled down the last answer, or swiped away from it.
+  task show_from_the_start {
     restart on boundary.answer.id
 
     await next_draw()
-    Window.scroll_into_view("open-answer")
+    Window.scroll_into_view(if screen.is_small { "open-heading" } else { "question" })
   }
 
   answer = boundary.answer
@@ -61,6 +61,7 @@ view OpenAnswer(boundary: Boundary) {
     on.keyup={follow_tab(event, "open-answer")}
   >
     <Heading
+      id="open-heading"
       answer={answer}
       title={if desk.opened is none { "Top of the table" } else { "Open answer" }}
     >
@@ -108,8 +109,8 @@ view Neighbor(boundary: Boundary, side: Side) {
   }
 }
 
-view Heading(answer: Answer, title: Str, children: view()) {
-  <header>
+view Heading(answer: Answer, title: Str, children: view(), ...header) {
+  <header ...>
     <div class="score"><Mark answer={answer}/></div>
     <p class="eyebrow">
       {title}
