@@ -64,6 +64,11 @@ test "mistyped words are refused" {
   expect problem_with("> [{each("0", "3", "x")} 4]") == "names no point"
 }
 
+test "a bracket that has lost its point's number or its opening is refused" {
+  expect problem_with("> 8 ÷ [2] = [1 4]\n1 given\n2 withheld: None.") == "brackets no words"
+  expect problem_with("> 1 4]\n1 withheld: Wrong.\n2 withheld: None.") == "has a stray bracket"
+}
+
 test "a number can't be used twice" {
   answer = "> 4\n1 given\n2 given"
   expect problem_with("{answer}\n\nanswer 701\n{answer}") == "is repeated"
