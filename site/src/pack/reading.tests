@@ -69,6 +69,31 @@ test "a bracket that has lost its point's number or its opening is refused" {
   expect problem_with("> 1 4]\n1 withheld: Wrong.\n2 withheld: None.") == "has a stray bracket"
 }
 
+table Piece | text: Str {
+  first     | "[1 "
+  second    | "[2 "
+  opening   | "["
+  closing   | "]"
+  number    | "2"
+  space     | " "
+}
+
+type Pieces = List<Piece> where it.size <= 8
+
+test "words that are accepted lose nothing, and keep none of the markup" (pieces: Pieces) {
+  line = pieces.map(piece => piece.text).join("")
+  phrases = read_phrases(line, 2) catch _ { return }
+  written_back = phrases.map(phrase => {
+    if phrase.point is some(index) { "[{index + 1} {phrase.text}]" } else { phrase.text }
+  })
+
+  expect written_back.join("") == line
+  for phrase in phrases {
+    expect not phrase.text.has('[') and not phrase.text.has(']')
+    expect phrase.point is none or not phrase.text.is_blank()
+  }
+}
+
 test "a number can't be used twice" {
   answer = "> 4\n1 given\n2 given"
   expect problem_with("{answer}\n\nanswer 701\n{answer}") == "is repeated"
