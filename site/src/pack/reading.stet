@@ -89,10 +89,13 @@ fn read_phrases(line: Str, point_count: Int) -> List<Phrase> {
     (label, text) = inside.cut(' ')
     number = label.parse_digits(10) else fail unreadable(line, "names no point")
     if not (1 <= number <= point_count) { fail unreadable(line, "names no point") }
-    phrases.push(Phrase { text: text else "", point: number - 1 })
+    words = text else ""
+    if words.is_blank() { fail unreadable(line, "brackets no words") }
+    phrases.push(Phrase { text: words, point: number - 1 })
     phrases.push(Phrase { text: after })
   }
 
+  if phrases.any(phrase => phrase.text.has(']')) { fail unreadable(line, "has a stray bracket") }
   phrases.filter(phrase => not phrase.text.is_empty())
 }
 
