@@ -7,8 +7,11 @@ import ./wording { is_inside_number, plain }
 pub fn search(answers: [Answer], query: Str) -> List<Answer> {
   claim every answer in result { answers.has(answer) }
 
+  // No precedent is left out or listed twice.
+  claim result == answers.filter(answer => has_all(answer, words_of(query)))
+
   words = words_of(query)
-  answers.filter(answer => words.is_empty() or has_all(answer, words))
+  answers.filter(answer => has_all(answer, words))
 }
 
 // Returns the query's words, numbers and signs, which are the same however it's spaced.
@@ -40,20 +43,54 @@ fn set_apart(before: Char, char: Char, after: Char) -> Text {
 // "50 400" looks just like the two numbers "480 240", so a run of words may be found as one. An
 // answer has them all if some way of cutting them into runs gets from the first word to the last.
 fn has_all(answer: Answer, words: [Text]) -> Bool {
-  reasons = answer.rulings.map(ruling => ruling.reason).join("\n")
-  text = plain("{answer.id}\n{answer.words()}\n{reasons}")
+  // Having each word is enough, and no word is ever passed over.
+  claim if every at in 0..words.size { has_run(text_of(answer), words, at, at + 1) } { result }
+  claim if result {
+    every at in 0..words.size { is_in_a_run(text_of(answer), words, at) }
+  }
 
+  if words.is_empty() { return true }
+  text = text_of(answer)
   var is_found_up_to = List.filled_by(words.size + 1, place => place == 0)
   for start in 0..words.size {
+    invariant every place, is_found in is_found_up_to {
+      if is_found {
+        every at in 0..place { is_in_a_run(text, words, at) }
+      }
+    }
+
     if not is_found_up_to[start] { continue }
     for end in start + 1..=words.size {
-      run = plain(words[start..end].join(" "))
+      invariant every place, is_found in is_found_up_to {
+        if is_found {
+          every at in 0..place { is_in_a_run(text, words, at) }
+        }
+      }
+
+      run = run_of(words[start..end])
       if not text.contains(run) { break }
       if has_whole(text, run) { is_found_up_to[end] = true }
     }
   }
 
   is_found_up_to[words.size]
+}
+
+fn text_of(answer: Answer) -> Text {
+  reasons = answer.rulings.map(ruling => ruling.reason).join("\n")
+  plain("{answer.id}\n{answer.words()}\n{reasons}")
+}
+
+fn run_of(words: [Text]) -> Text { plain(words.join(" ")) }
+
+spec fn has_run(text: Str, words: [Text], start: Int, end: Int) -> Bool {
+  0 <= start < end <= words.size and has_whole(text, run_of(words[start..end]))
+}
+
+spec fn is_in_a_run(text: Str, words: [Text], at: Int) -> Bool {
+  any start in 0..=at {
+    any end in at + 1..=words.size { has_run(text, words, start, end) }
+  }
 }
 
 // Part of a word will do, but not part of a number, since 50 400 is no precedent for 504 000.
