@@ -117,6 +117,7 @@ pub fn Filter.choosing(self, facet: Facet) -> Filter {
 pub fn Filter.without(self, facet: Facet) -> Filter {
   claim not result.chosen.has(facet)
   claim every other in @chosen { other == facet or result.chosen.has(other) }
+  claim every other in result.chosen { @chosen.has(other) }
 
   // Letting go of a facet never hides an answer.
   claim every answer: Answer {

@@ -30,11 +30,21 @@ pub fn Answer.has_slip(self, slip: Slip) -> Bool { @rulings.any(ruling => ruling
 
 // A slip that never lost a point was let through.
 pub fn Answer.lost_point_to(self, slip: Slip) -> Bool {
+  claim (not result) == every ruling in @rulings { ruling.is_given or ruling.slip != slip }
+
   @rulings.any(ruling => ruling.slip == slip and not ruling.is_given)
 }
 
 // The index of the point that best shows how a slip was treated, which is one that it lost, if any.
 pub fn Answer.point_with(self, slip: Slip) -> Int? {
+  claim (result is none) == every ruling in @rulings { ruling.slip != slip }
+  claim if result is some(index) { 0 <= index < @rulings.size and @rulings[index].slip == slip }
+
+  // She's never shown a slip being let through in an answer where it cost a point.
+  claim if result is some(index) and @rulings[index].is_given {
+    every ruling in @rulings { ruling.is_given or ruling.slip != slip }
+  }
+
   is_costly = @lost_point_to(slip)
   @rulings.find_where(ruling => ruling.slip == slip and ruling.is_given != is_costly)
 }

@@ -88,7 +88,18 @@ fn cut_into(known: Set<Text>, groups: [Str]) -> List<Text>? {
 
 // Of all the terms in either text, the percentage that are in both, rounded down.
 pub fn likeness(first: Set<Text>, second: Set<Text>) -> Int {
+  spec in_both = first.count(term => second.has(term))
+  spec in_either = second.size + first.count(term => not second.has(term))
+  claim result == if in_either == 0 { 0 } else { 100 * in_both / in_either }
+  claim 0 <= result <= 100
+
+  // Nothing is called a full match while it lacks one of the terms.
+  claim if result == 100 {
+    every term in first { second.has(term) }
+  }
+
   shared = first.count(term => second.has(term))
+  proof pigeonhole(first.keys().filter(term => second.has(term)), term => term, second.keys())
   all = first.size + second.size - shared
   if all == 0 { 0 } else { 100 * shared / all }
 }
