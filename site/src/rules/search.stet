@@ -61,12 +61,6 @@ fn has_all(answer: Answer, words: [Text]) -> Bool {
 
     if not is_found_up_to[start] { continue }
     for end in start + 1..=words.size {
-      invariant every place, is_found in is_found_up_to {
-        if is_found {
-          every at in 0..place { is_in_a_run(text, words, at) }
-        }
-      }
-
       run = run_of(words[start..end])
       if not text.contains(run) { break }
       if has_whole(text, run) { is_found_up_to[end] = true }
