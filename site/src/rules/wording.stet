@@ -73,12 +73,14 @@ pub fn terms(text: Str, against: Set<Text> = Set()) -> Set<Text> {
 fn cut_into(known: Set<Text>, groups: [Str]) -> List<Text>? {
   var numbers = List<Text>(), start = 0
   while start < groups.size {
-    var end = groups.size
-    while not known.has(groups[start..end].join("")) {
-      end -= 1
-      if end == start { return none }
+    var number = "", end = start
+    for at in start..groups.size {
+      number.add(groups[at])
+      if not known.any(term => term.starts_with(number)) { break }
+      if known.has(number) { end = at + 1 }
     }
 
+    if end == start { return none }
     numbers.push(groups[start..end].join(""))
     start = end
   }

@@ -110,6 +110,10 @@ test likeness_of_typed {
   "6 300", "6300 = 6 × 300"    => 33
 }
 
+test "a very long run of numbers is read quickly" {
+  expect likeness_of_typed("480 240 ".repeat(5000), "480 → 240") == 100
+}
+
 test "dots that trail off aren't part of a number" {
   expect terms("so 80... then") == terms("so 80 then")
 }
