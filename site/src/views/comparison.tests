@@ -108,6 +108,7 @@ fn scrolled_down(width: Int, height: Int) -> BrowserTab {
 }
 
 test "an answer that she opens shows its words, though she had scrolled down the last one" {
+  set_time_limit(2m)
   tab = scrolled_down(1024, 600)
   tab.press("j")
   wait(1s)

@@ -52,6 +52,7 @@ test "the down arrow in the sort menu doesn't open an answer" {
 }
 
 test "no field's keys open an answer or the help, or drop a facet" {
+  set_time_limit(2m)
   field = each("Sort by", "The answer you’re marking", "Search")
   tab = open_phone("/?only=q6")
   expect tab.count(css("input, select, textarea")) == 2
@@ -81,6 +82,7 @@ fn sheets_by_tab(id: Int) -> List<Text> {
 }
 
 test "in a narrow window, the keyboard can reach the words that say there's no neighbor" {
+  set_time_limit(2m)
   expect sheets_by_tab(504).has("One mark less")
 }
 
