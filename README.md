@@ -9,6 +9,18 @@ made up. It's a web page with no server, written in Stet, whose pages are experi
     stet prove
     stet release        # writes the site to site/dist
 
+## Questions for the owner
+
+- **Should a typed answer survive a reload?** It's lost, since it's a real candidate's work and is
+  never saved. The tab's own storage could keep it until the tab is closed.
+- **Is a point that the better answer lost "deciding"?** Where the closest neighbor differs in three
+  points, as 314's does, all three are highlighted. It could be just the two that were gained.
+- **Is "6 300" one number or two?** The search and the Match column take either reading, so a search
+  for it lists 117, which has 6300, and 13 answers with a 6 and a 300. Taking it only as one number
+  would leave "480 240" with no match.
+- **Should the mark scheme be printed on the page?** It's in tooltips, which a tap doesn't bring up,
+  so it can't be read on a phone.
+
 ## Using it
 
 - **Narrow the table** by question, marking point (given or withheld), kind of slip, mark or a
@@ -16,7 +28,8 @@ made up. It's a web page with no server, written in Stet, whose pages are experi
 - **Type the answer that you're marking** above the table, to rank the rows by their wording.
 - **Open a row** to see the candidate's words, each point and its reason. The most similar answers
   with one mark less and one mark more sit on either side, with the deciding points highlighted.
-- **Use the keys:** J and K for rows, ← and → for neighbors, and ? for the rest.
+- **Use the keys:** J and K for rows, ← and → for neighbors, and ? for the rest. Tab to one of the
+  open answer's points, or point at it, to see its mark scheme. Escape leaves the typed answer.
 
 The filters and the open answer are in the address, so Back works and a link can be shared. The
 answer that you type is never saved or put there. On a small screen, the facets and the comparison
@@ -34,11 +47,13 @@ open over the table.
   percentage of words and numbers that aren't shared, plus 10 for each point whose slip differs, and
   then by the pack's order. If a neighbor differs in several points, all of them are highlighted.
 - The search lists the answers that have every word typed, in any order, in their number, their words
-  or their reasons. Case and accents don't count, and x, * and × are alike. Part of a word will do,
-  but a number has to be whole, so 50400 doesn't find 504 000, and 5 doesn't find 1.5.
-- "50 400", "50,400" and "50400" all find that number. The first could also be two numbers, like
-  "480 240", so it would find an answer that had both a whole 50 and a whole 400 as well.
-- The Match column goes by shared words and numbers alone. It knows no physics, and suggests no mark.
+  or their reasons. Case, accents and punctuation don't count, and nor do the spaces round a sign or
+  before a unit. Part of a word will do, but a number has to be whole, so 50400 doesn't find
+  504 000, and 5 doesn't find 1.5.
+- "50 400", "50,400" and "50400" are alike. So are 2½ and 2.5, .5 and 0.5, 10⁻⁵ and 10^-5, and ×, *
+  and an x with no letter beside it.
+- The Match column goes by shared words and numbers alone, and not by signs, so 10⁵ matches 10⁻⁵. It
+  knows no physics, and suggests no mark.
 - An open answer stays open when the filters hide it, and says so. Until one is opened, a wide
   screen shows the top row.
 - No answer to Q5 scored 1, on purpose. Open 505 to see an answer with no neighbor on either side.
@@ -50,10 +65,11 @@ open over the table.
 | A facet's count matches what choosing it gives. | The count equals the number of rows after that choice, and a chosen facet's is the present number. The rows are the answers that match every choice, and each facet matches just the answers with its question, verdict, slip or mark. A choice replaces its rivals, and never drops an earlier one that an answer could also have met. | The facets' labels and ticks, the trip through the address, and that the table draws those rows. From four starting points, one with a search, a page test clicks every unchosen facet and counts the rows. |
 | A mark is the sum of the points shown as given. | The mark is the sum of the points that are given. | That the page draws those points. For all 112 answers, page tests read back each point in the table, and its tick or cross and its verdict on all three sheets. |
 | An answer has one ruling for each of its question's points. | That holds in every pack, where no two answers or questions share a number either. The brackets that are found in an answer's words each name a different one of those points. An answer that fits is never refused. | Reading the files, including that the rulings are in the points' order, and finding the brackets. |
-| Neighbors come from the same question, even if filtered out. | A neighbor is one of the pack's answers to the same question, exactly one mark away. No such answer is closer by the measure above, and a tie goes to the earlier one. | The measure's percentage of shared wording, and that the page draws those neighbors. A page test keeps one answer open under every facet in turn, and another tries a search and a typed answer. |
+| Neighbors come from the same question, even if filtered out. | A neighbor is one of the pack's answers to the same question, exactly one mark away. No such answer is closer by the measure above, and a tie goes to the earlier one. | Cutting an answer into the words and numbers that the measure counts, and that the page draws those neighbors. A page test keeps one answer open under every facet in turn, and another tries a search and a typed answer. |
 | The deciding points are highlighted. | They're just the points that the two answers were marked differently on, and always include one that only the better answer was given. | The highlights, which a page test reads back from the words and rulings of all 112 comparisons, and the heading that names the points. |
 | When there's no neighbor, the page says so. | There's none exactly when no answer to that question has that mark. | The words that say so. |
-| The search finds every word, and only whole numbers. | It makes up no answer. Each word is found exactly if it occurs somewhere that isn't judged to be inside a number. | That judgment, the notations, and splitting the query into words and requiring them all. Every sample is found by each of its own lines and reasons. |
+| A slip that cost a point isn't shown as let through. | A slip counts as let through just if every point with it was given. The ruling that stands for it has that slip, and is a withheld one if there's any. | The tags, the last column and the totals in its heading. |
+| The search finds every word, and only whole numbers. | An answer that has each word is listed, once. A listed answer has every word, alone or joined to those beside it. A word is found exactly if it occurs somewhere that isn't judged to be inside a number. | That judgment, the notations, and splitting the query into words. Every sample is found by each of its own lines and reasons. |
 
 The proofs are about the values in site/src/rules, and calls that return. None says what a view
 draws. The neighbors are worked out from a `Pack`, and package.stet lets only site/src/pack make one,
