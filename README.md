@@ -48,8 +48,8 @@ open over the table.
   then by the pack's order. If a neighbor differs in several points, all of them are highlighted.
 - The search lists the answers that have every word typed, in any order, in their number, their words
   or their reasons. Case, accents and punctuation don't count, and nor do the spaces round a sign or
-  before a unit. Part of a word will do, but a number has to be whole, so 50400 doesn't find
-  504 000, and 5 doesn't find 1.5.
+  before a unit, though "m/s" is one word. Part of a word will do, but a number has to be whole, so
+  50400 doesn't find 504 000, and 5 doesn't find 1.5.
 - "50 400", "50,400" and "50400" are alike. So are 2½ and 2.5, .5 and 0.5, 10⁻⁵ and 10^-5, and ×, *
   and an x with no letter beside it.
 - The Match column goes by shared words and numbers alone, and not by signs, so 10⁵ matches 10⁻⁵. It
