@@ -11,13 +11,6 @@ made up. It's a web page with no server, written in Stet, whose pages are experi
 
 ## Questions for the owner
 
-- **Should a typed answer survive a reload?** It's lost, since it's a real candidate's work and is
-  never saved. The tab's own storage could keep it until the tab is closed.
-- **Is a point that the better answer lost "deciding"?** Where the closest neighbor differs in three
-  points, as 314's does, all three are highlighted. It could be just the two that were gained.
-- **Is "6 300" one number or two?** The search and the Match column take either reading, so a search
-  for it lists 117, which has 6300, and 13 answers with a 6 and a 300. Taking it only as one number
-  would leave "480 240" with no match.
 - **Should the mark scheme be printed on the page?** It's in tooltips, which a tap doesn't bring up,
   so it can't be read on a phone.
 
@@ -45,13 +38,17 @@ open over the table.
 - The marking points on offer are the chosen question's, or else those of the answer on show.
 - The most similar answer has the fewest points marked differently. Ties are settled by the
   percentage of words and numbers that aren't shared, plus 10 for each point whose slip differs, and
-  then by the pack's order. If a neighbor differs in several points, all of them are highlighted.
+  then by the pack's order.
+- All the points that differ are highlighted, even one that the better answer lost, as for 314 and 318.
 - The search lists the answers that have every word typed, in any order, in their number, their words
   or their reasons. Case, accents and punctuation don't count, and nor do the spaces round a sign or
   before a unit, though "m/s" is one word. Part of a word will do, but a number has to be whole, so
   50400 doesn't find 504 000, and 5 doesn't find 1.5.
 - "50 400", "50,400" and "50400" are alike. So are 2½ and 2.5, .5 and 0.5, 10⁻⁵ and 10^-5, and ×, *
   and an x with no letter beside it.
+- "6 300" may be one number or two, so a search for it lists 117, which has 6300, and 13 answers with
+  a 6 and a 300. A search for "480,240" looks for one number.
+- The typed answer is a real candidate's work, so it stays unsaved, and a reload loses it.
 - The Match column goes by shared words and numbers alone, and not by signs, so 10⁵ matches 10⁻⁵. It
   knows no physics, and suggests no mark.
 - An open answer stays open when the filters hide it, and says so. Until one is opened, a wide

@@ -62,6 +62,12 @@ test "a long number lists just the samples that have it" {
   expect found_in_pack("480 240") == [601, 602, 603, 614]
 }
 
+test "a gap may be inside a number or between two, but a comma is inside one" {
+  expect found_in_pack("6300") == [117] and found_in_pack("300 6").size == 13
+  expect found_in_pack("6 300") == found_in_pack("6300") + found_in_pack("300 6")
+  expect found_in_pack("480,240") == []
+}
+
 test "working is found when it's typed with no spaces, or with punctuation" {
   expect found_in_pack("6/1200") == [302, 304, 307, 311, 312, 313, 314, 315, 316, 318]
   expect found_in_pack("1.5x420") == [120]

@@ -79,3 +79,10 @@ test "only editing changes the typed answer, and no other key, step or change of
   tab.resize(1400, 900)
   expect tab.value(field) == "They go faster"
 }
+
+test "the typed answer isn't saved, so a reload loses it" {
+  tab = open_tab("/?only=q4")
+  tab.type(field, "faster")
+  tab.reload()
+  expect tab.value(field) == "" and tab.count(css(".likeness")) == 0
+}
