@@ -68,6 +68,20 @@ test "a gap may be inside a number or between two, but a comma is inside one" {
   expect found_in_pack("480,240") == []
 }
 
+test "standard form lists the samples that have its value, however they wrote it" {
+  expect found_in_pack(each("5.04 × 10⁵", "5.04 x 10^5"))
+    == [101, 102, 104, 105, 108, 109, 115, 116]
+  expect found_in_pack(each("5.0 x 10^-3", "0.005")) == [302, 304, 307, 311, 312, 314, 315, 316]
+  expect found_in_pack("500000") == [112]
+  expect found_in_pack(each("0.000017", "1.7 x 10^-5")) == [315]
+  expect found_in_pack("1.7 x 10^5") == []
+}
+
+test "a search that isn't in standard form finds what was written" {
+  expect found_in_pack(each("10^-5", "10⁻⁵", "x 10^-5", "1.7")) == [315]
+  expect found_in_pack("14.0") == [511]
+}
+
 test "working is found when it's typed with no spaces, or with punctuation" {
   expect found_in_pack("6/1200") == [302, 304, 307, 311, 312, 313, 314, 315, 316, 318]
   expect found_in_pack("1.5x420") == [120]

@@ -40,6 +40,23 @@ test "halvings that are typed without their arrows bring up the answers that hav
   expect listed(tab).starts_with("603 601 602 614 ")
 }
 
+test "an answer in standard form is ranked as its value is" {
+  tab = open_tab("/?only=q1")
+  tab.type(field, "5.04 x 10^5 J")
+  expect listed(tab).starts_with("102 115 117 ")
+  expect tab.texts(css(".likeness"))[..3] == ["22%", "18%", "16%"]
+  rows = tab.texts(css("tbody tr"))
+  tab.type(field, "504000 J")
+  expect tab.texts(css("tbody tr")) == rows
+}
+
+test "a power with the wrong sign isn't a full match" {
+  (power, percent) = each(("-5", "100%"), ("5", "84%"))
+  tab = open_tab("/?only=q3")
+  tab.paste(field, "I = V/R = 6/1200 = 0.005 A; Q = I/t = 0.005/300 = 1.7 x 10^{power} C")
+  expect listed(tab).starts_with("315 ") and tab.texts(css(".likeness"))[0] == percent
+}
+
 test "any sample is a full match for its own words and numbers, with only spaces between them" {
   set_time_limit(3m)
   number = pack.questions[each(0..pack.questions.size)].number
