@@ -83,7 +83,7 @@ fn spell(quantity: Quantity) -> (Text, Text) {
   }
 }
 
-fn raised(number: Int) -> Text {
+pub fn raised(number: Int) -> Text {
   signs = ["⁰", "¹", "²", "³", "⁴", "⁵", "⁶", "⁷", "⁸", "⁹"]
   "{number}".bytes.map(byte => if byte == '-' { "⁻" } else { signs[byte - '0'] }).join("")
 }

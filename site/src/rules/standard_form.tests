@@ -1,0 +1,89 @@
+import ./samples { sample }
+import ./search { search }
+import ./wording { likeness_of_typed, raised }
+
+type Power = Int where -99 <= it <= 99
+type Digit = Int where 0 <= it <= 9
+type Decimals = List<Digit> where it.size <= 4
+
+table Times | sign: Str {
+  printed   | " × "
+  tight     | "×"
+  letter    | " x "
+  capital   | "X"
+  star      | " *"
+  wide      | "  x\u{a0}"
+}
+
+table Grouping | gap: Str {
+  solid        | ""
+  spaced       | " "
+  commas       | ","
+}
+
+type Caret = raised | tight | spaced
+
+// A number in standard form, and how someone lays it out.
+data Form {
+  units: u16,
+  decimals: Decimals,
+  power: Power,
+  grouping: Grouping,
+  times: Times,
+  caret: Caret,
+}
+
+fn Form.written(self) -> Text {
+  units = Int(@units).with_commas().replace(",", @grouping.gap)
+  point = if @decimals.is_empty() { "" } else { "." }
+  power = match @caret {
+    :raised => raised(@power)
+    :tight => "^{@power}"
+    :spaced => " ^ {@power}"
+  }
+
+  "{units}{point}{spell_digits(@decimals)}{@times.sign}10{power}"
+}
+
+// This moves the point one place at a time, as a pupil would.
+fn Form.value(self) -> Text {
+  var whole: List<Digit> = "{@units}".bytes.map(byte => Digit(byte - '0'))
+  var decimals: List<Digit> = @decimals
+  for _ in 0..@power {
+    whole.push(if decimals.is_empty() { 0 } else { decimals.remove(0) })
+  }
+
+  for _ in @power..0 { decimals.insert(0, whole.pop() else 0) }
+  while whole.first() == 0 { _ = whole.remove(0) }
+  while decimals.last() == 0 { _ = decimals.pop() }
+  if whole.is_empty() { whole.push(0) }
+  "{spell_digits(whole)}{if decimals.is_empty() { "" } else { "." }}{spell_digits(decimals)}"
+}
+
+fn spell_digits(figures: [Digit]) -> Text { figures.map(digit => "{digit}").join("") }
+
+fn finds(query: Str, words: Str) -> Bool {
+  not search([sample(987_654_321_123, "+", words: words)], query).is_empty()
+}
+
+test "a number in standard form is its value, whichever of them she and the candidate wrote" (
+  form: Form,
+) {
+  for (typed, written) in [(form.written(), form.value()), (form.value(), form.written())] {
+    for (before, after) in [("", ""), ("E = ", " J."), ("E", "J"), ("(6/", ")x2")] {
+      (query, words) = ("{before}{typed}{after}", "{before}{written}{after}")
+      expect finds(query, words) and likeness_of_typed(query, words) == 100
+    }
+  }
+}
+
+test "a number in standard form matches another only if their values are the same" (
+  form: Form,
+  power: Power,
+) {
+  for other in [Form { ..form, power }, Form { ..form, power: -form.power }] {
+    is_same = form.value() == other.value()
+    expect finds(form.written(), other.value()) == is_same
+    expect likeness_of_typed(form.written(), other.written()) == if is_same { 100 } else { 0 }
+  }
+}
