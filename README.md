@@ -49,8 +49,14 @@ open over the table.
 - "6 300" may be one number or two, so a search for it lists 117, which has 6300, and 13 answers with
   a 6 and a 300. A search for "480,240" looks for one number.
 - The typed answer is a real candidate's work, so it stays unsaved, and a reload loses it.
-- The Match column goes by shared words and numbers alone, and not by signs, so 10⁵ matches 10⁻⁵. It
-  knows no physics, and suggests no mark.
+- A number times ten to a whole power is one number: its value in full, with no zeros at the end of
+  its decimals. So 5.0 × 10⁻³ is 0.005, in a search, a typed answer or a sample. The power is raised
+  or follows ^, and has one or two digits and perhaps a minus sign. So 10^100, 10^2.5, 10^+5, 10^(5)
+  and 5e3 don't count. Gaps in the first number are inside it, so "5 040 × 10²" is 504000.
+- Other numbers are read as they're written, so 14.0 differs from 14. The search also finds the parts
+  of a sample's standard form, so just "10^-5" or just "1.7" finds 315.
+- The Match column goes by shared words and numbers alone, and not by signs, so 10⁵ matches 10⁻⁵ if
+  no number multiplies them. It knows no physics, and suggests no mark.
 - An open answer stays open when the filters hide it, and says so. Until one is opened, a wide
   screen shows the top row.
 - No answer to Q5 scored 1, on purpose. Open 505 to see an answer with no neighbor on either side.

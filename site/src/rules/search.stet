@@ -1,7 +1,8 @@
 // Looks for words in what the candidates wrote, and in the senior team's reasons.
 import ./marking { Answer }
 import ./notation { is_letter }
-import ./wording { is_inside_number, plain }
+import ./standard_form { in_full }
+import ./wording { is_inside_number, plain, unbroken }
 
 // Returns the answers that have every word and number of the query, in any order.
 pub fn search(answers: [Answer], query: Str) -> List<Answer> {
@@ -17,7 +18,8 @@ pub fn search(answers: [Answer], query: Str) -> List<Answer> {
 // Returns the query's words, numbers and signs, which are the same however it's spaced.
 fn words_of(query: Str) -> List<Text> {
   // Each word is made plain by itself, since "480 240" may be two numbers.
-  chars = " {query.words().list().map(word => plain(word)).join(" ")} ".chars.list()
+  typed = query.words().list().map(word => plain(word)).join(" ")
+  chars = " {in_full(unbroken(typed))} ".chars.list()
   var spaced = ""
   for at in 1..chars.size - 1 {
     spaced.add(set_apart(chars[at - 1], chars[at], chars[at + 1]))
@@ -33,7 +35,7 @@ fn set_apart(before: Char, char: Char, after: Char) -> Text {
     '.' if before.is_digit() and after.is_digit() => "."
     '-' if before == '^' => "-"
     '/' | '-' | '\'' if is_letter(before) and is_letter(after) => "{char}"
-    '.' | ',' | ';' | ':' | '?' | '!' | '(' | ')' | '"' | '\'' => " "
+    '.' | ',' | ';' | ':' | '?' | '!' | '(' | ')' | '"' | '\'' | '\u{a0}' => " "
     '+' | '-' | '*' | '/' | '=' | '<' | '>' | '√' | '→' | '≈' => " {char} "
     '0'..='9' | '^' => "{char}"
     else => if before.is_digit() { " {char}" } else { "{char}" }
@@ -70,9 +72,11 @@ fn has_all(answer: Answer, words: [Text]) -> Bool {
   is_found_up_to[words.size]
 }
 
+// This has 1.7 × 10⁻⁵ both as it's written and in full, so "10^-5" and "0.000017" each find it.
 fn text_of(answer: Answer) -> Text {
   reasons = answer.rulings.map(ruling => ruling.reason).join("\n")
-  plain("{answer.id}\n{answer.words()}\n{reasons}")
+  written = plain("{answer.id}\n{answer.words()}\n{reasons}")
+  "{written}\n{in_full(written)}"
 }
 
 fn run_of(words: [Text]) -> Text { plain(words.join(" ")) }

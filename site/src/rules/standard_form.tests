@@ -87,3 +87,42 @@ test "a number in standard form matches another only if their values are the sam
     expect likeness_of_typed(form.written(), other.written()) == if is_same { 100 } else { 0 }
   }
 }
+
+test in_full {
+  "5.040 * 10^2"     => "504"
+  "1.40 * 10^0"      => "1.4"
+  "0.05 * 10^01."    => "0.5."
+  "-2*10^-1-3"       => "-0.2-3"
+  "2 * 10^3 * 10^-1" => "200"
+}
+
+test "a power can have two digits" {
+  expect in_full("1 * 10^99") == "1{"0".repeat(99)}"
+  expect in_full("1 * 10^-99") == "0.{"0".repeat(98)}1"
+}
+
+test "anything else is left as it's written" {
+  text = each(
+    "14.0 or 007",
+    "10^-5",
+    "e * 10^5",
+    "250 * 10 * 12",
+    "5 * 100^2",
+    "5 / 10^2",
+    "5 * 10^100",
+    "5 * 10^2.5",
+    "5 * 10^+2",
+    "5 * 10^(2)",
+    "5 * 10^-",
+    "5e3",
+    "v^2 * 10^3",
+    "s^-1 * 10^3",
+    "1.2.3 * 10^3",
+    "5\n* 10^3",
+  )
+  expect in_full(text) == text
+}
+
+test "the Match column doesn't run a value together with the number beside it" {
+  expect likeness_of_typed(each("5 x 10^2 300", "300 5 x 10^2"), "500 J") == 33
+}

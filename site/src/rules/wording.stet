@@ -1,5 +1,6 @@
 // Compares what two candidates wrote, whatever notation each of them used.
 import ./notation { is_letter, keyboard_form }
+import ./standard_form { in_full }
 
 // Returns the text as it would be typed, so that "1.5 × 504 000" is "1.5 * 504000".
 pub fn plain(text: Str) -> Text { join_thousands(keyboard_form(text), "") }
@@ -47,11 +48,12 @@ fn kind_of(char: Char) -> Kind {
   if is_letter(char) { :letter } else if char.is_digit() { :digit } else { :gap }
 }
 
-// Returns the distinct words and numbers in the text. "1.5kg" has two of them. "480 240" is one
-// number, unless the terms that it's being compared `against` have only its parts.
+// Returns the distinct words and numbers in the text. "1.5kg" has two of them, and "5.0 × 10⁵" has
+// just 500000. "480 240" is one number, unless the terms that it's being compared `against` have
+// only its parts.
 pub fn terms(text: Str, against: Set<Text> = Set()) -> Set<Text> {
   var spaced = "", previous = Kind.gap
-  chars = unbroken(keyboard_form(text)).chars.list()
+  chars = in_full(unbroken(keyboard_form(text))).chars.list()
   for at, char in chars {
     is_between_digits = previous == :digit and chars.get(at + 1)?.is_digit() == true
     kind = if char is '.' | '\u{a0}' and is_between_digits { previous } else { kind_of(char) }
