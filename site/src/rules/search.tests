@@ -82,6 +82,12 @@ test "a search that isn't in standard form finds what was written" {
   expect found_in_pack("14.0") == [511]
 }
 
+test "a word is found by its start, and not by its middle" {
+  expect found_in_pack("KE") == [112, 510, 511]
+  expect found_in_pack("resist") == [204, 205, 215, 216]
+  expect found_in_pack("ion") == []
+}
+
 test "working is found when it's typed with no spaces, or with punctuation" {
   expect found_in_pack("6/1200") == [302, 304, 307, 311, 312, 313, 314, 315, 316, 318]
   expect found_in_pack("1.5x420") == [120]
