@@ -201,4 +201,33 @@ test "working is found by its numbers, however she and the candidate laid it out
   expect finds(examiner.write(steps, sought), candidate.write(steps, written)) == has_each
 }
 
+// With so few letters, one word often turns up inside another.
+table Letter | written: Str | typed: Str {
+  k          | "k"          | "K"
+  e          | "É"          | "e"
+  theta      | "θ"          | "Θ"
+}
+
+table Joint | sign: Str {
+  space     | " "
+  line      | "\n"
+  hyphen    | "-"
+  slash     | "/"
+  degree    | "°"
+  digit     | "2"
+}
+
+type Word = List<Letter> where 1 <= it.size <= 3
+
+test "a word is found just if one of the candidate's words starts with it" (
+  written: List<(Joint, Word)>,
+  sought: Word,
+) {
+  words =
+    written.map(((joint, word)) => "{joint.sign}{word.map(letter => letter.written).join("")}")
+  starts_one =
+    written.any(((_, word)) => sought.size <= word.size and word[..sought.size] == sought)
+  expect finds(sought.map(letter => letter.typed).join(""), words.join("")) == starts_one
+}
+
 test "no query makes it panic" (query: Text, words: Text) { _ = finds(query, words) }
