@@ -42,8 +42,10 @@ open over the table.
 - All the points that differ are highlighted, even one that the better answer lost, as for 314 and 318.
 - The search lists the answers that have every word typed, in any order, in their number, their words
   or their reasons. Case, accents and punctuation don't count, and nor do the spaces round a sign or
-  before a unit, though "m/s" is one word. Part of a word will do, but a number has to be whole, so
-  50400 doesn't find 504 000, and 5 doesn't find 1.5.
+  before a unit, though "m/s" is one word. A number has to be whole, so 50400 doesn't find
+  504 000, and 5 doesn't find 1.5.
+- A searched word that begins with a letter is found only where no letter, Latin or Greek, comes just
+  before it. So "resist" finds "resistance", but "KE" doesn't find "taken", nor "Δθ" "mcΔθ".
 - "50 400", "50,400" and "50400" are alike. So are 2½ and 2.5, .5 and 0.5, 10⁻⁵ and 10^-5, and ×, *
   and an x with no letter beside it.
 - "6 300" may be one number or two, so a search for it lists 117, which has 6300, and 13 answers with
@@ -72,7 +74,7 @@ open over the table.
 | The deciding points are highlighted. | They're just the points that the two answers were marked differently on, and always include one that only the better answer was given. | The highlights, which a page test reads back from the words and rulings of all 112 comparisons, and the heading that names the points. |
 | When there's no neighbor, the page says so. | There's none exactly when no answer to that question has that mark. | The words that say so. |
 | A slip that cost a point isn't shown as let through. | A slip counts as let through just if every point with it was given. The ruling that stands for it has that slip, and is a withheld one if there's any. | The tags, the last column and the totals in its heading. |
-| The search finds every word, and only whole numbers. | An answer that has each word is listed, once. A listed answer has every word, alone or joined to those beside it. A word is found exactly if it occurs somewhere that isn't judged to be inside a number. | That judgment, the notations, and splitting the query into words. Every sample is found by each of its own lines and reasons. |
+| The search finds every word, but only whole numbers and the starts of words. | An answer that has each word is listed, once. A listed answer has every word, alone or joined to those beside it. A word is found exactly if it occurs somewhere that isn't judged to split a number, or to begin inside a word. | Those judgments, the notations, standard form, and splitting the query into words. Every sample is found by each of its own lines and reasons. |
 
 The proofs are about the values in site/src/rules, and calls that return. None says what a view
 draws. The neighbors are worked out from a `Pack`, and package.stet lets only site/src/pack make one,

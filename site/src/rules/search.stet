@@ -2,7 +2,7 @@
 import ./marking { Answer }
 import ./notation { is_letter }
 import ./standard_form { in_full }
-import ./wording { is_inside_number, plain, unbroken }
+import ./wording { is_inside_number, is_inside_word, plain, unbroken }
 
 // Returns the answers that have every word and number of the query, in any order.
 pub fn search(answers: [Answer], query: Str) -> List<Answer> {
@@ -91,25 +91,27 @@ spec fn is_in_a_run(text: Str, words: [Text], at: Int) -> Bool {
   }
 }
 
-// Part of a word will do, but not part of a number, since 50 400 is no precedent for 504 000.
-fn has_whole(text: [u8], run: [u8]) -> Bool {
+// The start of a word will do, but not part of a number, since 50 400 is no precedent for 504 000.
+fn has_whole(text: Str, run: [u8]) -> Bool {
   claim result == any at in 0..=text.size { is_whole_at(text, run, at) }
 
   var from = 0
-  while text[from..].find_bytes(run) is some(offset) {
-    // Every earlier occurrence split a number.
+  while text.bytes[from..].find_bytes(run) is some(offset) {
+    // Every earlier occurrence split a number, or began inside a word.
     invariant every before in 0..from { not is_whole_at(text, run, before) }
 
     at = from + offset
-    if not is_inside_number(text, at) and not is_inside_number(text, at + run.size) { return true }
+    splits_number = is_inside_number(text, at) or is_inside_number(text, at + run.size)
+    if not splits_number and not is_inside_word(text, at) { return true }
     from = at + 1
   }
 
   false
 }
 
-spec fn is_whole_at(text: [u8], run: [u8], at: Int) -> Bool {
+spec fn is_whole_at(text: Str, run: [u8], at: Int) -> Bool {
   appears_at(text, run, at)
+    and not is_inside_word(text, at)
     and not is_inside_number(text, at)
     and not is_inside_number(text, at + run.size)
 }

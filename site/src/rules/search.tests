@@ -50,7 +50,11 @@ test finds {
   "10^-5", "10⁶ − 5"                   => false
   "MP2", "2 amps"                      => false
   "isn't", "it isn"                    => false
-  "chute", "Parachutes"                => true
+  "chute", "Parachutes"                => false
+  "para", "Parachutes"                 => true
+  "kg", "1.5kg"                        => true
+  "2", "MP2"                           => true
+  "°C", "J/kg°C"                       => true
 }
 
 fn found_in_pack(query: Str) -> List<Int> { search(pack.answers, query).map(answer => answer.id) }

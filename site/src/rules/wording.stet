@@ -42,6 +42,13 @@ pub fn is_inside_number(bytes: [u8], at: Int) -> Bool {
     or is_decimal_point(bytes, at)
 }
 
+// Whether a cut just before `at` would have a letter on each side, in text that's already plain.
+pub fn is_inside_word(text: Str, at: Int) -> Bool {
+  var before = text.slice(0, at) else return false
+  var after = text[at..]
+  before.next_back().map(is_letter) == true and after.next_char().map(is_letter) == true
+}
+
 type Kind = letter | digit | gap
 
 fn kind_of(char: Char) -> Kind {
