@@ -142,6 +142,23 @@ test "a number that's typed with its gap lists and counts just the answers that 
   expect listed(tab) == "104"
 }
 
+test "a search for a slip lists the answers that its facet does" {
+  set_time_limit(2m)
+  (slip, size) = each(("Missing unit", 18), ("Error carried forward", 33), ("Contradiction", 5))
+  tab = open_tab("/")
+  tab.click(facet(slip))
+  tagged = listed(tab)
+  tab.back()
+  tab.paste("Search", slip.lower_ascii())
+  expect listed(tab) == tagged and tab.count(css("tbody tr")) == size
+}
+
+test "the counts allow for a search for a slip" {
+  tab = open_tab("/?search=missing+unit")
+  tab.click("Q3 Charge flow, 6 answers")
+  expect listed(tab) == "304 306 310 311 312 318"
+}
+
 test "any search survives a reload, and is cleared with the facets" {
   tab = open_tab("/?only=q1")
   tab.type("Search", "a+b &only=q2 #% Δθ")
