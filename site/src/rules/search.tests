@@ -1,6 +1,7 @@
 import ../pack/pack
 import ./marking { Phrase, Ruling }
 import ./samples { sample }
+import ./slips { Slip }
 import ./wording { unbroken }
 
 fn found(query: Str) -> List<Int> {
@@ -232,6 +233,19 @@ test "a word is found just if one of the candidate's words starts with it" (
   starts_one =
     written.any(((_, word)) => sought.size <= word.size and word[..sought.size] == sought)
   expect finds(sought.map(letter => letter.typed).join(""), words.join("")) == starts_one
+}
+
+test "an answer is found by the name of each of its slips, whether or not it cost a point" (
+  verdicts: List<(Bool, Slip?)>,
+) {
+  rulings = verdicts.map(((is_given, slip)) => Ruling { is_given, reason: "", slip })
+  answer = Answer { ..sample(7, ""), rulings }
+  names = verdicts.filter_map(((_, slip)) => slip).map(slip => slip.label.lower_ascii()).join(" ")
+  for slip in Slip.all {
+    sought = slip.label.lower_ascii()
+    has_each_word = sought.words().list().all(word => names.words().list().has(word))
+    expect search([answer], slip.label).has(answer) == has_each_word
+  }
 }
 
 test "no query makes it panic" (query: Text, words: Text) { _ = finds(query, words) }

@@ -33,6 +33,7 @@ test "every count is the number of rows that choosing it gives" {
       "/?only=q3.q3-mp2-given.mark-3",
       "/?only=carried_forward&answer=501",
       "/?only=mark-2&search=unit",
+      "/?search=missing+unit+5.04+x+10%5E5",
     )
   )
   present_size = "{tab.count(css("tbody tr"))}"
