@@ -40,10 +40,10 @@ open over the table.
   percentage of words and numbers that aren't shared, plus 10 for each point whose slip differs, and
   then by the pack's order.
 - All the points that differ are highlighted, even one that the better answer lost, as for 314 and 318.
-- The search lists the answers that have every word typed, in any order, in their number, their words
-  or their reasons. Case, accents and punctuation don't count, and nor do the spaces round a sign or
-  before a unit, though "m/s" is one word. A number has to be whole, so 50400 doesn't find
-  504 000, and 5 doesn't find 1.5.
+- The search lists the answers that have every word typed, in any order, in their number, their words,
+  their reasons or the names of their slips, even one that was let through. Case, accents and
+  punctuation don't count, and nor do the spaces round a sign or before a unit, though "m/s" is one
+  word. A number has to be whole, so 50400 doesn't find 504 000, and 5 doesn't find 1.5.
 - A searched word that begins with a letter is found only where no letter, Latin or Greek, comes just
   before it. So "resist" finds "resistance", but "KE" doesn't find "taken", nor "Δθ" "mcΔθ".
 - "50 400", "50,400" and "50400" are alike. So are 2½ and 2.5, .5 and 0.5, 10⁻⁵ and 10^-5, and ×, *
@@ -67,7 +67,7 @@ open over the table.
 
 | Rule | Proved, for any answers | Only tested |
 |-|-|-|
-| A facet's count matches what choosing it gives. | The count equals the number of rows after that choice, and a chosen facet's is the present number. The rows are the answers that match every choice, and each facet matches just the answers with its question, verdict, slip or mark. A choice replaces its rivals, and never drops an earlier one that an answer could also have met. | The facets' labels and ticks, the trip through the address, and that the table draws those rows. From four starting points, one with a search, a page test clicks every unchosen facet and counts the rows. |
+| A facet's count matches what choosing it gives. | The count equals the number of rows after that choice, and a chosen facet's is the present number. The rows are the answers that match every choice, and each facet matches just the answers with its question, verdict, slip or mark. A choice replaces its rivals, and never drops an earlier one that an answer could also have met. | The facets' labels and ticks, the trip through the address, and that the table draws those rows. From five starting points, two with a search, a page test clicks every unchosen facet and counts the rows. |
 | A mark is the sum of the points shown as given. | The mark is the sum of the points that are given. | That the page draws those points. For all 112 answers, page tests read back each point in the table, and its tick or cross and its verdict on all three sheets. |
 | An answer has one ruling for each of its question's points. | That holds in every pack, where no two answers or questions share a number either. The brackets that are found in an answer's words each name a different one of those points. An answer that fits is never refused. | Reading the files, including that the rulings are in the points' order, and finding the brackets. |
 | Neighbors come from the same question, even if filtered out. | A neighbor is one of the pack's answers to the same question, exactly one mark away. No such answer is closer by the measure above, and a tie goes to the earlier one. | Cutting an answer into the words and numbers that the measure counts, and that the page draws those neighbors. A page test keeps one answer open under every facet in turn, and another tries a search and a typed answer. |

@@ -1,4 +1,4 @@
-// Looks for words in what the candidates wrote, and in the senior team's reasons.
+// Looks for words in what the candidates wrote, and in the senior team's reasons and slips.
 import ./marking { Answer }
 import ./notation { is_letter }
 import ./standard_form { in_full }
@@ -75,7 +75,8 @@ fn has_all(answer: Answer, words: [Text]) -> Bool {
 // This has 1.7 × 10⁻⁵ both as it's written and in full, so "10^-5" and "0.000017" each find it.
 fn text_of(answer: Answer) -> Text {
   reasons = answer.rulings.map(ruling => ruling.reason).join("\n")
-  written = plain("{answer.id}\n{answer.words()}\n{reasons}")
+  slips = answer.rulings.filter_map(ruling => ruling.slip).map(slip => slip.label).join("\n")
+  written = plain("{answer.id}\n{answer.words()}\n{reasons}\n{slips}")
   "{written}\n{in_full(written)}"
 }
 

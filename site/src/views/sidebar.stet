@@ -14,7 +14,7 @@ pub view Facets() {
       id="search"
       type="search"
       aria-label="Search"
-      placeholder="Search words and reasons"
+      placeholder="Search words, reasons and slips"
       value={narrowing.search_text}
       on.input={narrowing.search_for(value)}
     />
