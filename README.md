@@ -5,7 +5,7 @@ precedent and sees what one more mark would have taken. The questions, answers a
 made up. It's a web page with no server, written in Stet, whose pages are experimental.
 
     stet run --watch    # serves it at http://127.0.0.1:8080, and needs Node 22.15 or later
-    stet test           # some of the tests need Chromium
+    stet test --scripts # the scripts in test/ need Chromium, as do some of the tests
     stet prove
     stet release        # writes the site to site/dist
 
@@ -71,7 +71,7 @@ open over the table.
 | A mark is the sum of the points shown as given. | The mark is the sum of the points that are given. | That the page draws those points. For all 112 answers, page tests read back each point in the table, and its tick or cross and its verdict on all three sheets. |
 | An answer has one ruling for each of its question's points. | That holds in every pack, where no two answers or questions share a number either. The brackets that are found in an answer's words each name a different one of those points. An answer that fits is never refused. | Reading the files, including that the rulings are in the points' order, and finding the brackets. |
 | Neighbors come from the same question, even if filtered out. | A neighbor is one of the pack's answers to the same question, exactly one mark away. No such answer is closer by the measure above, and a tie goes to the earlier one. | Cutting an answer into the words and numbers that the measure counts, and that the page draws those neighbors. A page test keeps one answer open under every facet in turn, and another tries a search and a typed answer. |
-| The deciding points are highlighted. | They're just the points that the two answers were marked differently on, and always include one that only the better answer was given. | The highlights, which a page test reads back from the words and rulings of all 112 comparisons, and the heading that names the points. |
+| The deciding points are highlighted. | They're just the points that the two answers were marked differently on, and always include one that only the better answer was given. | The highlights, which a page test reads back from the words and rulings of all 112 comparisons, and the heading that names the points. test/highlights.mjs reads their colors from the screen, for 104 and its neighbors, in light and dark. |
 | When there's no neighbor, the page says so. | There's none exactly when no answer to that question has that mark. | The words that say so. |
 | A slip that cost a point isn't shown as let through. | A slip counts as let through just if every point with it was given. The ruling that stands for it has that slip, and is a withheld one if there's any. | The tags, the last column and the totals in its heading. |
 | The search finds every word, but only whole numbers and the starts of words. | An answer that has each word is listed, once. A listed answer has every word, alone or joined to those beside it. A word is found exactly if it occurs somewhere that isn't judged to split a number, or to begin inside a word. | Those judgments, the notations, standard form, and splitting the query into words. Every sample is found by each of its own lines and reasons. |
@@ -82,8 +82,8 @@ so the filtered rows can't be passed in its place. That the open answer is in th
 is checked at run time, on every call.
 
 Everything else is only tested, including sorting, ranking, the keys and the small layout. The tests
-see which class a highlight or a verdict has, but its color is checked only by eye. The page has been
-looked at only in Chromium, and not tried with a screen reader.
+see which class a verdict has, but its color is checked only by eye. The page has been looked at only
+in Chromium, and not tried with a screen reader.
 
 ## The code
 
