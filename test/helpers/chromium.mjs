@@ -14,15 +14,21 @@ export async function withTab(check) {
   const server = createServer(serve).listen(0, "127.0.0.1");
   await once(server, "listening");
   const profile = await mkdtemp(join(tmpdir(), "finder-"));
-  const flags = ["--headless", "--remote-debugging-pipe", "--force-color-profile=srgb"];
+  const flags = [
+    "--headless",
+    "--remote-debugging-pipe",
+    "--disable-background-networking",
+    "--force-color-profile=srgb",
+    "--hide-scrollbars", // A phone's take up no room.
+    `--user-data-dir=${profile}`,
+  ];
 
   // Chromium has no sandbox for root, which is who a build machine often runs as.
   if (process.getuid() === 0) flags.push("--no-sandbox");
-  const chromium = spawn(
-    process.env.CHROME ?? process.env.CHROME_PATH ?? "chromium",
-    [...flags, "--disable-background-networking", `--user-data-dir=${profile}`],
-    { stdio: ["ignore", "ignore", "ignore", "pipe", "pipe"], timeout: timeLimit },
-  );
+  const chromium = spawn(process.env.CHROME ?? process.env.CHROME_PATH ?? "chromium", flags, {
+    stdio: ["ignore", "ignore", "ignore", "pipe", "pipe"],
+    timeout: timeLimit,
+  });
   const closed = once(chromium, "close");
   const send = connect(chromium);
   try {
