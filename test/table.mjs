@@ -37,6 +37,31 @@ function splitNumbers(selector) {
   return split;
 }
 
+// Runs in the page, and returns the most that a row is taller than it has to be, in pixels.
+function spareHeight(leastHeight) {
+  const heightOf = (element) => element.getBoundingClientRect().height;
+  const needed = (row) => Math.max(leastHeight, ...[...row.querySelectorAll("td > *")].map(heightOf));
+  const rows = [...document.querySelectorAll("tbody tr")];
+  return Math.max(...rows.map((row) => heightOf(row) - needed(row)));
+}
+
+// Runs in the page, and brings up the Match column.
+async function typeAnAnswer() {
+  document.querySelector("#match").focus();
+  document.execCommand("insertText", false, "14 m/s");
+  while (!document.querySelector(".likeness")) await new Promise(requestAnimationFrame);
+}
+
+// Runs in the page, and makes every line of text break wherever it's allowed to.
+function squeeze() {
+  for (const { style } of document.querySelectorAll("td > span, p, dd")) {
+    Object.assign(style, { display: "block", width: 0, textWrap: "wrap", overflowWrap: "normal" });
+  }
+}
+
+// The rows are cards up to 768 pixels, and the facets sit beside the table from 1000.
+const widths = [320, 390, 768, 769, 999, 1000, 1100, 1280, 1366, 1920];
+
 await withTab(async (tab) => {
   await test("on a laptop, row 510 can be read to its end", async () => {
     await tab.visit("/?only=q5", 1366, 680);
@@ -46,5 +71,28 @@ await withTab(async (tab) => {
   await test("on a phone, row 106 has 504 000 000 on one line", async () => {
     await tab.visit("/?only=q1", 390, 800);
     assert.deepEqual(await tab.run(splitNumbers, "tr:has(#answer-106)"), []);
+  });
+
+  await test("at any width, with any columns, each row has all its words and is tight", async () => {
+    for (const address of ["/", "/?only=q2", "/?only=carried_forward"]) {
+      for (const width of widths) {
+        await tab.visit(address, width, 800);
+        for (const order of ["by number", "by match"]) {
+          if (order === "by match") await tab.run(typeAnAnswer);
+          const where = `${address} at ${width}, ${order}`;
+          assert.deepEqual([where, await tab.run(rowsCutOff)], [where, []]);
+          assert.deepEqual([where, await tab.run(splitNumbers, "tbody")], [where, []]);
+          if (width > 768) assert.ok((await tab.run(spareHeight, 28)) <= 2, `${where} is loose`);
+        }
+      }
+    }
+  });
+
+  await test("wherever the lines end, no number on the page is split", async () => {
+    for (const address of ["/?answer=315", "/?answer=113&only=carried_forward"]) {
+      await tab.visit(address, 1366, 680);
+      await tab.run(squeeze);
+      assert.deepEqual(await tab.run(splitNumbers, "body"), []);
+    }
   });
 });
