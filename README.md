@@ -59,6 +59,8 @@ open over the table.
   of a sample's standard form, so just "10^-5" or just "1.7" finds 315.
 - The Match column goes by shared words and numbers alone, and not by signs, so 10⁵ matches 10⁻⁵ if
   no number multiplies them. It knows no physics, and suggests no mark.
+- A row has all of the candidate's words, and is only as tall as they or its slips need. A line never
+  breaks inside a number, whether that's 504 000 or 1.7 × 10⁻⁵.
 - An open answer stays open when the filters hide it, and says so. Until one is opened, a wide
   screen shows the top row.
 - No answer to Q5 scored 1, on purpose. Open 505 to see an answer with no neighbor on either side.
@@ -81,7 +83,8 @@ draws. The neighbors are worked out from a `Pack`, and package.stet lets only si
 so the filtered rows can't be passed in its place. That the open answer is in that pack
 is checked at run time, on every call.
 
-Everything else is only tested, including sorting, ranking, the keys and the small layout. The tests
+Everything else is only tested, including sorting, ranking, the keys and the small layout.
+test/table.mjs checks at ten widths that no row's words are cut off, and no number is split. The tests
 see which class a verdict has, but its color is checked only by eye. The page has been looked at only
 in Chromium, and not tried with a screen reader.
 

@@ -40,7 +40,8 @@ function splitNumbers(selector) {
 // Runs in the page, and returns the most that a row is taller than it has to be, in pixels.
 function spareHeight(leastHeight) {
   const heightOf = (element) => element.getBoundingClientRect().height;
-  const needed = (row) => Math.max(leastHeight, ...[...row.querySelectorAll("td > *")].map(heightOf));
+  const contents = (row) => [...row.querySelectorAll("td > *")];
+  const needed = (row) => Math.max(leastHeight, ...contents(row).map(heightOf));
   const rows = [...document.querySelectorAll("tbody tr")];
   return Math.max(...rows.map((row) => heightOf(row) - needed(row)));
 }
@@ -73,7 +74,7 @@ await withTab(async (tab) => {
     assert.deepEqual(await tab.run(splitNumbers, "tr:has(#answer-106)"), []);
   });
 
-  await test("at any width, with any columns, each row has all its words and is tight", async () => {
+  await test("at any width, with any columns, a row has all its words and is tight", async () => {
     for (const address of ["/", "/?only=q2", "/?only=carried_forward"]) {
       for (const width of widths) {
         await tab.visit(address, width, 800);

@@ -1,4 +1,5 @@
 import test_tabs { BrowserTab, css, open_tab, role, wait }
+import ./rules/wording { unbroken }
 
 with test_tabs
 
@@ -59,6 +60,19 @@ test "the table scrolls to the open answer, and back to the top when it's sorted
   expect tab.bounding_box(css("#answer-107")).overlaps(tab.bounding_box(css("#answers")))
 }
 
+test "the keys bring all of a tall row's words into view" {
+  set_time_limit(2m)
+  tab = open_tab("/?search=drag")
+  tab.resize(1024, 680)
+  for key in "j j j j j k k k k".words() {
+    tab.press(key)
+    wait(1s)
+    (table, header) = (tab.bounding_box(css("#answers")), tab.bounding_box(css("th:first-child")))
+    words = tab.bounding_box(css("tr:has([aria-current]) .words"))
+    expect words.y >= header.y + header.height and words.y + words.height <= table.y + table.height
+  }
+}
+
 test "Back restores a search that was removed with a key" {
   tab = open_tab("/?answer=103")
   tab.press("j")
@@ -113,6 +127,6 @@ test "the mark scheme can be read without a mouse" {
 test "the Tab key brings up every tooltip, apart from those of the slips and the dots" {
   set_time_limit(3m)
   tab = open_tab("/?answer={each(505, 601)}")
-  unseen = tips_by_tab(tab).map(tip => ":not([data-tip=\"{tip}\"])").join("")
+  unseen = tips_by_tab(tab).map(tip => ":not([data-tip=\"{unbroken(tip)}\"])").join("")
   expect tab.texts(css("[data-tip]:not(.slip, .dot){unseen}")) == []
 }

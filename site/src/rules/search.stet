@@ -2,7 +2,7 @@
 import ./marking { Answer }
 import ./notation { is_letter }
 import ./standard_form { in_full }
-import ./wording { is_inside_number, is_inside_word, plain, unbroken }
+import ./wording { is_inside_number, is_inside_word, plain, tie_thousands }
 
 // Returns the answers that have every word and number of the query, in any order.
 pub fn search(answers: [Answer], query: Str) -> List<Answer> {
@@ -19,7 +19,7 @@ pub fn search(answers: [Answer], query: Str) -> List<Answer> {
 fn words_of(query: Str) -> List<Text> {
   // Each word is made plain by itself, since "480 240" may be two numbers.
   typed = query.words().list().map(word => plain(word)).join(" ")
-  chars = " {in_full(unbroken(typed))} ".chars.list()
+  chars = " {in_full(tie_thousands(typed))} ".chars.list()
   var spaced = ""
   for at in 1..chars.size - 1 {
     spaced.add(set_apart(chars[at - 1], chars[at], chars[at + 1]))

@@ -1,6 +1,6 @@
 import ./samples { sample }
 import ./search { search }
-import ./wording { likeness_of_typed, raised }
+import ./wording { likeness_of_typed, raised, unbroken }
 
 type Power = Int where -99 <= it <= 99
 type Digit = Int where 0 <= it <= 9
@@ -86,6 +86,11 @@ test "a number in standard form matches another only if their values are the sam
     expect finds(form.written(), other.value()) == is_same
     expect likeness_of_typed(form.written(), other.written()) == if is_same { 100 } else { 0 }
   }
+}
+
+test "a line can break beside a number in standard form, but not inside it" (form: Form) {
+  tied = form.written().replace(" ", "\u{a0}").replace(",", "\u{a0}")
+  expect unbroken("2 × 10 = {form.written()} × 3 J") == "2 × 10 = {tied} × 3 J"
 }
 
 test in_full {

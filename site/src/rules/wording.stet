@@ -5,8 +5,25 @@ import ./standard_form { in_full }
 // Returns the text as it would be typed, so that "1.5 × 504 000" is "1.5 * 504000".
 pub fn plain(text: Str) -> Text { join_thousands(keyboard_form(text), "") }
 
-// Keeps a number such as 504 000 from being broken over two lines.
-pub fn unbroken(text: Str) -> Text { join_thousands(text, "\u{a0}") }
+// Makes the gaps in a number such as 504 000 unbreakable, which tells them from other spaces.
+pub fn tie_thousands(text: Str) -> Text { join_thousands(text, "\u{a0}") }
+
+// Keeps a number such as 504 000 or 1.7 × 10⁻⁵ from being broken over two lines.
+pub fn unbroken(text: Str) -> Text {
+  tied = tie_thousands(text)
+  typed = plain(text)
+  whole = in_full(typed)
+  if whole == typed { return tied }
+
+  // A space is inside a number if the text reads differently when it's cut there.
+  var kept = List<u8>()
+  for at, byte in tied.bytes {
+    is_inside = byte == ' ' and in_full(plain(tied[..at])) + in_full(plain(tied[at..])) != whole
+    if is_inside { kept.extend("\u{a0}") } else { kept.push(byte) }
+  }
+
+  kept.utf8_lossy()
+}
 
 fn join_thousands(text: Str, joint: Str) -> Text {
   var joined = List<u8>()
@@ -60,7 +77,7 @@ fn kind_of(char: Char) -> Kind {
 // only its parts.
 pub fn terms(text: Str, against: Set<Text> = Set()) -> Set<Text> {
   var spaced = "", previous = Kind.gap
-  chars = in_full(unbroken(keyboard_form(text))).chars.list()
+  chars = in_full(tie_thousands(keyboard_form(text))).chars.list()
   for at, char in chars {
     is_between_digits = previous == :digit and chars.get(at + 1)?.is_digit() == true
     kind = if char is '.' | '\u{a0}' and is_between_digits { previous } else { kind_of(char) }

@@ -14,7 +14,12 @@
 .answers :global(tbody tr:hover) { --row-background: var(--desk) }
 .answers :global(tbody tr:has([aria-current])) { --row-background: var(--chosen) }
 
-.words { color: var(--ink); font: italic .875rem var(--font-script) }
+.words {
+  display: block;
+  color: var(--ink);
+  font: italic .875rem/1.15 var(--font-script);
+  white-space: normal;
+}
 
 .treatment b { color: var(--withheld) }
 .treatment b.given { color: var(--given) }
@@ -50,12 +55,22 @@
 
 @media (width > 48rem) {
   .answers :global(table) { table-layout: fixed; width: 100% }
+  .words { padding-block: 2px }
   .answers :global(th button) { flex-direction: row }
   .answers:not(:has(.treatment)) :global(th:last-child) { width: clamp(11rem, 36vw - 12rem, 28rem) }
   .answers :global(td) { overflow: hidden; text-overflow: ellipsis }
   .answers :global(:is(td, th)) { height: 28px; padding: 0 8px; text-align: start }
   .answers :global(:is(td, th):first-child) { padding-inline-start: 16px }
   .answers :global(td:has([aria-current])) { box-shadow: inset 3px 0 var(--ink) }
+}
+
+/* With the Question column in a window this narrow, the others have to make room for the words. */
+@media (48rem < width < 75rem) {
+  .answers:has(.topic) :global(th[aria-label="Match"]) { width: 76px }
+  .answers :global(th[aria-label="Question"]) { width: 92px }
+  .answers:has(.topic):not(:has(.treatment)) :global(th:last-child) { width: 9rem }
+  .topic { display: block; line-height: 1.2; white-space: normal }
+  .likeness { min-width: 0 }
 }
 
 /* Here the table's rows are cards, each with its figures on one line. */

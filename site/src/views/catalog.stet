@@ -5,6 +5,7 @@ import ../narrowing
 import ../pack/pack
 import ../rules/marking { Answer, point_code }
 import ../rules/slips { Slip }
+import ../rules/wording { unbroken }
 import ./labels { Mark, SlipTag, verdict }
 import ./toolbar { Toolbar }
 
@@ -32,7 +33,7 @@ view Answers() {
   task reveal_the_open_row {
     restart on desk.opened?.id
 
-    if desk.shown_row is some(row) { Window.scroll_into_view("answer-{desk.order[row]}") }
+    if desk.shown_row is some(row) { Window.scroll_into_view("words-{desk.order[row]}") }
   }
 
   <data_table.Table
@@ -73,7 +74,9 @@ view Cell(row: desk.Row, field: Str) {
 
   match field {
     "id" => <Opener id={row.id}/>
-    "question" => <span><b>"Q{answer.question}"</b>" {pack.question(answer.question).title}"</span>
+    "question" => <span class="topic">
+      <b>"Q{answer.question}"</b>" {pack.question(answer.question).title}"
+    </span>
     "likeness" => <span class="likeness" style.--share="{row.likeness}%">"{row.likeness}%"</span>
     "mark" => <Mark answer={answer}/>
     "points" => <Pips answer={answer}/>
@@ -82,7 +85,9 @@ view Cell(row: desk.Row, field: Str) {
     } else {
       <Slips answer={answer}/>
     }
-    else => <span class="words">{answer.words(line_break: "; ")}</span>
+    else => <span id="words-{row.id}" class="words">
+      {unbroken(answer.words(line_break: "; "))}
+    </span>
   }
 }
 
@@ -116,6 +121,6 @@ view Treatment(answer: Answer, slip: Slip) {
 
   <span class="treatment">
     <b class.given={ruling.is_given}>"{point_code(index)} {verdict(ruling.is_given)}."</b>
-    " {ruling.reason}"
+    " {unbroken(ruling.reason)}"
   </span>
 }

@@ -50,7 +50,7 @@ test "a row shows which points were given, and which slips cost one" {
   expect tab.texts(css("{row} .slip:not(.costly)")) == ["Error carried forward"]
 }
 
-test "every row fills in just the points that were given, and its mark is their number" {
+test "every row has its words, just the points that were given, and their number as its mark" {
   set_time_limit(2m)
   number = pack.questions[each(0..pack.questions.size)].number
   tab = open_tab("/?only=q{number}")
@@ -63,6 +63,7 @@ test "every row fills in just the points that were given, and its mark is their 
 
     expect tab.texts(css("{row} .pip.given[aria-label$=given]")) == given
     expect tab.texts(css("{row} .pip:not(.given)[aria-label$=withheld]")) == withheld
+    expect tab.texts(css("{row} .words")).join("") == answer.words().replace("\n", "; ")
     expect tab.texts(css("{row} .mark")) == ["{given.size}/{pack.question(number).points.size}"]
   }
 }

@@ -6,6 +6,7 @@ import ../pack/pack
 import ../rules/boundary { Boundary }
 import ../rules/marking { Answer }
 import ../rules/neighbors { Side }
+import ../rules/wording { unbroken }
 import ../screen
 import ./labels { Mark }
 import ./marked { Highlights, Rulings, Script }
@@ -21,7 +22,7 @@ pub view Comparison() {
     question = pack.question(boundary.answer.question)
     <section class="comparison" aria-label="Comparison">
       <header id="question" class="question">
-        <div><h2>"Q{question.number} {question.title}"</h2><p>{question.prompt}</p></div>
+        <div><h2>"Q{question.number} {question.title}"</h2><p>{unbroken(question.prompt)}</p></div>
         <Spread boundary={boundary}/>
       </header>
       <p class="swipe-hint"><span>"← One mark less"</span>"Swipe"<span>"One mark more →"</span></p>

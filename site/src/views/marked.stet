@@ -59,7 +59,7 @@ pub view Rulings(answer: Answer, highlights: Highlights, is_open: Bool = false) 
       >
         <Tick is_given={ruling.is_given}/>
         <div class="point">
-          <b tabindex={if is_open { 0 }} data-tip="Mark scheme: {point.scheme}">
+          <b tabindex={if is_open { 0 }} data-tip="Mark scheme: {unbroken(point.scheme)}">
             "{point_code(index)} {point.title}"
           </b>
           <span class="verdict">{verdict(ruling.is_given)}</span>

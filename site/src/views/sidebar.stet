@@ -6,6 +6,7 @@ import ../rules/choices { top_mark }
 import ../rules/facets { Facet }
 import ../rules/marking { Question, point_code }
 import ../rules/slips { Slip }
+import ../rules/wording { unbroken }
 import ./labels { Tick, facet_name, verdict }
 
 pub view Facets() {
@@ -51,7 +52,9 @@ view Points(question: Question) {
   <h2>"Marking points in Q{question.number}"</h2>
   for index, point in question.points key index {
     <div class="point">
-      <span data-tip="Mark scheme: {point.scheme}"><b>{point_code(index)}</b>" {point.title}"</span>
+      <span data-tip="Mark scheme: {unbroken(point.scheme)}">
+        <b>{point_code(index)}</b>" {point.title}"
+      </span>
       for is_given in [true, false] {
         <Choice
           facet={:point(question.number, index, is_given)}

@@ -2,6 +2,7 @@
 import ../desk
 import ../pack/pack
 import ../rules/boundary { Boundary }
+import ../rules/wording { unbroken }
 
 pub view Spread(boundary: Boundary) {
   open = boundary.answer
@@ -20,7 +21,7 @@ pub view Spread(boundary: Boundary) {
               class.above={answer.id == boundary.neighbor(:above)?.id}
               tabindex="-1"
               aria-label="Go to answer {answer.id}"
-              data-tip="{answer.id}: {answer.words(line_break: "; ")}"
+              data-tip="{answer.id}: {unbroken(answer.words(line_break: "; "))}"
               on.click={desk.open(answer.id)}
             ></button>
           }
