@@ -9,11 +9,6 @@ made up. It's a web page with no server, written in Stet, whose pages are experi
     stet prove
     stet release        # writes the site to site/dist
 
-## Questions for the owner
-
-- **Should the mark scheme be printed on the page?** It's in tooltips, which a tap doesn't bring up,
-  so it can't be read on a phone.
-
 ## Using it
 
 - **Narrow the table** by question, marking point (given or withheld), kind of slip, mark or a
@@ -21,6 +16,7 @@ made up. It's a web page with no server, written in Stet, whose pages are experi
 - **Type the answer that you're marking** above the table, to rank the rows by their wording.
 - **Open a row** to see the candidate's words, each point and its reason. The most similar answers
   with one mark less and one mark more sit on either side, with the deciding points highlighted.
+- **Press "Mark scheme"** beside the question's text, to show or hide what each point asks for.
 - **Use the keys:** J and K for rows, ← and → for neighbors, and ? for the rest. Tab to one of the
   open answer's points, or point at it, to see its mark scheme. Escape leaves the typed answer.
 
@@ -61,6 +57,8 @@ open over the table.
   no number multiplies them. It knows no physics, and suggests no mark.
 - A row has all of the candidate's words, and is only as tall as they or its slips need. A line never
   breaks inside a number, whether that's 504 000 or 1.7 × 10⁻⁵.
+- The mark scheme can be read without a tooltip. It starts hidden each time that the page loads. Once
+  shown, it stays shown from one answer to the next, and is always for the question on show.
 - An open answer stays open when the filters hide it, and says so. Until one is opened, a wide
   screen shows the top row.
 - No answer to Q5 scored 1, on purpose. Open 505 to see an answer with no neighbor on either side.

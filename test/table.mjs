@@ -53,6 +53,12 @@ async function typeAnAnswer() {
   while (!document.querySelector(".likeness")) await new Promise(requestAnimationFrame);
 }
 
+// Runs in the page.
+async function showTheScheme() {
+  document.querySelector("#question [aria-expanded]").click();
+  while (!document.querySelector(".scheme")) await new Promise(requestAnimationFrame);
+}
+
 // Runs in the page, and makes every line of text break wherever it's allowed to.
 function squeeze() {
   for (const { style } of document.querySelectorAll("td > span, p, dd")) {
@@ -92,6 +98,7 @@ await withTab(async (tab) => {
   await test("wherever the lines end, no number on the page is split", async () => {
     for (const address of ["/?answer=315", "/?answer=113&only=carried_forward"]) {
       await tab.visit(address, 1366, 680);
+      await tab.run(showTheScheme);
       await tab.run(squeeze);
       assert.deepEqual(await tab.run(splitNumbers, "body"), []);
     }

@@ -14,7 +14,7 @@
   margin-inline-end: 8px;
   font: 700 1.0625rem/1.1 var(--font-heading);
 }
-.question p { display: inline; color: var(--muted-foreground) }
+.question p { display: inline; margin-inline-end: 8px; color: var(--muted-foreground) }
 
 /* The three answers share their rows, so that a point can be read straight across. */
 .sheets { display: grid; grid-template-columns: repeat(3, minmax(0, 1fr)); gap: 0 10px }

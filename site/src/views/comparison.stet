@@ -10,6 +10,7 @@ import ../rules/wording { unbroken }
 import ../screen
 import ./labels { Mark }
 import ./marked { Highlights, Rulings, Script }
+import ./scheme { Scheme, SchemeButton }
 import ./spread { Spread }
 
 table side_title(side: Side) -> Str {
@@ -22,9 +23,14 @@ pub view Comparison() {
     question = pack.question(boundary.answer.question)
     <section class="comparison" aria-label="Comparison">
       <header id="question" class="question">
-        <div><h2>"Q{question.number} {question.title}"</h2><p>{unbroken(question.prompt)}</p></div>
+        <div>
+          <h2>"Q{question.number} {question.title}"</h2>
+          <p>{unbroken(question.prompt)}</p>
+          <SchemeButton/>
+        </div>
         <Spread boundary={boundary}/>
       </header>
+      <Scheme question={question}/>
       <p class="swipe-hint"><span>"← One mark less"</span>"Swipe"<span>"One mark more →"</span></p>
       <div class="sheets" style.--points={question.points.size}>
         <Neighbor boundary={boundary} side={:below}/>

@@ -98,9 +98,10 @@ test "an address that names no answer shows the top row" {
 }
 
 // She has read down to the last point of answer 501, in a window that's too short for all of it.
-fn scrolled_down(width: Int, height: Int) -> BrowserTab {
+fn scrolled_down(width: Int, height: Int, shows_scheme: Bool = false) -> BrowserTab {
   tab = open_tab("/?only=q5&answer=501")
   tab.resize(width, height)
+  if shows_scheme { tab.press_in("Mark scheme", "enter") }
   wait(1s)
   tab.scroll_by(css(".open li:last-child"), 0.0, 1000.0)
   wait(1s)
@@ -120,7 +121,7 @@ test "however the answer changes, its heading and words are in view, in either l
   set_time_limit(3m)
   (width, height) = each((1024, 600), (640, 360))
   pane = ":has(> .comparison)"
-  tab = scrolled_down(width, height)
+  tab = scrolled_down(width, height, shows_scheme: each(false, true))
   for key in ["j", "k", "left", "right", "back"] {
     if key == "back" { tab.back() } else { tab.press(key) }
     wait(1s)

@@ -22,6 +22,19 @@ test "on a phone she filters, opens an answer and comes back" {
   expect tab.count(css("dialog")) == 0 and listed(tab) == "212 216 220 319 415"
 }
 
+test "on a phone a tap shows the mark scheme, which stays shown for another question" {
+  set_time_limit(2m)
+  tab = open_phone("/")
+  tab.tap("Answer 104")
+  wait(1s)
+  tab.tap("Mark scheme")
+  expect tab.count(css(".scheme dd")) == 4
+  expect tab.texts(css(".scheme dd")).last() == "J, or a multiple that suits their value"
+  tab.tap("Back to the table")
+  tab.tap("Answer 302")
+  expect tab.texts(css(".scheme dd")).last() == "C, or a unit of charge that suits their value"
+}
+
 test "the search key brings up the facets" {
   tab = open_phone(each("/", "/?answer=101"))
   tab.press("/")
