@@ -19,6 +19,7 @@
   color: var(--ink);
   font: italic .875rem/1.15 var(--font-script);
   white-space: normal;
+  text-wrap-style: pretty; /* Where it can, this keeps a unit from being alone on the last line. */
 }
 
 .treatment b { color: var(--withheld) }
