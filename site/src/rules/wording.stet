@@ -11,6 +11,7 @@ pub fn tie_thousands(text: Str) -> Text { join_thousands(text, "\u{a0}") }
 // Keeps a number such as 504 000 or 1.7 × 10⁻⁵ from being broken over two lines.
 pub fn unbroken(text: Str) -> Text {
   tied = tie_thousands(text)
+  if not text.contains("10") { return tied }  // Most texts needn't be read for standard form.
   typed = plain(text)
   whole = in_full(typed)
   if whole == typed { return tied }

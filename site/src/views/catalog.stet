@@ -85,10 +85,13 @@ view Cell(row: desk.Row, field: Str) {
     } else {
       <Slips answer={answer}/>
     }
-    else => <span id="words-{row.id}" class="words">
-      {unbroken(answer.words(line_break: "; "))}
-    </span>
+    else => <Words id={row.id}/>
   }
+}
+
+// This takes just the id, so it isn't worked out again each time that the row's match changes.
+view Words(id: Int) {
+  <span id="words-{id}" class="words">{unbroken(pack.answer(id).words(line_break: "; "))}</span>
 }
 
 view Pips(answer: Answer) {
