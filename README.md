@@ -9,6 +9,14 @@ made up. It's a web page with no server, written in Stet, whose pages are experi
     stet prove
     stet release        # writes the site to site/dist
 
+## Questions for the owner
+
+- **Should a search for just "1.7" find 315's 1.7 × 10⁻⁵?** It does, as "10^-5" does, though each is
+  only part of that number.
+- **Should "Δθ" find "mcΔθ", and "v²" find "½mv²"?** They don't, since a letter comes just before.
+- **Should a slip's whole name list only that slip?** Its words are found separately, like any
+  others, so "wrong unit" lists 25 answers, where the Wrong unit facet has 9.
+
 ## Using it
 
 - **Narrow the table** by question, marking point (given or withheld), kind of slip, mark or a
@@ -41,7 +49,7 @@ open over the table.
   punctuation don't count, and nor do the spaces round a sign or before a unit, though "m/s" is one
   word. A number has to be whole, so 50400 doesn't find 504 000, and 5 doesn't find 1.5.
 - A searched word that begins with a letter is found only where no letter, Latin or Greek, comes just
-  before it. So "resist" finds "resistance", but "KE" doesn't find "taken", nor "Δθ" "mcΔθ".
+  before it. So "resist" finds "resistance", but "KE" doesn't find "taken".
 - "50 400", "50,400" and "50400" are alike. So are 2½ and 2.5, .5 and 0.5, 10⁻⁵ and 10^-5, and ×, *
   and an x with no letter beside it.
 - "6 300" may be one number or two, so a search for it lists 117, which has 6300, and 13 answers with
@@ -70,7 +78,7 @@ open over the table.
 | A facet's count matches what choosing it gives. | The count equals the number of rows after that choice, and a chosen facet's is the present number. The rows are the answers that match every choice, and each facet matches just the answers with its question, verdict, slip or mark. A choice replaces its rivals, and never drops an earlier one that an answer could also have met. | The facets' labels and ticks, the trip through the address, and that the table draws those rows. From five starting points, two with a search, a page test clicks every unchosen facet and counts the rows. |
 | A mark is the sum of the points shown as given. | The mark is the sum of the points that are given. | That the page draws those points. For all 112 answers, page tests read back each point in the table, and its tick or cross and its verdict on all three sheets. |
 | An answer has one ruling for each of its question's points. | That holds in every pack, where no two answers or questions share a number either. The brackets that are found in an answer's words each name a different one of those points. An answer that fits is never refused. | Reading the files, including that the rulings are in the points' order, and finding the brackets. |
-| Neighbors come from the same question, even if filtered out. | A neighbor is one of the pack's answers to the same question, exactly one mark away. No such answer is closer by the measure above, and a tie goes to the earlier one. | Cutting an answer into the words and numbers that the measure counts, and that the page draws those neighbors. A page test keeps one answer open under every facet in turn, and another tries a search and a typed answer. |
+| Neighbors come from the same question, even if filtered out. | A neighbor is one of the pack's answers to the same question, exactly one mark away. No such answer is closer by the measure above, and a tie goes to the earlier one. | Cutting an answer into the words and numbers that the measure counts, and that the page draws those neighbors. A page test keeps one answer open under every facet in turn, and another tries a search and a typed answer. site/src/pack/boundaries.expected pins each sample's mark, neighbors and deciding points. |
 | The deciding points are highlighted. | They're just the points that the two answers were marked differently on, and always include one that only the better answer was given. | The highlights, which a page test reads back from the words and rulings of all 112 comparisons, and the heading that names the points. test/highlights.mjs reads their colors from the screen, for 104 and its neighbors, in light and dark. |
 | When there's no neighbor, the page says so. | There's none exactly when no answer to that question has that mark. | The words that say so. |
 | A slip that cost a point isn't shown as let through. | A slip counts as let through just if every point with it was given. The ruling that stands for it has that slip, and is a withheld one if there's any. | The tags, the last column and the totals in its heading. |
@@ -92,6 +100,7 @@ in Chromium, and not tried with a screen reader.
 - site/src/pack has the samples as plain text, in the format that reading.stet describes. They're
   read at build time, so a malformed one stops the build.
 - narrowing.stet, desk.stet, keys.stet and screen.stet have the state, and site/src/views draws it.
+- test has Node scripts for what a page test can't see, which is colors and where lines break.
 
 It uses Stet's look, data_table, panes, dialog, shortcuts, tooltips and icons. These were left out:
 
