@@ -58,7 +58,8 @@ open over the table.
 - A number times ten to a whole power is one number: its value in full, with no zeros at the end of
   its decimals. So 5.0 × 10⁻³ is 0.005, in a search, a typed answer or a sample. The power is raised
   or follows ^, and has one or two digits and perhaps a minus sign. So 10^100, 10^2.5, 10^+5, 10^(5)
-  and 5e3 don't count. Gaps in the first number are inside it, so "5 040 × 10²" is 504000.
+  and 5e3 don't count. Gaps in the first number are inside it, so "5 040 × 10²" is 504000. The times
+  sign is needed, so a typed "5.0 10⁵" doesn't match 5.0 × 10⁵.
 - Other numbers are read as they're written, so 14.0 differs from 14. The search also finds the parts
   of a sample's standard form, so just "10^-5" or just "1.7" finds 315.
 - The Match column goes by shared words and numbers alone, and not by signs, so 10⁵ matches 10⁻⁵ if

@@ -107,6 +107,7 @@ test likeness_of_typed {
   "80 504 000", "80 = 504 000" => 100
   "480240", "480 → 240"        => 0
   "504 000", "504"             => 0
+  "5.0 10⁵", "5.0 × 10⁵"       => 0
   "6 300", "6300 = 6 × 300"    => 33
 }
 

@@ -62,8 +62,10 @@ test "any sample is a full match for its own words and numbers, with only spaces
   number = pack.questions[each(0..pack.questions.size)].number
   tab = open_tab("/?only=q{number}")
   for answer in pack.answers.filter(answer => answer.question == number) {
-    words =
-      answer.words().words().list().filter(word => word is not "=" | "×" | "÷" | "−" | "+" | "→")
+    // The × of standard form is part of its number, so it stays.
+    written =
+      answer.words().replace(" × 10⁵", "×10⁵").replace(" × 10⁶", "×10⁶").replace(" × 10⁻", "×10⁻")
+    words = written.words().list().filter(word => word is not "=" | "×" | "÷" | "−" | "+" | "→")
     tab.type(field, "")
     tab.paste(field, words.join(" "))
     expect (answer.id, tab.texts(css("tr:has(#answer-{answer.id}) .likeness")).join(""))
