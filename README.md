@@ -9,14 +9,6 @@ made up. It's a web page with no server, written in Stet, whose pages are experi
     stet prove
     stet release        # writes the site to site/dist
 
-## Questions for the owner
-
-- **Should a search for just "1.7" find 315's 1.7 × 10⁻⁵?** It does, as "10^-5" does, though each is
-  only part of that number.
-- **Should "Δθ" find "mcΔθ", and "v²" find "½mv²"?** They don't, since a letter comes just before.
-- **Should a slip's whole name list only that slip?** Its words are found separately, like any
-  others, so "wrong unit" lists 25 answers, where the Wrong unit facet has 9.
-
 ## Using it
 
 - **Narrow the table** by question, marking point (given or withheld), kind of slip, mark or a
@@ -49,7 +41,10 @@ open over the table.
   punctuation don't count, and nor do the spaces round a sign or before a unit, though "m/s" is one
   word. A number has to be whole, so 50400 doesn't find 504 000, and 5 doesn't find 1.5.
 - A searched word that begins with a letter is found only where no letter, Latin or Greek, comes just
-  before it. So "resist" finds "resistance", but "KE" doesn't find "taken".
+  before it. So "resist" finds "resistance", but "KE" doesn't find "taken", "Δθ" doesn't find "mcΔθ",
+  and "v²" doesn't find "½mv²".
+- The words of a slip's name are found separately, like any others, so "wrong unit" lists 25 samples,
+  where the Wrong unit facet has 9.
 - "50 400", "50,400" and "50400" are alike. So are 2½ and 2.5, .5 and 0.5, 10⁻⁵ and 10^-5, and ×, *
   and an x with no letter beside it.
 - "6 300" may be one number or two, so a search for it lists 117, which has 6300, and 13 answers with
@@ -61,16 +56,47 @@ open over the table.
   and 5e3 don't count. Gaps in the first number are inside it, so "5 040 × 10²" is 504000. The times
   sign is needed, so a typed "5.0 10⁵" doesn't match 5.0 × 10⁵.
 - Other numbers are read as they're written, so 14.0 differs from 14. The search also finds the parts
-  of a sample's standard form, so just "10^-5" or just "1.7" finds 315.
+  of a sample's standard form, so just "10^-5" or just "1.7" finds 315's 1.7 × 10⁻⁵.
 - The Match column goes by shared words and numbers alone, and not by signs, so 10⁵ matches 10⁻⁵ if
   no number multiplies them. It knows no physics, and suggests no mark.
 - A row has all of the candidate's words, and is only as tall as they or its slips need. A line never
-  breaks inside a number, whether that's 504 000 or 1.7 × 10⁻⁵.
+  breaks inside a number, whether that's 504 000 or 1.7 × 10⁻⁵. With a slip chosen, the last column
+  has all of the reason.
 - The mark scheme can be read without a tooltip. It starts hidden each time that the page loads. Once
   shown, it stays shown from one answer to the next, and is always for the question on show.
 - An open answer stays open when the filters hide it, and says so. Until one is opened, a wide
   screen shows the top row.
 - No answer to Q5 scored 1, on purpose. Open 505 to see an answer with no neighbor on either side.
+
+## Your own answers
+
+These must always hold:
+
+- Your rulings never pass for the senior team's. Your answers are tagged "Mine" wherever they appear.
+  Neighbors, "Samples by mark" and the totals in a slip's heading use only the senior team's samples.
+- With your answers included, a facet's count is the number of rows that choosing it gives, and a
+  mark is the sum of the points shown as given.
+- A real candidate's words are saved only by Keep, stay out of the address unless you search for
+  them, and are gone from the browser's storage once deleted.
+
+**The form** starts with the typed answer, for the chosen question, or else that of the answer on
+show. Each point starts undecided, and another question clears the rulings. There's one form at a
+time, and the page asks before replacing one that you've worked on. A reload loses it.
+
+**Keep** needs a letter or a digit in the words, in any alphabet, every point decided, and a reason
+wherever there's a slip or a withheld point. Any other blank reason becomes the point's usual one.
+The words may have 1,000 characters, and a reason 300. If anything's amiss, or the browser won't
+save, the form says what, and stays filled in.
+
+**Kept answers** are in this browser alone, where every tab sees them. They're rows like any other,
+with their words exactly as typed. Numbers run from 9001 and are never reused, and an edit keeps its
+number. Deleting asks first.
+
+**A ruling is out of step** by comparison with others for the same question, point and slip.
+
+- If the senior team has any, it's out of step when all of theirs went the other way.
+- If they have none, it's out of step when any other answer of yours has one that went the other way.
+- Rulings with no slip aren't compared. Being out of step never stops you keeping an answer.
 
 ## The rules, and how they're checked
 
