@@ -4,7 +4,7 @@ import assert from "node:assert/strict";
 import { test } from "node:test";
 import { withTab } from "./helpers/chromium.mjs";
 
-// Runs in the page, and returns the rows whose words reach outside their cell or the window.
+// Runs in the page, and returns the rows whose words or reason leave their cell or the window.
 function rowsCutOff() {
   const isCutOff = (words) => {
     const text = words.getBoundingClientRect();
@@ -14,7 +14,7 @@ function rowsCutOff() {
     const hides = words.scrollWidth > words.clientWidth || words.scrollHeight > words.clientHeight;
     return isTooWide || isTooTall || hides;
   };
-  return [...document.querySelectorAll("tbody .words")]
+  return [...document.querySelectorAll("tbody :is(.words, .treatment)")]
     .filter(isCutOff)
     .map((words) => words.closest("tr").cells[0].textContent);
 }
@@ -80,7 +80,7 @@ await withTab(async (tab) => {
     assert.deepEqual(await tab.run(splitNumbers, "tr:has(#answer-106)"), []);
   });
 
-  await test("at any width, with any columns, a row has all its words and is tight", async () => {
+  await test("at any width, with any columns, a row has all its text and is tight", async () => {
     for (const address of ["/", "/?only=q2", "/?only=carried_forward"]) {
       for (const width of widths) {
         await tab.visit(address, width, 800);

@@ -22,6 +22,7 @@
   text-wrap-style: pretty; /* Where it can, this keeps a unit from being alone on the last line. */
 }
 
+.treatment { display: block; line-height: 1.25; white-space: normal; overflow-wrap: anywhere }
 .treatment b { color: var(--withheld) }
 .treatment b.given { color: var(--given) }
 
@@ -56,7 +57,7 @@
 
 @media (width > 48rem) {
   .answers :global(table) { table-layout: fixed; width: 100% }
-  .words { padding-block: 2px }
+  .words, .treatment { padding-block: 2px }
   .answers :global(th button) { flex-direction: row }
   .answers:not(:has(.treatment)) :global(th:last-child) { width: clamp(11rem, 36vw - 12rem, 28rem) }
   .answers :global(td) { overflow: hidden; text-overflow: ellipsis }
