@@ -6,10 +6,24 @@ const space = ascii_set(" ")  // A number doesn't carry on to the next line.
 
 // Replaces each number in standard form with its value, so "5.0 * 10^-3 a" becomes "0.005 a".
 pub fn in_full(text: Str) -> Text {
-  var written = "", rest: Str = text
-  while rest.bytes.find_in(digits) is some(start) {
-    before = rest[..start]
-    (number, after) = cut_number(rest[start..])
+  var written = "", copied = 0
+  for found in standard_forms(text) {
+    written.add("{text[copied..found.start]}{found.value}")
+    copied = found.end
+  }
+
+  written + text[copied..]
+}
+
+// Where a number in standard form is, in bytes, and its value in full.
+pub data Found { start: Int, end: Int, value: Text }
+
+pub fn standard_forms(text: Str) -> List<Found> {
+  var found = List<Found>(), rest: Str = text
+  while rest.bytes.find_in(digits) is some(offset) {
+    start = text.size - rest.size + offset
+    before = rest[..offset]
+    (number, after) = cut_number(rest[offset..])
     rest = after
 
     // Neither the 2 of "v^2 * 10^3" nor "1.2.3" can be multiplied.
@@ -20,11 +34,11 @@ pub fn in_full(text: Str) -> Text {
       rest = beyond
     }
 
-    written.add(before)
-    written.add(if powers.is_empty() { number } else { move_point(number, powers.sum()) })
+    if powers.is_empty() { continue }
+    found.push(Found { start, end: text.size - rest.size, value: move_point(number, powers.sum()) })
   }
 
-  written + rest
+  found
 }
 
 // Returns the number that the text starts with, which is empty if there's none, and what follows.

@@ -89,7 +89,7 @@ test "a number in standard form matches another only if their values are the sam
 }
 
 test "a line can break beside a number in standard form, but not inside it" (form: Form) {
-  tied = form.written().replace(" ", "\u{a0}").replace(",", "\u{a0}")
+  tied = form.written().replace(" ", "\u{a0}")
   expect unbroken("2 × 10 = {form.written()} × 3 J") == "2 × 10 = {tied} × 3 J"
 }
 

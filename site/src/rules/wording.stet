@@ -1,6 +1,6 @@
 // Compares what two candidates wrote, whatever notation each of them used.
 import ./notation { is_letter, keyboard_form }
-import ./standard_form { in_full }
+import ./standard_form { in_full, standard_forms }
 
 // Returns the text as it would be typed, so that "1.5 × 504 000" is "1.5 * 504000".
 pub fn plain(text: Str) -> Text { join_thousands(keyboard_form(text), "") }
@@ -8,22 +8,41 @@ pub fn plain(text: Str) -> Text { join_thousands(keyboard_form(text), "") }
 // Makes the gaps in a number such as 504 000 unbreakable, which tells them from other spaces.
 pub fn tie_thousands(text: Str) -> Text { join_thousands(text, "\u{a0}") }
 
-// Keeps a number such as 504 000 or 1.7 × 10⁻⁵ from being broken over two lines.
+// Keeps a number such as 504 000 or 1.7 × 10⁻⁵ from being broken over two lines. Only spaces are
+// changed, so the text reads just as it was typed.
 pub fn unbroken(text: Str) -> Text {
-  tied = tie_thousands(text)
-  if not text.contains("10") { return tied }  // Most texts needn't be read for standard form.
-  typed = plain(text)
-  whole = in_full(typed)
-  if whole == typed { return tied }
-
-  // A space is inside a number if the text reads differently when it's cut there.
+  tied = spaces_in_standard_form(text)
   var kept = List<u8>()
-  for at, byte in tied.bytes {
-    is_inside = byte == ' ' and in_full(plain(tied[..at])) + in_full(plain(tied[at..])) != whole
+  for at, byte in text.bytes {
+    is_inside = byte == ' ' and (tied.has(at) or is_thousands_gap(text.bytes, at))
     if is_inside { kept.extend("\u{a0}") } else { kept.push(byte) }
   }
 
   kept.utf8_lossy()
+}
+
+fn spaces_in_standard_form(text: Str) -> Set<Int> {
+  if not text.contains("10") { return Set() }  // Most texts needn't be read for standard form.
+
+  // The text is spelled a word at a time, to keep track of where each space came from.
+  var typed = "", origins = Map<Int, Int>(), at = 0
+  for word in text.split(' ') {
+    typed.add(keyboard_form(word))
+    origins[typed.size] = at + word.size
+    typed.push(' ')
+    at += word.size + 1
+  }
+
+  // Filling a number's gaps with a digit makes it whole, and moves nothing.
+  forms = standard_forms(join_thousands(typed, "0"))
+  var spaces = Set<Int>()
+  for form in forms {
+    for place in form.start..form.end {
+      if origins.get(place) is some(origin) { spaces.add(origin) }
+    }
+  }
+
+  spaces
 }
 
 fn join_thousands(text: Str, joint: Str) -> Text {
