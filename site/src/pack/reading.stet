@@ -16,8 +16,6 @@ import ../rules/slips { Slip }
 
 pub data Unreadable { line: Text, problem: Text }
 
-type PointEntry { point: Point, usual_reason: Text }
-
 pub fn read_pack(files: [Str]) -> Pack {
   var pack = Pack()
   for file in files { add_file(edit pack, file) }
@@ -31,13 +29,12 @@ fn add_file(edit pack: Pack, file: Str) {
   (label, title) = heading.cut(':')
   number = read_number(label, "question")
 
-  entries = head[2..].map(line => read_point(line))
-  points = entries.map(entry => entry.point)
+  points = head[2..].map(line => read_point(line))
   question = Question { number, title: (title else "").trim(), prompt, points }
   pack.add_question(question) catch misfit { fail unreadable(heading, problem_of(misfit)) }
 
   for block in blocks[1..] {
-    answer = read_answer(block, number, entries)
+    answer = read_answer(block, number, points)
     pack.add_answer(answer) catch misfit {
       fail unreadable("answer {answer.id}", problem_of(misfit))
     }
@@ -46,6 +43,7 @@ fn add_file(edit pack: Pack, file: Str) {
 
 table problem_of(misfit: Misfit) -> Str {
   :repeated         => "is repeated"
+  :number_too_high  => "has a number that's kept for the examiner's own answers"
   :no_such_question => "names no question"
   :too_few_rulings  => "leaves a point unmarked"
   :too_many_rulings => "has a ruling too many"
@@ -58,22 +56,22 @@ fn read_number(line: Str, word: Str) -> Int {
     else fail unreadable(line, "should be \"{word} N\"")
 }
 
-fn read_point(line: Str) -> PointEntry {
+fn read_point(line: Str) -> Point {
   parts = (line.strip_prefix("point: ") else "").split_text(" | ").list()
   [title, scheme, usual_reason] = parts else fail unreadable(line, "isn't a point")
-  PointEntry { point: Point { title, scheme }, usual_reason }
+  Point { title, scheme, usual_reason }
 }
 
-fn read_answer(block: Str, question: Int, entries: [PointEntry]) -> Answer {
+fn read_answer(block: Str, question: Int, points: [Point]) -> Answer {
   (heading, body) = block.trim().cut('\n')
   var answer = Answer { id: read_number(heading, "answer"), question, lines: [], rulings: [] }
   for line in (body else "").lines() {
     if line.strip_prefix("> ") is some(words) {
-      answer.lines.push(read_phrases(words, entries.size))
+      answer.lines.push(read_phrases(words, points.size))
     } else {
       index = answer.rulings.size
-      entry = entries.get(index) else fail unreadable(line, "is a ruling too many")
-      answer.rulings.push(read_ruling(line, index + 1, entry.usual_reason))
+      point = points.get(index) else fail unreadable(line, "is a ruling too many")
+      answer.rulings.push(read_ruling(line, index + 1, point.usual_reason))
     }
   }
 

@@ -17,8 +17,8 @@ test "a file gives its question and its answers" {
   pack = read_pack(["{head}\n\n{answer}\n"])
 
   points: List<Point> = [
-    Point { title: "Value", scheme: "4" },
-    Point { title: "Unit", scheme: "m/s" },
+    Point { title: "Value", scheme: "4", usual_reason: "The value is right." },
+    Point { title: "Unit", scheme: "m/s", usual_reason: "The unit is right." },
   ]
   expect pack.questions
     == [Question { number: 7, title: "Speed", prompt: "Find the speed.", points }]

@@ -15,8 +15,9 @@ pub type Boundary {
   claim if @above is some(other) {
     other.question == @answer.question and other.mark() == @answer.mark() + 1
   }
-  // All three come from the pack, where each neighbor is the closest answer on its side.
-  claim @pack.answers.has(@answer)
+  // The answer comes from the pack, unless it's the examiner's own. Each neighbor always does, and
+  // is the closest there on its side.
+  claim @pack.answers.has(@answer) or (@answer.is_mine() and @answer.fits(@pack.questions))
   claim is_best_on_side(@pack, @answer, :below, @below)
   claim is_best_on_side(@pack, @answer, :above, @above)
 
@@ -29,7 +30,7 @@ spec fn is_best_on_side(pack: Pack, answer: Answer, side: Side, found: Answer?) 
 
 // This takes a Pack and not a list, so that it can't be given the rows that the filters have left.
 pub fn Boundary.new(pack: Pack, answer: Answer) -> Boundary {
-  require pack.answers.has(answer)
+  require pack.answers.has(answer) or (answer.is_mine() and answer.fits(pack.questions))
   claim result.answer == answer and result.pack == pack
 
   // A side is never left empty while the pack has an answer for it.
@@ -53,6 +54,9 @@ pub fn Boundary.neighbor(self, side: Side) -> Answer? {
   }
 
   claim is_best_on_side(@pack, @answer, side, result)
+
+  // Her own rulings are never offered to her as a precedent.
+  claim if result is some(other) { not other.is_mine() }
 
   match side {
     :below => @below

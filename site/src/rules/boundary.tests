@@ -22,3 +22,10 @@ test "a missing neighbor is explained" {
   expect description(:above, "++-", "---") == "No sample answer to Q1 scored 3 out of 3."
   expect description(:below, "+--", "+++") == "No sample answer to Q1 scored 0 out of 3."
 }
+
+test "her own answer has neighbors in a pack that it isn't part of" {
+  pack = pack_of([sample(1, "--+"), sample(2, "+--"), sample(3, "+++")])
+  boundary = Boundary(pack, sample(9001, "++-"))
+  expect Side.all.map(side => boundary.neighbor(side)?.id) == [some(2), some(3)]
+  expect boundary.deciding(:below) == [1] and boundary.deciding(:above) == [2]
+}

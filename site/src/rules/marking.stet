@@ -1,12 +1,13 @@
 // Questions, marked answers, and how an answer's mark follows from its points.
 import ./slips { Slip }
 
-// A marking point is worth one mark. `scheme` is what the mark scheme asks for.
-pub data Point { title: Text, scheme: Text }
+// A marking point is worth one mark. `scheme` is what the mark scheme asks for, and `usual_reason`
+// is why it's given when there's nothing more to say.
+pub data Point { title: Text, scheme: Text, usual_reason: Text }
 
 pub data Question { key number: Int, title: Text, prompt: Text, points: List<Point> }
 
-// What the senior team decided about one point. A point can be given in spite of a slip.
+// What was decided about one point. A point can be given in spite of a slip.
 pub data Ruling { is_given: Bool, reason: Text, slip: Slip? = none }
 
 // A run of the candidate's words, with the index of the point that was judged on them, if any.
@@ -15,6 +16,17 @@ pub data Phrase { text: Text, point: Int? = none }
 // A Pack holds it to one ruling for each of the question's points, which are in the same order. The
 // mark isn't stored, so it can't disagree with them.
 pub data Answer { key id: Int, question: Int, lines: List<List<Phrase>>, rulings: List<Ruling> }
+
+// The examiner's own answer has this number until she keeps it, and then a higher one. The senior
+// team's samples all have lower ones, so an answer's number says who marked it.
+pub const unnumbered = 9000
+
+pub fn Answer.is_mine(self) -> Bool { @id >= unnumbered }
+
+// Whether it's an answer to one of these questions, with a ruling for each point.
+pub fn Answer.fits(self, questions: [Question]) -> Bool {
+  questions.any(question => question.number == @question and question.points.size == @rulings.size)
+}
 
 pub fn Answer.mark(self) -> Int {
   claim result == @rulings.sum(ruling => if ruling.is_given { 1 } else { 0 })

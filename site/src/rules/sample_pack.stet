@@ -3,6 +3,7 @@ import ./marking { Answer, Question }
 
 pub type Misfit =
   | repeated
+  | number_too_high
   | no_such_question
   | too_few_rulings
   | too_many_rulings
@@ -13,6 +14,8 @@ pub type Pack { pub readonly questions: List<Question>, pub readonly answers: Li
   // A number names just one question, or one answer.
   claim @questions.all_distinct(question => question.number)
   claim @answers.all_distinct(answer => answer.id)
+  // None of the examiner's own answers is ever among the senior team's.
+  claim every answer in @answers { not answer.is_mine() }
   // Each answer belongs to a question, and has one ruling for each of that question's points.
   claim every answer in @answers {
     any question in @questions { question.number == answer.question }
@@ -51,7 +54,7 @@ pub fn Pack.add_answer(edit self, answer: Answer) {
 
   spec has_good_brackets = answer.bracketed_points().all_distinct(index => index)
     and every index in answer.bracketed_points() { 0 <= index < answer.rulings.size }
-  claim succeeds == (is_new and is_fully_marked and has_good_brackets)
+  claim succeeds == (is_new and not answer.is_mine() and is_fully_marked and has_good_brackets)
   claim if fails { identical(self, old self) }
   claim if succeeds {
     @answers == old @answers + [answer] and @questions == old @questions
@@ -66,5 +69,6 @@ pub fn Pack.add_answer(edit self, answer: Answer) {
   if not bracketed.all(index => 0 <= index < question.points.size) { fail Misfit.no_such_point }
   if Set.of(bracketed).size < bracketed.size { fail Misfit.bracketed_twice }
   if @answers.any(other => other.id == answer.id) { fail Misfit.repeated }
+  if answer.is_mine() { fail Misfit.number_too_high }
   @answers.push(answer)
 }

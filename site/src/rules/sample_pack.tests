@@ -25,3 +25,8 @@ test "its words can bracket each of those points once" {
   expect size_after_adding(bracketing([each(-1, 3)])) fails Misfit.no_such_point
   expect size_after_adding(bracketing([1, 0, 1])) fails Misfit.bracketed_twice
 }
+
+test "a sample can't have a number that's kept for her own answers" {
+  expect size_after_adding(sample(8999, "++-")) == 2
+  expect size_after_adding(sample(each(9000, 9001), "++-")) fails Misfit.number_too_high
+}
