@@ -20,6 +20,9 @@
   --withheld: light-dark(#ab2a22, #ffa098);
   --withheld-wash: light-dark(#fbe9e5, #452827);
 
+  /* What's the examiner's own is purple. */
+  --mine: light-dark(#7a3ba6, #d3aef2);
+
   /* Each side of the open answer has its own highlighter. */
   --highlight-below: light-dark(#dcecff, #213a57);
   --highlight-above: light-dark(#fff1a8, #4a4015);
@@ -28,3 +31,9 @@
 }
 
 body { background: var(--desk) }
+
+.decides-below { background: var(--highlight-below) }
+.decides-above { background: var(--highlight-above) }
+.decides-below.decides-above {
+  background: linear-gradient(90deg, var(--highlight-below) 35%, var(--highlight-above) 65%);
+}

@@ -1,5 +1,15 @@
 .app { display: grid; grid-template: auto minmax(0, 1fr) / 16.5rem minmax(0, 1fr); height: 100dvh }
 aside { overflow-y: auto; border-inline-end: 1px solid var(--faint); scrollbar-width: thin }
+main { display: grid; grid-template: minmax(0, 1fr) auto / minmax(0, 1fr) }
+footer {
+  display: flex;
+  align-items: center;
+  justify-content: center;
+  gap: 12px;
+  padding: 6px 16px;
+  border-top: 1px solid var(--faint);
+  background: var(--chosen);
+}
 
 .masthead {
   grid-column: 1 / -1;

@@ -1,12 +1,15 @@
 import icons { Icon }
 import site
 import extra/panes { Pane, Panes }
+import widgets/dialog
 import widgets/tooltips
+import ./drafting
 import ./keys
 import ./screen
 import ./views/catalog { Catalog }
 import ./views/comparison { Comparison }
 import ./views/help { Help }
+import ./views/marking_form { BackToForm, MarkingForm }
 import ./views/sidebar { Facets }
 import ./views/small_layout { SmallLayout }
 
@@ -29,6 +32,7 @@ view Page() {
     </header>
     if screen.is_small { <SmallLayout/> } else { <WideLayout/> }
     if keys.shows_help { <Help on.close={keys.show_help(false)}/> }
+    <dialog.ConfirmDialog/>
     <tooltips.Tooltips/>
   </div>
 }
@@ -38,8 +42,11 @@ view WideLayout() {
   <main>
     <Panes panes={layout} is_stacked={true}>
       view pane(index) {
-        if index == 0 { <Catalog/> } else { <Comparison/> }
+        if index == 0 { <Catalog/> } else if drafting.is_shown { <MarkingForm/> } else { <Comparison/> }
       }
     </Panes>
+    if drafting.is_put_aside {
+      <footer>"The answer that you’re marking hasn’t been kept yet."<BackToForm/></footer>
+    }
   </main>
 }

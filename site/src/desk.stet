@@ -2,6 +2,7 @@
 import fields
 import router
 import extra/data_table { Query, column }
+import ./drafting
 import ./narrowing
 import ./pack/pack
 import ./rules/boundary { Boundary }
@@ -67,7 +68,7 @@ pub live order: List<Int> = @table.page.map(row => row.record.id)
 pub live opened: Answer? = answer_named(router.query("answer"))
 
 // Until she opens an answer, she's shown the one at the top of the table, if there's room.
-pub live shown: Answer? = if @opened is none and not screen.is_small {
+pub live shown: Answer? = if @opened is none and not screen.is_small and not drafting.is_shown {
   @order.first().map(id => pack.answer(id))
 } else {
   @opened
@@ -83,6 +84,8 @@ tested claim @boundary?.answer == @shown
 // The question whose marking points are offered as facets.
 pub live question_in_hand: Int? = if narrowing.filter.question_number() is some(number) {
   number
+} else if drafting.is_shown {
+  drafting.draft?.question?.number
 } else {
   @shown?.question
 }
@@ -93,6 +96,12 @@ pub fn open(id: Int) {
   if @opened?.id != id { router.step(router.with_current_query("?answer={id}")) }
 }
 
+// For a button that may be in the form, which gives way to the answer. The way back gets the focus.
+pub fn open_precedent(id: Int) {
+  if drafting.is_shown { Window.focus("back-to-form") }
+  open(id)
+}
+
 // Opens the row that's `step` places down the table, or the top one if she isn't on a row.
 pub fn move_by(step: Int) {
   id = @order.get(@shown_row.map(row => row + step) else 0) else return
@@ -101,7 +110,7 @@ pub fn move_by(step: Int) {
 }
 
 pub fn close() {
-  if @opened is not none { router.step(router.with_current_query("?answer=")) }
+  if @opened is not none or drafting.is_shown { router.step(router.with_current_query("?answer=")) }
 }
 
 // Her own order and her open answer give way, so that the closest precedent is shown as she types.

@@ -1,11 +1,12 @@
 // The keyboard's shortcuts, and the help that lists them.
 import widgets/shortcuts { Command }
 import ./desk
+import ./drafting
 import ./narrowing
 import ./rules/neighbors { Side }
 import ./screen
 
-pub type Action = next | previous | neighbor(Side) | search | rank | clear | help
+pub type Action = next | previous | neighbor(Side) | search | rank | mark | clear | help
 
 pub const commands: List<Command<Action>> = [
   Command { id: :next, label: "Next row", keys: "j" },
@@ -13,6 +14,7 @@ pub const commands: List<Command<Action>> = [
   Command { id: :neighbor(:below), label: "One mark less", keys: "left" },
   Command { id: :neighbor(:above), label: "One mark more", keys: "right" },
   Command { id: :rank, label: "Type the answer you’re marking", keys: "t" },
+  Command { id: :mark, label: "Mark it, or go back to the form", keys: "m" },
   Command { id: :search, label: "Search", keys: "/" },
   Command { id: :clear, label: "Clear the filters", keys: "c" },
   Command { id: :help, label: "Help", keys: "?" },
@@ -34,6 +36,10 @@ pub fn press(event: KeyEvent) {
       Window.focus("search")
     }
     :rank => Window.focus("match")
+    :mark => {
+      screen.show_facets(false)
+      if drafting.draft is none { drafting.mark_typed_answer() } else { drafting.show() }
+    }
     :clear => narrowing.clear_filters()
     :help => show_help(true)
   }

@@ -79,7 +79,7 @@ view OpenAnswer(boundary: Boundary) {
   </article>
 }
 
-view Neighbor(boundary: Boundary, side: Side) {
+pub view Neighbor(boundary: Boundary, side: Side) {
   description = boundary.describe(side, pack.question(boundary.answer.question))
 
   if boundary.neighbor(side) is some(answer) {
@@ -92,7 +92,11 @@ view Neighbor(boundary: Boundary, side: Side) {
     >
       <Heading answer={answer} title={side_title(side)}>
         <h3>{description}</h3>
-        <button class="small" aria-label="Open answer {answer.id}" on.click={desk.open(answer.id)}>
+        <button
+          class="small"
+          aria-label="Open answer {answer.id}"
+          on.click={desk.open_precedent(answer.id)}
+        >
           if side == :below { <Icon name={icons.arrow_left}/> }
           "{answer.id}"
           if side == :above { <Icon name={icons.arrow_right}/> }

@@ -12,3 +12,12 @@
   white-space: nowrap;
 }
 .slip.costly { border-color: transparent; background: var(--withheld-wash); color: var(--withheld) }
+
+.mine {
+  padding: 1px 4px;
+  border-radius: 4px;
+  background: var(--mine);
+  color: var(--paper);
+  font: 700 .625rem var(--font-sans);
+  vertical-align: 1px;
+}

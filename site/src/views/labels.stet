@@ -26,6 +26,8 @@ pub view Mark(answer: Answer) {
   <span class="mark"><b>"{answer.mark()}"</b>"/{answer.rulings.size}"</span>
 }
 
+pub view MineTag() { <span class="mine">"Mine"</span> }
+
 pub view SlipTag(slip: Slip, lost_point: Bool) {
   <span
     class="slip"

@@ -1,12 +1,6 @@
 .given { --verdict: var(--given) }
 .withheld { --verdict: var(--withheld) }
 
-.decides-below { background: var(--highlight-below) }
-.decides-above { background: var(--highlight-above) }
-.decides-below.decides-above {
-  background: linear-gradient(90deg, var(--highlight-below) 35%, var(--highlight-above) 65%);
-}
-
 /* The background is ruled like an answer booklet, with a margin down the side. */
 .script {
   margin: 0;

@@ -12,5 +12,5 @@ main { grid-column: 1 / -1 }
 }
 .contents { overflow-y: auto }
 
-footer { margin: 0; padding: 8px 16px; border-top: 1px solid var(--faint) }
-footer button { width: 100%; min-height: 40px }
+footer { display: flex; gap: 8px; margin: 0; padding: 8px 16px; border-top: 1px solid var(--faint) }
+footer :global(button) { flex: 1; min-height: 40px }

@@ -1,12 +1,14 @@
-// On a small screen the table fills the window, and the facets and the comparison open over it.
+// On a small screen the table fills the window, and everything else opens over it.
 import icons { Icon }
 import widgets/dialog
 import ../desk
+import ../drafting
 import ../keys
 import ../narrowing
 import ../screen
 import ./catalog { Catalog }
 import ./comparison { Comparison }
+import ./marking_form { BackToForm, MarkingForm }
 import ./sidebar { Facets }
 
 pub view SmallLayout() {
@@ -16,15 +18,22 @@ pub view SmallLayout() {
       <button class="primary" on.click={screen.show_facets(true)}>
         <Icon name={icons.list_filter}/>"Filters"
       </button>
+      if drafting.is_put_aside and desk.opened is none { <BackToForm/> }
     </footer>
   </main>
   if desk.opened is some(answer) {
     <Cover
       label="Answer {answer.id} and its neighbors"
       way_out="Back to the table"
+      leads_to_form={drafting.is_put_aside}
       on.close={desk.close()}
     >
       <Comparison/>
+    </Cover>
+  }
+  if drafting.is_shown {
+    <Cover label="Your marking" way_out="Back to the table" on.close={desk.close()}>
+      <MarkingForm/>
     </Cover>
   }
   if screen.shows_facets {
@@ -38,7 +47,7 @@ pub view SmallLayout() {
   }
 }
 
-view Cover(label: Str, way_out: Str, on.close, children: view()) {
+view Cover(label: Str, way_out: Str, on.close, children: view(), leads_to_form: Bool = false) {
   <dialog.Sheet
     side={:bottom}
     class="cover"
@@ -47,6 +56,11 @@ view Cover(label: Str, way_out: Str, on.close, children: view()) {
     on.keydown={keys.press(event)}
   >
     <div class="contents">children()</div>
-    <footer><button class="primary" autofocus on.click={on.close()}>{way_out}</button></footer>
+    <footer>
+      <button class.primary={not drafting.is_shown} autofocus on.click={on.close()}>
+        {way_out}
+      </button>
+      if leads_to_form { <BackToForm/> }
+    </footer>
   </dialog.Sheet>
 }

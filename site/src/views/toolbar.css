@@ -24,5 +24,7 @@
 .chosen span { max-width: 18rem; overflow: hidden; text-overflow: ellipsis; white-space: nowrap }
 .chosen :global(svg) { width: 13px; height: 13px }
 
-.match { flex: 1 1 16rem; max-width: 28rem; margin-inline-start: auto }
+.typed { display: flex; flex: 1 1 22rem; gap: 6px; max-width: 37rem; margin-inline-start: auto }
+.typed button { flex: none }
+.match { flex: 1; min-width: 0 }
 .match input { background-image: none; text-overflow: ellipsis }

@@ -1,6 +1,7 @@
 // The bar above the table, which says what's listed and why.
 import icons { Icon }
 import ../desk
+import ../drafting
 import ../narrowing
 import ../pack/pack
 import ../rules/choices { token }
@@ -20,19 +21,22 @@ pub view Toolbar() {
     if narrowing.is_filtered {
       <button class="link" on.click={narrowing.clear_filters()}>"Clear all"</button>
     }
-    <div class="input match">
-      <Icon name={icons.pen_line}/>
-      <input
-        id="match"
-        type="search"
-        aria-label="The answer you’re marking"
-        placeholder="Type the answer you’re marking, to find its closest precedent"
-        autocomplete="off"
-        spellcheck="false"
-        value={desk.typed_answer}
-        on.input={desk.rank_by(value)}
-        on.keydown={leave_on_escape(event)}
-      />
+    <div class="typed">
+      <div class="input match">
+        <Icon name={icons.pen_line}/>
+        <input
+          id="match"
+          type="search"
+          aria-label="The answer you’re marking"
+          placeholder="Type the answer you’re marking, to find its closest precedent"
+          autocomplete="off"
+          spellcheck="false"
+          value={desk.typed_answer}
+          on.input={desk.rank_by(value)}
+          on.keydown={leave_on_escape(event)}
+        />
+      </div>
+      <button on.click={drafting.mark_typed_answer()}>"Mark this answer"</button>
     </div>
   </div>
 }

@@ -1,0 +1,72 @@
+// The form in which the examiner marks an answer of her own. What's in it is a real candidate's
+// work, so it's only in memory. The address just says whether the form is in view.
+import router
+import widgets/dialog
+import ./desk
+import ./pack/pack
+import ./rules/boundary { Boundary }
+import ./rules/draft { Draft }
+import ./rules/slips { Slip }
+
+pub var draft: Draft? = none
+
+// The form as it was opened, which tells whether she has any work to lose.
+var untouched: Draft? = none
+
+// It takes the open answer's place, so opening a precedent puts it aside, and Back returns to it.
+pub live is_shown = @draft is not none and router.query("answer") == "form"
+pub live is_put_aside = @draft is not none and not @is_shown
+
+pub live boundary = @draft?.answer().map(answer => Boundary(pack.contents, answer))
+
+pub fn show() {
+  if router.query("answer") != "form" { router.step(router.with_current_query("?answer=form")) }
+  Window.focus("form-title")
+}
+
+pub fn mark_typed_answer() {
+  begin(Draft(desk.typed_answer, desk.question_in_hand.map(number => pack.question(number))))
+}
+
+action begin(next: Draft) {
+  skip if running
+
+  if @draft != @untouched {
+    if next.id == @untouched?.id and next.words == @untouched?.words { return show() }
+    is_replaced = await dialog.confirm(
+      "Discard the answer that you were marking?",
+      detail: "It hasn’t been kept.",
+      accept: "Discard it",
+      is_destructive: true,
+    )
+    if not is_replaced { return }
+  }
+
+  replace_with(next)
+  show()
+}
+
+fn replace_with(next: Draft?) {
+  @draft = next
+  @untouched = next
+}
+
+pub fn discard() {
+  desk.close()
+  replace_with(none)
+  Window.focus("toolbar")
+}
+
+pub fn set_words(words: Str) { change(it => it.set_words(words)) }
+
+pub fn set_question(number: Int) { change(it => it.set_question(pack.question(number))) }
+
+pub fn decide(index: Int, is_given: Bool) { change(it => it.decide(index, is_given)) }
+
+pub fn set_slip(index: Int, slip: Slip?) { change(it => it.set_slip(index, slip)) }
+
+pub fn set_reason(index: Int, reason: Str) { change(it => it.set_reason(index, reason)) }
+
+fn change(make_change: pure fn(edit Draft)) {
+  if edit @draft is some(draft) { make_change(edit draft) }
+}

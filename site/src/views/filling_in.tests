@@ -1,0 +1,36 @@
+// Helpers that fill in the form as an examiner would.
+import test_tabs { BrowserTab, TabStorageArea }
+import ../pack/pack
+
+pub const typed_answer = "The answer you’re marking"
+pub const words_field = "The candidate’s words"
+
+// In `points`, "+" gives a point, "-" withholds it, and anything else leaves it as it is.
+pub fn decide(tab: BrowserTab, points: Str) {
+  for index, sign in points.bytes {
+    if sign == '+' { tab.click("Give MP{index + 1}") }
+    if sign == '-' { tab.click("Withhold MP{index + 1}") }
+  }
+}
+
+pub fn mark(tab: BrowserTab, words: Str, points: Str, question: Int = 1) {
+  tab.click("Mark this answer")
+  tab.type("Question answered", "Q{question} {pack.question(question).title}")
+  tab.paste(words_field, words)
+  decide(tab, points)
+}
+
+pub fn explain(tab: BrowserTab, point: Str, slip: Str, reason: Str) {
+  tab.type("{point} slip", slip)
+  tab.type("{point} reason", reason)
+}
+
+// Every key and value in the browser's storage.
+pub fn all_stored(tab: BrowserTab) -> Text {
+  var stored = ""
+  for area in TabStorageArea.all {
+    for key in tab.stored_keys(area) { stored.add("{key} {tab.stored(area, key) else ""}\n") }
+  }
+
+  stored
+}

@@ -1,0 +1,149 @@
+// The form for an answer of her own, between the samples that are one mark away as it stands.
+import icons { Icon }
+import ../drafting
+import ../pack/pack
+import ../rules/boundary { Boundary }
+import ../rules/draft { Decision, Draft }
+import ../rules/marking { Point, Question, point_code }
+import ../rules/neighbors { Side }
+import ../rules/slips { Slip }
+import ../rules/wording { unbroken }
+import ./comparison { Neighbor }
+import ./labels { Mark, MineTag, Tick }
+import ./scheme { Scheme, SchemeButton }
+
+pub view BackToForm() {
+  <button id="back-to-form" on.click={drafting.show()}>
+    <Icon name={icons.pen_line}/>"Back to the form"
+  </button>
+}
+
+// This isn't a <form>, since Enter in one of those would press a button that she hadn't chosen.
+pub view MarkingForm() {
+  draft = drafting.draft else return
+
+  <section class="marking" aria-label="Marking form" data-never-store="">
+    if draft.question is some(question) {
+      <p class="prompt">"{unbroken(question.prompt)} "<SchemeButton/></p>
+      <Scheme question={question}/>
+    }
+    <div class="sheets" style.--points={max(draft.decisions.size, 1)}>
+      <Sheet draft={draft}/>
+      for side in Side.all {
+        if drafting.boundary is some(boundary) {
+          <Neighbor boundary={boundary} side={side}/>
+        } else {
+          <p class="awaited side-{side.name}">
+            "The senior team’s sample {side.name} it appears once every point is decided."
+          </p>
+        }
+      }
+    </div>
+    <div class="actions">
+      <Outcome draft={draft}/>
+      <button on.click={drafting.discard()}>"Discard"</button>
+    </div>
+  </section>
+}
+
+view QuestionField(chosen: Int?) {
+  <select
+    aria-label="Question answered"
+    value={chosen}
+    on.change={if value is some(number) { drafting.set_question(number) }}
+  >
+    <option value="" disabled>"Choose a question"</option>
+    for question in pack.questions {
+      <option value="{question.number}">"Q{question.number} {question.title}"</option>
+    }
+  </select>
+}
+
+view Sheet(draft: Draft) {
+  <article class="draft" aria-label="Your rulings">
+    <header>
+      <h2 id="form-title" tabindex="-1">"New answer "<MineTag/></h2>
+      <QuestionField chosen={draft.question?.number}/>
+    </header>
+    <textarea
+      class="words"
+      rows="2"
+      aria-label="The candidate’s words"
+      placeholder="The candidate’s words"
+      autocomplete="off"
+      spellcheck="false"
+      value={draft.words}
+      on.input={drafting.set_words(value)}
+    ></textarea>
+    if draft.question is some(question) {
+      for index, point in question.points key index {
+        <PointFields index={index} point={point} decision={draft.decisions[index]}/>
+      }
+    }
+  </article>
+}
+
+view Outcome(draft: Draft) {
+  <p class="outcome" role="status">
+    if drafting.boundary is some(boundary) {
+      <Mark answer={boundary.answer}/>
+      <span>{Side.all.map(side => describe(boundary, side)).join(" ")}</span>
+    } else if draft.question is none {
+      <span>"Choose a question to see its points."</span>
+    } else {
+      <span>"Give or withhold every point, to see the mark."</span>
+    }
+  </p>
+}
+
+fn describe(boundary: Boundary, side: Side) -> Text {
+  neighbor = boundary.neighbor(side) else return "No sample is one mark {side.name}."
+  points = boundary.deciding(side).map(point_code)
+  verb = if points.size == 1 { "decides" } else { "decide" }
+  "{neighbor.id} is {side.name} ({points.join(", ")} {verb})."
+}
+
+view PointFields(index: Int, point: Point, decision: Decision) {
+  code = point_code(index)
+
+  <div
+    class="point"
+    class.decides-below={drafting.boundary?.deciding(:below).has(index) == true}
+    class.decides-above={drafting.boundary?.deciding(:above).has(index) == true}
+    role="group"
+    aria-label="{code} {point.title}"
+  >
+    <b>"{code} {point.title}"</b>
+    for (is_given, verb) in [(true, "Give"), (false, "Withhold")] key is_given {
+      <button
+        class={if is_given { "give" } else { "withhold" }}
+        aria-label="{verb} {code}"
+        aria-pressed={decision.is_given == is_given}
+        on.click={drafting.decide(index, is_given)}
+      >
+        <Tick is_given={is_given}/>{verb}
+      </button>
+    }
+    <select
+      aria-label="{code} slip"
+      value={decision.slip}
+      on.change={drafting.set_slip(index, value)}
+    >
+      <option value="">"No slip"</option>
+      for slip in Slip.all { <option value={slip.name}>{slip.label}</option> }
+    </select>
+    <textarea
+      rows="1"
+      aria-label="{code} reason"
+      placeholder={hint_for_reason(decision, point)}
+      autocomplete="off"
+      value={decision.reason}
+      on.input={drafting.set_reason(index, value)}
+    ></textarea>
+  </div>
+}
+
+fn hint_for_reason(decision: Decision, point: Point) -> Text {
+  if decision.needs_reason() { return "Reason (needed)" }
+  if decision.is_given is none { "Reason" } else { point.usual_reason }
+}
