@@ -42,7 +42,13 @@ view WideLayout() {
   <main>
     <Panes panes={layout} is_stacked={true}>
       view pane(index) {
-        if index == 0 { <Catalog/> } else if drafting.is_shown { <MarkingForm/> } else { <Comparison/> }
+        if index == 0 {
+          <Catalog/>
+        } else if drafting.is_shown {
+          <MarkingForm/>
+        } else {
+          <Comparison/>
+        }
       }
     </Panes>
     if drafting.is_put_aside {

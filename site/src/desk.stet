@@ -10,6 +10,7 @@ import ./rules/marking { Answer }
 import ./rules/slips { Slip }
 import ./rules/wording { likeness_of_typed, terms }
 import ./screen
+import ./shelf
 
 // The answer that she's marking. It's a real candidate's work, so it stays out of the address.
 pub var typed_answer = ""
@@ -29,7 +30,7 @@ live rows = narrowing.rows.map(answer => Row {
 })
 
 live columns = [
-  column("id", "Answer", width: 84),
+  column("id", "Answer", width: if shelf.mine.is_empty() { 84 } else { 100 }),
   column("likeness", "Match", hidden: not @is_ranking, width: 92),
   column(
     "question",
@@ -52,12 +53,12 @@ fn treatment_of(slip: Slip) -> Text {
   "{slip.label}: cost a point in {costly}, let through in {narrowing.rows.size - costly}"
 }
 
-// One page holds the whole pack, so that every row is drawn and can be scrolled to.
+// One page holds every answer, so that every row is drawn and can be scrolled to.
 pub live table = data_table.table(
   @rows,
   row => "{row.id}",
   @columns.filter(column => not column.hidden),  // A phone would offer to sort by a hidden one.
-  Query { sort: @sort, page_size: pack.answers.size },
+  Query { sort: @sort, page_size: shelf.answers.size },
   default_sort: if @is_ranking { "-likeness" } else { "id" },
   on.query: @sort = value.sort,
 )
@@ -69,7 +70,7 @@ pub live opened: Answer? = answer_named(router.query("answer"))
 
 // Until she opens an answer, she's shown the one at the top of the table, if there's room.
 pub live shown: Answer? = if @opened is none and not screen.is_small and not drafting.is_shown {
-  @order.first().map(id => pack.answer(id))
+  @order.first().map(id => shelf.find(id) else panic("a row has no answer"))
 } else {
   @opened
 }
@@ -90,7 +91,7 @@ pub live question_in_hand: Int? = if narrowing.filter.question_number() is some(
   @shown?.question
 }
 
-fn answer_named(id: Text?) -> Answer? { pack.find_answer(try id?.to_int()) }
+fn answer_named(id: Text?) -> Answer? { shelf.find(try id?.to_int()) }
 
 pub fn open(id: Int) {
   if @opened?.id != id { router.step(router.with_current_query("?answer={id}")) }

@@ -1,5 +1,5 @@
 // The form in which the examiner marks an answer of her own. What's in it is a real candidate's
-// work, so it's only in memory. The address just says whether the form is in view.
+// work, so it's only in memory until she keeps it. The address just says whether it's in view.
 import router
 import widgets/dialog
 import ./desk
@@ -7,11 +7,16 @@ import ./pack/pack
 import ./rules/boundary { Boundary }
 import ./rules/draft { Draft }
 import ./rules/slips { Slip }
+import ./shelf
 
 pub var draft: Draft? = none
 
 // The form as it was opened, which tells whether she has any work to lose.
 var untouched: Draft? = none
+
+// Why Keep did nothing, the last time that she pressed it.
+pub type Refusal = has_problems | not_saved
+pub var refusal: Refusal? = none
 
 // It takes the open answer's place, so opening a precedent puts it aside, and Back returns to it.
 pub live is_shown = @draft is not none and router.query("answer") == "form"
@@ -46,9 +51,27 @@ action begin(next: Draft) {
   show()
 }
 
-fn replace_with(next: Draft?) {
+fn replace_with(take next: Draft?) {
   @draft = next
   @untouched = next
+  @refusal = none
+}
+
+pub fn keep() {
+  answer = @draft?.answer_to_keep() else {
+    @refusal = Refusal.has_problems
+    return
+  }
+
+  id = shelf.save(answer) else {
+    @refusal = Refusal.not_saved
+    return
+  }
+
+  replace_with(none)
+  desk.rank_by("")
+  desk.open(id)
+  Window.focus("open-heading")
 }
 
 pub fn discard() {

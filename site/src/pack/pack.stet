@@ -25,7 +25,3 @@ pub const answers: List<Answer> = contents.answers
 pub fn question(number: Int) -> read Question {
   questions.first_where(question => question.number == number) else panic("no such question")
 }
-
-pub fn find_answer(id: Int) -> read Answer? { answers.first_where(answer => answer.id == id) }
-
-pub fn answer(id: Int) -> read Answer { find_answer(id) else panic("no such answer") }

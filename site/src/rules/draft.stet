@@ -1,6 +1,6 @@
 // An answer that the examiner is still marking, and what it needs before it can be kept.
 import unicode
-import ./marking { Answer, Phrase, Point, Question, Ruling, point_code, unnumbered }
+import ./marking { Answer, Point, Question, Ruling, own_answer, point_code, unnumbered }
 import ./slips { Slip }
 
 // These count characters, and not bytes.
@@ -94,7 +94,7 @@ pub fn Draft.answer(self) -> Answer? {
   question = try @question
   if @decisions.any(decision => decision.is_given is none) { return none }
   rulings = List.filled_by(@decisions.size, at => @decisions[at].ruling(question.points[at]))
-  Answer { id: @id, question: question.number, lines: [[Phrase { text: @words }]], rulings }
+  own_answer(@id, question.number, @words, rulings)
 }
 
 // The last three have the index of their point.
@@ -128,6 +128,13 @@ pub fn Draft.problems(self) -> List<Problem> {
   }
 
   problems
+}
+
+pub fn Draft.answer_to_keep(self) -> Answer? {
+  claim (result is not none) == @problems().is_empty()
+  claim result is none or result == @answer()
+
+  if @problems().is_empty() { @answer() } else { none }
 }
 
 fn has_letter_or_digit(text: Str) -> Bool {

@@ -1,4 +1,5 @@
 // Questions, marked answers, and how an answer's mark follows from its points.
+import json { Json }
 import ./slips { Slip }
 
 // A marking point is worth one mark. `scheme` is what the mark scheme asks for, and `usual_reason`
@@ -9,6 +10,7 @@ pub data Question { key number: Int, title: Text, prompt: Text, points: List<Poi
 
 // What was decided about one point. A point can be given in spite of a slip.
 pub data Ruling { is_given: Bool, reason: Text, slip: Slip? = none }
+pub Ruling is Json
 
 // A run of the candidate's words, with the index of the point that was judged on them, if any.
 pub data Phrase { text: Text, point: Int? = none }
@@ -22,6 +24,13 @@ pub data Answer { key id: Int, question: Int, lines: List<List<Phrase>>, rulings
 pub const unnumbered = 9000
 
 pub fn Answer.is_mine(self) -> Bool { @id >= unnumbered }
+
+// Her words are a single phrase, so their brackets and line breaks stay just as she typed them.
+pub fn own_answer(id: Int, question: Int, words: Str, rulings: List<Ruling>) -> Answer {
+  require id >= unnumbered
+
+  Answer { id, question, lines: [[Phrase { text: words }]], rulings }
+}
 
 // Whether it's an answer to one of these questions, with a ruling for each point.
 pub fn Answer.fits(self, questions: [Question]) -> Bool {

@@ -20,7 +20,12 @@ pub fn sample(
 
 // A pack with these answers to its one question, which has three points.
 pub fn pack_of(answers: [Answer]) -> Pack {
-  points = ["Method", "Value", "Unit"].map(title => Point { title, scheme: "", usual_reason: "{title} shown." })
+  points = ["Method", "Value", "Unit"].map(title => Point {
+    title,
+    scheme: "",
+    usual_reason: "{title} shown.",
+  })
+
   var pack = Pack()
   pack.add_question(Question { number: 1, title: "", prompt: "", points })
   for answer in answers { pack.add_answer(answer) }

@@ -1,4 +1,5 @@
 // The kinds of slip that the senior team tells apart.
+import json { Json }
 
 pub table Slip    | label: Str {
   missing_unit    | "Missing unit"
@@ -14,3 +15,5 @@ pub table Slip    | label: Str {
   misconception   | "Misconception"
   contradiction   | "Contradiction"
 }
+
+pub Slip is Json

@@ -18,7 +18,8 @@
   display: block;
   color: var(--ink);
   font: italic .875rem/1.15 var(--font-script);
-  white-space: normal;
+  white-space: pre-wrap;
+  overflow-wrap: anywhere;
   text-wrap-style: pretty; /* Where it can, this keeps a unit from being alone on the last line. */
 }
 

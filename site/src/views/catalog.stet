@@ -1,4 +1,4 @@
-// The table of sample answers.
+// The table of marked answers.
 import extra/data_table
 import ../desk
 import ../narrowing
@@ -6,7 +6,8 @@ import ../pack/pack
 import ../rules/marking { Answer, point_code }
 import ../rules/slips { Slip }
 import ../rules/wording { unbroken }
-import ./labels { Mark, SlipTag, verdict }
+import ../shelf
+import ./labels { Mark, MineTag, SlipTag, verdict }
 import ./toolbar { Toolbar }
 
 pub view Catalog() {
@@ -18,7 +19,10 @@ pub view Catalog() {
 
 view NoRows() {
   <div class="no-rows">
-    <p>"No sample answer matches all of these filters."</p>
+    <p>
+      "No sample answer matches all of these filters."
+      if not shelf.mine.is_empty() { " Nor does any of yours." }
+    </p>
     <button on.click={narrowing.clear_filters()}>"Show every answer"</button>
   </div>
 }
@@ -38,7 +42,7 @@ view Answers() {
 
   <data_table.Table
     table={desk.table}
-    label="Sample answers"
+    label="Marked answers"
     id="answers"
     class="answers"
     on.keydown.down={move_by_arrow(event, 1)}
@@ -70,10 +74,13 @@ view Opener(id: Int) {
 }
 
 view Cell(row: desk.Row, field: Str) {
-  answer = pack.answer(row.id)
+  answer = shelf.find(row.id) else return
 
   match field {
-    "id" => <Opener id={row.id}/>
+    "id" => {
+      <Opener id={row.id}/>
+      if answer.is_mine() { " "<MineTag/> }
+    }
     "question" => <span class="topic">
       <b>"Q{answer.question}"</b>" {pack.question(answer.question).title}"
     </span>
@@ -85,13 +92,13 @@ view Cell(row: desk.Row, field: Str) {
     } else {
       <Slips answer={answer}/>
     }
-    else => <Words id={row.id}/>
+    else => <Words id={row.id} words={answer.words(line_break: "; ")}/>
   }
 }
 
-// This takes just the id, so it isn't worked out again each time that the row's match changes.
-view Words(id: Int) {
-  <span id="words-{id}" class="words">{unbroken(pack.answer(id).words(line_break: "; "))}</span>
+// This doesn't take the row, so it isn't worked out again each time that the row's match changes.
+view Words(id: Int, words: Str) {
+  <span id="words-{id}" class="words">{unbroken(words)}</span>
 }
 
 view Pips(answer: Answer) {

@@ -37,6 +37,7 @@
   gap: 1px 10px;
   padding: 8px 10px;
   border-bottom: 1px solid var(--border);
+  outline: none;
 }
 .score { grid-row: 1 / 3; font: 1.375rem var(--font-heading) }
 .eyebrow {

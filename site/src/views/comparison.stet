@@ -8,7 +8,7 @@ import ../rules/marking { Answer }
 import ../rules/neighbors { Side }
 import ../rules/wording { unbroken }
 import ../screen
-import ./labels { Mark }
+import ./labels { Mark, MineTag }
 import ./marked { Highlights, Rulings, Script }
 import ./scheme { Scheme, SchemeButton }
 import ./spread { Spread }
@@ -69,10 +69,14 @@ view OpenAnswer(boundary: Boundary) {
   >
     <Heading
       id="open-heading"
+      tabindex="-1"
       answer={answer}
       title={if desk.opened is none { "Top of the table" } else { "Open answer" }}
     >
-      <h3>"Answer {answer.id}"</h3>
+      <h3>
+        "Answer {answer.id}"
+        if answer.is_mine() { " "<MineTag/> }
+      </h3>
     </Heading>
     <Script answer={answer} highlights={highlights}/>
     <Rulings answer={answer} highlights={highlights} is_open={true}/>

@@ -25,6 +25,11 @@ pub fn explain(tab: BrowserTab, point: Str, slip: Str, reason: Str) {
   tab.type("{point} reason", reason)
 }
 
+pub fn keep(tab: BrowserTab, words: Str) {
+  mark(tab, words, "++++")
+  tab.click("Keep")
+}
+
 // Every key and value in the browser's storage.
 pub fn all_stored(tab: BrowserTab) -> Text {
   var stored = ""

@@ -12,7 +12,7 @@
   color: var(--ink);
   font: italic 1rem/24px var(--font-script);
 }
-.script p { margin: 0; line-height: inherit }
+.script p { margin: 0; line-height: inherit; white-space: pre-wrap; overflow-wrap: anywhere }
 .phrase { padding: 1px 2px; border-radius: 3px; box-decoration-break: clone }
 .phrase.withheld { text-decoration: underline wavy var(--withheld) 1px; text-underline-offset: 4px }
 sup { color: var(--verdict); font: normal 700 .6875rem/0 var(--font-sans); white-space: nowrap }
@@ -38,7 +38,7 @@ sup { color: var(--verdict); font: normal 700 .6875rem/0 var(--font-sans); white
 .rulings p { grid-column: 2; margin: 0; line-height: inherit }
 .point { display: flex; flex-wrap: wrap; align-items: baseline; gap: 0 6px }
 .verdict { color: var(--verdict) }
-.reason { opacity: .85 }
+.reason { opacity: .85; overflow-wrap: anywhere }
 .deciding {
   margin-inline-start: auto;
   padding: 1px 5px;

@@ -1,4 +1,4 @@
-// One answer as the senior team marked it: the candidate's words, and the ruling on each point.
+// One answer as it was marked: the candidate's words, and the ruling on each point.
 import ../pack/pack
 import ../rules/marking { Answer, point_code }
 import ../rules/neighbors { Side }

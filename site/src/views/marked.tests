@@ -19,7 +19,7 @@ fn points_of(answer: Answer) -> List<Int> { List.filled_by(answer.rulings.size, 
 
 fn neighbor_on(tab: BrowserTab, side: Side) -> Answer? {
   id = try tab.texts(css(".side-{side.name} button")).first()
-  pack.answer(id.to_int() else panic("not an answer's number"))
+  pack.answers.first_where(answer => "{answer.id}" == id) else panic("not an answer's number")
 }
 
 // A sheet gives each verdict by icon, color and word, and again beside the candidate's words.

@@ -40,10 +40,23 @@ pub view MarkingForm() {
       }
     </div>
     <div class="actions">
+      refusal = describe_refusal(draft)
+      if not refusal.is_empty() { <p class="refusal" role="alert">{refusal}</p> }
       <Outcome draft={draft}/>
       <button on.click={drafting.discard()}>"Discard"</button>
+      <button class="primary" on.click={drafting.keep()}>"Keep"</button>
     </div>
   </section>
+}
+
+fn describe_refusal(draft: Draft) -> Text {
+  refusal = drafting.refusal else return ""
+  if refusal == :not_saved {
+    return "This answer wasn’t saved. The browser’s storage is full, or is turned off."
+  }
+
+  problems = draft.problems().map(problem => problem.describe())
+  if problems.is_empty() { "" } else { "Not kept. {problems.join(" ")}" }
 }
 
 view QuestionField(chosen: Int?) {

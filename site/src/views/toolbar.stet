@@ -3,14 +3,14 @@ import icons { Icon }
 import ../desk
 import ../drafting
 import ../narrowing
-import ../pack/pack
 import ../rules/choices { token }
+import ../shelf
 import ./labels { facet_name }
 
 pub view Toolbar() {
   <div id="toolbar" class="toolbar" tabindex="-1">
     <p class="total" role="status">
-      <b>"{narrowing.rows.size}"</b>" of {pack.answers.size} answers"
+      <b>"{narrowing.rows.size}"</b>" of {shelf.answers.size} answers"
     </p>
     for facet in narrowing.filter.chosen key token(facet) {
       <Chip label={facet_name(facet)} on.remove={narrowing.toggle(facet)}/>

@@ -1,5 +1,6 @@
 import test_tabs { css, open_tab }
 import ./reading_back { listed }
+import ../pack/pack
 
 with test_tabs
 

@@ -1,0 +1,49 @@
+// Every marked answer: the senior team's samples, and the examiner's own, which this browser keeps.
+// Each of hers has a key of its own, so that one tab's save can't undo another's. They aren't in a
+// storage.slot, which may keep copies of old text, or in storage.records, which shows a change
+// before it's known to be saved.
+import storage
+import ./pack/pack
+import ./rules/marking { Answer }
+import ./rules/saving { number_after, read_answer, write_answer }
+
+const answer_prefix = "borderline/answer/"
+
+// This outlasts the answers, so that a deleted one's number isn't used again.
+const last_number_key = "borderline/last-number"
+
+pub var mine = read_mine()
+live other_tabs = storage.watch(answer_prefix, on.outside_change: @mine = read_mine())
+
+pub live answers = pack.answers + @mine
+live by_id = Map.of(@answers, answer => (answer.id, answer))
+
+pub fn find(id: Int) -> Answer? { @by_id.get(id) }
+
+fn key_of(id: Int) -> Text { "{answer_prefix}{id}" }
+
+fn stored_ids() -> List<Int> {
+  Storage.keys(:local).filter_map(key => key.strip_prefix(answer_prefix)?.to_int()).sorted()
+}
+
+fn read_mine() -> List<Answer> {
+  stored_ids()
+    .filter_map(id => read_answer(id, try Storage.get(:local, key_of(id)), pack.questions))
+}
+
+// Returns the answer's number, or none if the browser wouldn't save it. One that has been deleted
+// while she was editing it gets a new number.
+pub fn save(answer: Answer) -> Int? {
+  is_edit = find(answer.id) is not none and stored_ids().has(answer.id)
+  id = if is_edit { answer.id } else { try take_number() }
+  if not Storage.set(:local, key_of(id), write_answer(answer)) { return none }
+  @mine = read_mine()
+  id
+}
+
+fn take_number() -> Int? {
+  var used = stored_ids()
+  if Storage.get(:local, last_number_key)?.to_int() is some(last) { used.push(last) }
+  number = number_after(used)
+  if Storage.set(:local, last_number_key, "{number}") { number } else { none }
+}
