@@ -6,6 +6,7 @@ import ./drafting
 import ./narrowing
 import ./pack/pack
 import ./rules/boundary { Boundary }
+import ./rules/listing { slip_totals }
 import ./rules/marking { Answer }
 import ./rules/slips { Slip }
 import ./rules/wording { likeness_of_typed, terms }
@@ -49,8 +50,9 @@ live columns = [
 ]
 
 fn treatment_of(slip: Slip) -> Text {
-  costly = narrowing.rows.count(answer => answer.lost_point_to(slip))
-  "{slip.label}: cost a point in {costly}, let through in {narrowing.rows.size - costly}"
+  totals = slip_totals(narrowing.rows, slip)
+  "{slip.label}: cost a point in {totals.costly}, let through in {totals.let_through}"
+    + " (senior team’s rows only)"
 }
 
 // One page holds every answer, so that every row is drawn and can be scrolled to.

@@ -1,6 +1,6 @@
 import test_tabs { BrowserTab, css, open_tab, role }
 import ./views/filling_in { all_stored, decide, explain, keep, mark, typed_answer, words_field }
-import ./views/reading_back { listed }
+import ./views/reading_back { facet, listed }
 
 with test_tabs
 
@@ -81,4 +81,26 @@ test "with the storage full, it says so, adds no row and leaves the form to try 
   tab.set_storage_full(false)
   tab.click("Keep")
   expect hers(tab) == "9001" and tab.texts(css(".open .script")) == ["one"]
+}
+
+test "Senior team and Me divide the rows between them, and each replaces the other" {
+  tab = open_tab("/?only=q1.mark-4")
+  keep(tab, "one")
+  tab.click("Me, 1 answer")
+  expect listed(tab) == "9001" and tab.texts(css(".total")) == ["1 of 113 answers"]
+  tab.click("Senior team, 5 answers")
+  expect listed(tab) == "102 105 108 112 116"
+}
+
+test "a perfect neighbor of hers changes no sample's comparison, and no slip's totals" {
+  tab = open_tab("/?only=q1.arithmetic&answer=104")
+  theirs = css(".sheets, th:last-child")
+  before = tab.texts(theirs)
+  mark(tab, "Δθ = 100 − 20 = 80; E = 1.5 × 4200 × 80; E = 50 400", "+++-")
+  explain(tab, "MP3", "Arithmetic", "Near.")
+  explain(tab, "MP4", "Missing unit", "None.")
+  tab.click("Keep")
+  tab.click("Answer 104")
+  expect listed(tab) == "104 118 119 9001"
+  expect tab.texts(theirs) == before and tab.count(css(".dot")) == 20
 }

@@ -10,6 +10,7 @@ pub fn top_mark(questions: [Question]) -> Int {
 pub fn all_facets(questions: [Question]) -> List<Facet> {
   var facets = Slip.all.map(slip => Facet.slip(slip))
   for mark in 0..=top_mark(questions) { facets.push(:mark(mark)) }
+  for is_mine in [false, true] { facets.push(:marked_by(is_mine)) }
   for question in questions {
     facets.push(:question(question.number))
     for index in 0..question.points.size {
@@ -43,5 +44,7 @@ pub fn token(facet: Facet) -> Text {
     :point(number, index, false) => "q{number}-mp{index + 1}-withheld"
     :slip(slip) => slip.name
     :mark(mark) => "mark-{mark}"
+    :marked_by(false) => "senior-team"
+    :marked_by(true) => "me"
   }
 }

@@ -7,6 +7,7 @@ pub type Facet =
   | point(question: Int, index: Int, is_given: Bool)
   | slip(Slip)
   | mark(Int)
+  | marked_by(is_mine: Bool)
 
 pub fn Facet.matches(self, answer: Answer) -> Bool {
   claim if self is :question(number) { result == (answer.question == number) }
@@ -25,12 +26,15 @@ pub fn Facet.matches(self, answer: Answer) -> Bool {
     result == (answer.rulings.count(ruling => ruling.is_given) == mark)
   }
 
+  claim if self is :marked_by(is_mine) { result == (answer.is_mine() == is_mine) }
+
   match self {
     :question(number) => answer.question == number
     :point(number, index, is_given) =>
       answer.question == number and answer.rulings.get(index)?.is_given == is_given
     :slip(slip) => answer.has_slip(slip)
     :mark(mark) => answer.mark() == mark
+    :marked_by(is_mine) => answer.is_mine() == is_mine
   }
 }
 
@@ -44,11 +48,11 @@ pub proof fn a_point_is_given_or_withheld(answer: Answer, number: Int, index: In
   claim (is_given or is_withheld) == Facet.question(number).matches(answer)
 }
 
-// The question that a facet belongs to. Slips and marks belong to none.
+// The question that a facet belongs to. Only a question and its points belong to one.
 pub fn Facet.question_number(self) -> Int? {
   match self {
     :question(number) | :point(number, _, _) => number
-    :slip(_) | :mark(_) => none
+    :slip(_) | :mark(_) | :marked_by(_) => none
   }
 }
 
@@ -56,6 +60,7 @@ pub fn Facet.question_number(self) -> Int? {
 fn are_rivals(first: Facet, second: Facet) -> Bool {
   match (first, second) {
     (:mark(a), :mark(b)) => a != b
+    (:marked_by(a), :marked_by(b)) => a != b
     (:point(a, i, is_given), :point(b, j, is_also_given)) if a == b =>
       i == j and is_given != is_also_given
     else => first.question_number() is some(a) and second.question_number() is some(b) and a != b
@@ -67,10 +72,11 @@ pub proof fn rivals_share_no_answer(first: Facet, second: Facet, answer: Answer)
   claim not (are_rivals(first, second) and first.matches(answer) and second.matches(answer))
 }
 
-// Choosing does let go of another mark, of another question and its points, and of a point's
-// opposite. Keeping any of those would leave her with an empty table.
+// Choosing does let go of another mark or marker, of another question and its points, and of a
+// point's opposite. Keeping any of those would leave her with an empty table.
 pub proof fn alternatives_are_rivals(first: Facet, second: Facet) {
   claim if first is :mark(a) and second is :mark(b) and a != b { are_rivals(first, second) }
+  claim if first is :marked_by(is_mine) { are_rivals(first, :marked_by(not is_mine)) }
   claim if first is :question(a) | :point(a, _, _)
       and second is :question(b) | :point(b, _, _)
       and a != b {

@@ -1,6 +1,7 @@
 // What the catalog shows under a filter: the table's rows, and the count beside each facet.
 import ./facets { Facet, Filter }
 import ./marking { Answer }
+import ./slips { Slip }
 
 pub data Listing { answers: List<Answer>, filter: Filter }
 
@@ -30,4 +31,17 @@ pub fn Listing.count(self, facet: Facet) -> Int {
 
   narrowed = @filter.choosing(facet)
   @answers.count(answer => narrowed.admits(answer))
+}
+
+// Of the senior team's rows, the number in which a slip cost a point, and in which it didn't.
+pub data SlipTotals { costly: Int, let_through: Int }
+
+pub fn slip_totals(rows: [Answer], slip: Slip) -> SlipTotals {
+  spec samples = rows.filter(row => not row.is_mine())
+  claim result.costly == samples.count(row => row.lost_point_to(slip))
+  claim result.costly + result.let_through == samples.count(row => row.has_slip(slip))
+
+  with_slip = rows.filter(row => not row.is_mine() and row.has_slip(slip))
+  costly = with_slip.count(row => row.lost_point_to(slip))
+  SlipTotals { costly, let_through: with_slip.size - costly }
 }

@@ -31,7 +31,8 @@ test "choosing a slip lists how it was treated each time" {
   ]
 
   tab.visit("/?only=q1.missing_unit")
-  expect tab.texts(css("th")).last() == "Missing unit: cost a point in 4, let through in 1"
+  expect tab.texts(css("th")).last()
+    == "Missing unit: cost a point in 4, let through in 1 (senior team’s rows only)"
   tab.visit("/?only=q1.missing_unit.arithmetic")
   expect tab.texts(css(".treatment b")) == ["MP3 withheld."]
 }

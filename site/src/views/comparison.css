@@ -71,7 +71,7 @@ h3 { font: 700 .875rem/1.25 var(--font-sans); letter-spacing: 0 }
   border: 1px dashed var(--faint);
   text-align: center;
 }
-.absent p { color: var(--muted-foreground) }
+.absent :is(p, small) { color: var(--muted-foreground) }
 .absent :global(svg) { width: 24px; height: 24px; color: var(--muted-foreground) }
 
 .swipe-hint { display: none; justify-content: space-between; color: var(--muted-foreground) }

@@ -94,7 +94,7 @@ pub view Neighbor(boundary: Boundary, side: Side) {
       aria-label={side_title(side)}
       on.keyup={follow_tab(event, "side-{side.name}")}
     >
-      <Heading answer={answer} title={side_title(side)}>
+      <Heading answer={answer} title="{side_title(side)} · Senior team">
         <h3>{description}</h3>
         <button
           class="small"
@@ -120,6 +120,7 @@ pub view Neighbor(boundary: Boundary, side: Side) {
       <Icon name={icons.circle_slash}/>
       <h3>"No answer with {side_title(side).lower_ascii()}"</h3>
       <p>{description}</p>
+      <small>"Neighbors come only from the senior team’s samples."</small>
     </article>
   }
 }

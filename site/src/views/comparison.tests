@@ -38,7 +38,7 @@ test "an answer has its words, and each point with its reason" {
 test "the deciding point is highlighted on both sides of each boundary" {
   tab = open_tab("/?answer=401")
   expect tab.texts(css(".eyebrow")).map(text => text.lower_ascii())
-    == ["one mark less", "open answer", "one mark more"]
+    == ["one mark less · senior team", "open answer", "one mark more · senior team"]
   expect tab.texts(css("li:has(.deciding) b")).map(text => Text(text.first_bytes(3)))
     == ["MP1", "MP1", "MP2", "MP2"]
   expect tab.texts(css(".paper .mark")) == ["1/3", "2/3", "3/3"]

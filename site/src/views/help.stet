@@ -16,6 +16,7 @@ pub view Help(on.close) {
     </p>
     <p>
       "An answer’s neighbors are one mark away in the same question, whatever your filters are. "
+      "They’re always the senior team’s samples, and never your own answers. "
       "The most similar is the one with the fewest points marked differently, and then with the "
       "closest wording and slips. Blue highlights what decides one mark less, and yellow what "
       "decides one mark more."

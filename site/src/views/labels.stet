@@ -15,6 +15,8 @@ pub fn facet_name(facet: Facet) -> Text {
     :point(number, index, is_given) => "Q{number} {point_code(index)} {verdict(is_given)}"
     :slip(slip) => slip.label
     :mark(mark) => mark.with_noun("mark", "marks")
+    :marked_by(false) => "Senior team"
+    :marked_by(true) => "Me"
   }
 }
 

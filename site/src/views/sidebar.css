@@ -39,9 +39,9 @@ input { width: 100%; background-color: var(--paper) }
 .given { color: var(--given) }
 .withheld { color: var(--withheld) }
 
-.marks { display: grid; grid-template-columns: 1fr 1fr; gap: 3px }
+.pairs { display: grid; grid-template-columns: 1fr 1fr; gap: 3px }
 
-:where(.point, .marks) .facet { border: 1px solid var(--border); background: var(--paper) }
+:where(.point, .pairs) .facet { border: 1px solid var(--border); background: var(--paper) }
 .facet:hover { background: var(--chosen) }
 .facet[aria-pressed=true] { border-color: transparent; background: var(--ink); color: var(--paper) }
 .facet[aria-pressed=true] .count { color: inherit }

@@ -19,6 +19,12 @@ pub view Facets() {
       value={narrowing.search_text}
       on.input={narrowing.search_for(value)}
     />
+    <section class="pairs">
+      <h2>"Marked by"</h2>
+      for is_mine in [false, true] {
+        <Choice facet={:marked_by(is_mine)}>{facet_name(:marked_by(is_mine))}</Choice>
+      }
+    </section>
     <section>
       <h2>"Question"</h2>
       for question in pack.questions {
@@ -39,7 +45,7 @@ pub view Facets() {
       <h2>"Kind of slip"</h2>
       for slip in Slip.all { <Choice facet={:slip(slip)}>{slip.label}</Choice> }
     </section>
-    <section class="marks">
+    <section class="pairs">
       <h2>"Mark"</h2>
       for mark in 0..=top_mark(pack.questions) {
         <Choice facet={:mark(mark)}>{facet_name(:mark(mark))}</Choice>

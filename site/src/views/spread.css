@@ -6,7 +6,7 @@
   color: var(--muted-foreground);
   font-size: .6875rem;
 }
-.spread p { width: 3rem; margin: 0 2px 8px 0; line-height: 1.2; text-align: end }
+.spread p { display: grid; margin: 0 2px 8px 0; line-height: 1.2; text-align: end }
 
 .heap { line-height: 1.3; text-align: center }
 .dots {

@@ -7,8 +7,12 @@ import ../rules/wording { unbroken }
 pub view Spread(boundary: Boundary) {
   open = boundary.answer
 
-  <div class="spread" role="group" aria-label="The answers to Q{open.question}, by mark">
-    <p>"Samples by mark"</p>
+  <div
+    class="spread"
+    role="group"
+    aria-label="The senior team’s answers to Q{open.question}, by mark"
+  >
+    <p><span>"Samples by mark"</span><span>"(senior team only)"</span></p>
     for mark in 0..=open.rulings.size {
       <div class="heap">
         <div class="dots">
