@@ -20,8 +20,9 @@
   --withheld: light-dark(#ab2a22, #ffa098);
   --withheld-wash: light-dark(#fbe9e5, #452827);
 
-  /* What's the examiner's own is purple. */
+  /* What's the examiner's own is purple, and a warning that it's out of step is orange. */
   --mine: light-dark(#7a3ba6, #d3aef2);
+  --drift: light-dark(#a34b00, #ffb866);
 
   /* Each side of the open answer has its own highlighter. */
   --highlight-below: light-dark(#dcecff, #213a57);

@@ -4,6 +4,7 @@
 // before it's known to be saved.
 import storage
 import ./pack/pack
+import ./rules/drift { flag_drift }
 import ./rules/marking { Answer }
 import ./rules/saving { number_after, read_answer, write_answer }
 
@@ -15,7 +16,7 @@ const last_number_key = "borderline/last-number"
 pub var mine = read_mine()
 live other_tabs = storage.watch(answer_prefix, on.outside_change: @mine = read_mine())
 
-pub live answers = pack.answers + @mine
+pub live answers = pack.answers + flag_drift(pack.answers, @mine)
 live by_id = Map.of(@answers, answer => (answer.id, answer))
 
 pub fn find(id: Int) -> Answer? { @by_id.get(id) }

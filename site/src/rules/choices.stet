@@ -10,7 +10,7 @@ pub fn top_mark(questions: [Question]) -> Int {
 pub fn all_facets(questions: [Question]) -> List<Facet> {
   var facets = Slip.all.map(slip => Facet.slip(slip))
   for mark in 0..=top_mark(questions) { facets.push(:mark(mark)) }
-  for is_mine in [false, true] { facets.push(:marked_by(is_mine)) }
+  facets.extend([:marked_by(false), :marked_by(true), :out_of_step])
   for question in questions {
     facets.push(:question(question.number))
     for index in 0..question.points.size {
@@ -46,5 +46,6 @@ pub fn token(facet: Facet) -> Text {
     :mark(mark) => "mark-{mark}"
     :marked_by(false) => "senior-team"
     :marked_by(true) => "me"
+    :out_of_step => "out-of-step"
   }
 }

@@ -1,5 +1,6 @@
 // An answer that the examiner is still marking, and what it needs before it can be kept.
 import unicode
+import ./drift { Judgment }
 import ./marking { Answer, Point, Question, Ruling, own_answer, point_code, unnumbered }
 import ./slips { Slip }
 
@@ -76,6 +77,14 @@ pub fn Draft.decide(edit self, index: Int, is_given: Bool) { @decisions[index].i
 pub fn Draft.set_slip(edit self, index: Int, slip: Slip?) { @decisions[index].slip = slip }
 
 pub fn Draft.set_reason(edit self, index: Int, reason: Str) { @decisions[index].reason = reason }
+
+// A point can be out of step as soon as it's decided, even if the others aren't yet.
+pub fn Draft.judgment(self, index: Int) -> Judgment? {
+  decision = @decisions[index]
+  question = try @question
+  (slip, is_given) = (try decision.slip, try decision.is_given)
+  Judgment { id: @id, question: question.number, index, slip, is_given }
+}
 
 // The answer as it stands, once every point is decided. It may still have problems.
 pub fn Draft.answer(self) -> Answer? {

@@ -8,6 +8,7 @@ pub type Facet =
   | slip(Slip)
   | mark(Int)
   | marked_by(is_mine: Bool)
+  | out_of_step
 
 pub fn Facet.matches(self, answer: Answer) -> Bool {
   claim if self is :question(number) { result == (answer.question == number) }
@@ -27,6 +28,7 @@ pub fn Facet.matches(self, answer: Answer) -> Bool {
   }
 
   claim if self is :marked_by(is_mine) { result == (answer.is_mine() == is_mine) }
+  claim if self is :out_of_step { result == answer.is_out_of_step }
 
   match self {
     :question(number) => answer.question == number
@@ -35,6 +37,7 @@ pub fn Facet.matches(self, answer: Answer) -> Bool {
     :slip(slip) => answer.has_slip(slip)
     :mark(mark) => answer.mark() == mark
     :marked_by(is_mine) => answer.is_mine() == is_mine
+    :out_of_step => answer.is_out_of_step
   }
 }
 
@@ -52,7 +55,7 @@ pub proof fn a_point_is_given_or_withheld(answer: Answer, number: Int, index: In
 pub fn Facet.question_number(self) -> Int? {
   match self {
     :question(number) | :point(number, _, _) => number
-    :slip(_) | :mark(_) | :marked_by(_) => none
+    :slip(_) | :mark(_) | :marked_by(_) | :out_of_step => none
   }
 }
 

@@ -17,7 +17,14 @@ pub data Phrase { text: Text, point: Int? = none }
 
 // A Pack holds it to one ruling for each of the question's points, which are in the same order. The
 // mark isn't stored, so it can't disagree with them.
-pub data Answer { key id: Int, question: Int, lines: List<List<Phrase>>, rulings: List<Ruling> }
+pub data Answer {
+  key id: Int,
+  question: Int,
+  lines: List<List<Phrase>>,
+  rulings: List<Ruling>,
+  // This depends on the other answers, so it's never saved. drift.stet works it out.
+  is_out_of_step: Bool = false,
+}
 
 // The examiner's own answer has this number until she keeps it, and then a higher one. The senior
 // team's samples all have lower ones, so an answer's number says who marked it.

@@ -17,6 +17,7 @@ pub fn facet_name(facet: Facet) -> Text {
     :mark(mark) => mark.with_noun("mark", "marks")
     :marked_by(false) => "Senior team"
     :marked_by(true) => "Me"
+    :out_of_step => "Out of step"
   }
 }
 

@@ -34,7 +34,7 @@ sup { color: var(--verdict); font: normal 700 .6875rem/0 var(--font-sans); white
   border-top: 1px solid var(--border);
   line-height: 1.35;
 }
-.rulings :global(svg) { width: 17px; height: 17px; color: var(--verdict); stroke-width: 3 }
+.rulings li > :global(svg) { width: 17px; height: 17px; color: var(--verdict); stroke-width: 3 }
 .rulings p { grid-column: 2; margin: 0; line-height: inherit }
 .point { display: flex; flex-wrap: wrap; align-items: baseline; gap: 0 6px }
 .verdict { color: var(--verdict) }

@@ -10,6 +10,7 @@ import ../rules/slips { Slip }
 import ../rules/wording { unbroken }
 import ./comparison { Neighbor }
 import ./labels { Mark, MineTag, Tick }
+import ./out_of_step { OutOfStep }
 import ./scheme { Scheme, SchemeButton }
 
 pub view BackToForm() {
@@ -90,7 +91,9 @@ view Sheet(draft: Draft) {
     ></textarea>
     if draft.question is some(question) {
       for index, point in question.points key index {
-        <PointFields index={index} point={point} decision={draft.decisions[index]}/>
+        <PointFields index={index} point={point} decision={draft.decisions[index]}>
+          if draft.judgment(index) is some(judgment) { <OutOfStep judgment={judgment}/> }
+        </PointFields>
       }
     }
   </article>
@@ -116,7 +119,7 @@ fn describe(boundary: Boundary, side: Side) -> Text {
   "{neighbor.id} is {side.name} ({points.join(", ")} {verb})."
 }
 
-view PointFields(index: Int, point: Point, decision: Decision) {
+view PointFields(index: Int, point: Point, decision: Decision, children: view()) {
   code = point_code(index)
 
   <div
@@ -153,6 +156,7 @@ view PointFields(index: Int, point: Point, decision: Decision) {
       value={decision.reason}
       on.input={drafting.set_reason(index, value)}
     ></textarea>
+    children()
   </div>
 }
 

@@ -26,6 +26,10 @@ pub view Facets() {
       }
     </section>
     <section>
+      <h2>"My answers"</h2>
+      <Choice facet={:out_of_step}>{facet_name(:out_of_step)}</Choice>
+    </section>
+    <section>
       <h2>"Question"</h2>
       for question in pack.questions {
         <Choice facet={:question(question.number)}>

@@ -1,0 +1,35 @@
+import test_tabs { css, open_tab }
+import ./filling_in { explain, mark }
+import ./reading_back { listed }
+
+with test_tabs
+
+test "the form warns beside a point as soon as it's decided, and opens the answers that it names" {
+  tab = open_tab("/?only=q1.mark-4")
+  mark(tab, "80 N", "...+")
+  tab.type("MP4 slip", "Wrong unit")
+  expect tab.texts(css("[aria-label=\"MP4 Unit\"] .out-of-step"))
+    == ["Out of step. The senior team withheld it in 114 115 118"]
+  tab.click(css(".out-of-step button", text: "115"))
+  expect tab.texts(css(".open h3")) == ["Answer 115"] and tab.count(css(".out-of-step")) == 0
+  tab.press("enter")
+  tab.type("MP4 slip", each("Missing unit", "No slip"))
+  expect tab.count(css(".out-of-step")) == 0
+}
+
+test "where the senior team has no ruling, two of hers are out of step with each other" {
+  set_time_limit(2m)
+  tab = open_tab("/?only=out-of-step")
+  for points in ["++++", "+++-"] {
+    expect listed(tab) == ""
+    mark(tab, "J or W", points)
+    explain(tab, "MP4", "Contradiction", "Two.")
+    tab.click("Keep")
+  }
+
+  warning = css(".open li:nth-child(4) .out-of-step")
+  expect listed(tab) == "9001 9002" and tab.is_visible("Out of step, 2 answers")
+  expect tab.texts(warning) == ["Out of step. You gave it in 9001 Mine"]
+  tab.click(css(".out-of-step button"))
+  expect tab.texts(warning) == ["Out of step. You withheld it in 9002 Mine"]
+}
