@@ -6,6 +6,7 @@ import widgets/tooltips
 import ./drafting
 import ./keys
 import ./screen
+import ./shelf
 import ./views/catalog { Catalog }
 import ./views/comparison { Comparison }
 import ./views/help { Help }
@@ -15,6 +16,11 @@ import ./views/small_layout { SmallLayout }
 
 // The built site works in any folder.
 const config = site.Config { base: "./" }
+
+// Nothing is saved except by Keep, and nothing is deleted until she has confirmed it.
+claim never uses Storage.set except [shelf.save, shelf.erase]
+claim never uses shelf.save except [drafting.keep]
+claim before shelf.erase(_) { dialog.confirm returned true }
 
 const layout = [
   Pane { label: "Catalog", least: 240 },

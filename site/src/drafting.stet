@@ -6,6 +6,7 @@ import ./desk
 import ./pack/pack
 import ./rules/boundary { Boundary }
 import ./rules/draft { Draft }
+import ./rules/marking { Answer }
 import ./rules/slips { Slip }
 import ./shelf
 
@@ -32,6 +33,8 @@ pub fn show() {
 pub fn mark_typed_answer() {
   begin(Draft(desk.typed_answer, desk.question_in_hand.map(number => pack.question(number))))
 }
+
+pub fn edit_answer(answer: Answer) { begin(Draft.editing(answer, pack.question(answer.question))) }
 
 action begin(next: Draft) {
   skip if running

@@ -3,6 +3,7 @@
 // storage.slot, which may keep copies of old text, or in storage.records, which shows a change
 // before it's known to be saved.
 import storage
+import widgets/dialog
 import ./pack/pack
 import ./rules/drift { flag_drift }
 import ./rules/marking { Answer }
@@ -13,8 +14,11 @@ const answer_prefix = "borderline/answer/"
 // This outlasts the answers, so that a deleted one's number isn't used again.
 const last_number_key = "borderline/last-number"
 
-pub var mine = read_mine()
-live other_tabs = storage.watch(answer_prefix, on.outside_change: @mine = read_mine())
+var stored = read_stored()
+live other_tabs = storage.watch(answer_prefix, on.outside_change: @stored = read_stored())
+
+pub live mine = @stored.filter_map(((id, text)) => read_answer(id, text, pack.questions))
+pub live unreadable = @stored.size - @mine.size
 
 pub live answers = pack.answers + flag_drift(pack.answers, @mine)
 live by_id = Map.of(@answers, answer => (answer.id, answer))
@@ -27,9 +31,8 @@ fn stored_ids() -> List<Int> {
   Storage.keys(:local).filter_map(key => key.strip_prefix(answer_prefix)?.to_int()).sorted()
 }
 
-fn read_mine() -> List<Answer> {
-  stored_ids()
-    .filter_map(id => read_answer(id, try Storage.get(:local, key_of(id)), pack.questions))
+fn read_stored() -> List<(Int, Text)> {
+  stored_ids().filter_map(id => some((id, try Storage.get(:local, key_of(id)))))
 }
 
 // Returns the answer's number, or none if the browser wouldn't save it. One that has been deleted
@@ -38,7 +41,7 @@ pub fn save(answer: Answer) -> Int? {
   is_edit = find(answer.id) is not none and stored_ids().has(answer.id)
   id = if is_edit { answer.id } else { try take_number() }
   if not Storage.set(:local, key_of(id), write_answer(answer)) { return none }
-  @mine = read_mine()
+  @stored = read_stored()
   id
 }
 
@@ -47,4 +50,30 @@ fn take_number() -> Int? {
   if Storage.get(:local, last_number_key)?.to_int() is some(last) { used.push(last) }
   number = number_after(used)
   if Storage.set(:local, last_number_key, "{number}") { number } else { none }
+}
+
+pub action delete(id: Int) {
+  skip if running
+
+  await erase_if_confirmed("Delete your answer {id}?", [id])
+}
+
+// This takes those that can't be read too, but not one that another tab keeps while she's asked.
+pub action delete_all() {
+  skip if running
+
+  await erase_if_confirmed("Delete all of your answers?", stored_ids())
+}
+
+fn erase_if_confirmed(question: Str, ids: [Int]) {
+  detail = "{ids.size.with_noun("answer", "answers")} will be gone from this browser for good."
+  if await dialog.confirm(question, detail: detail, accept: "Delete", is_destructive: true) {
+    erase(ids)
+  }
+}
+
+fn erase(ids: [Int]) {
+  // A browser refuses this only if it allows no storage, and then there's nothing to erase.
+  for id in ids { _ = Storage.set(:local, key_of(id), none) }
+  @stored = read_stored()
 }

@@ -104,3 +104,66 @@ test "a perfect neighbor of hers changes no sample's comparison, and no slip's t
   expect listed(tab) == "104 118 119 9001"
   expect tab.texts(theirs) == before and tab.count(css(".dot")) == 20
 }
+
+test "an edit keeps its number, and changes nothing unless it's saved" {
+  set_time_limit(2m)
+  tab = open_tab("/?only=me")
+  keep(tab, "secret")
+  before = all_stored(tab)
+  tab.click("Edit")
+  tab.type(words_field, "other")
+  tab.click("Discard")
+  tab.click("Edit")
+  expect tab.value(words_field) == "secret" and tab.value("MP1 reason") == ""
+
+  tab.type(words_field, "other")
+  tab.type("Question answered", "Q6 Half-life")
+  decide(tab, "+++")
+  tab.set_storage_full(true)
+  tab.click("Keep")
+  expect tab.has_text(role(:alert), "wasn’t saved") and all_stored(tab) == before
+  tab.set_storage_full(false)
+  tab.click("Keep")
+  expect tab.texts(css("tbody td"))[..3] == ["9001 Mine", "Q6 Half-life", "3/3"]
+  expect hers(tab) == "9001" and not all_stored(tab).contains("secret")
+}
+
+test "deleting asks first, works in a full storage, leaves no words and frees no number" {
+  set_time_limit(2m)
+  button = each("Delete 9001", "Delete all")
+  (tab, other) = (open_tab("/?only=me"), open_tab("/?only=me&answer=9001"))
+  keep(tab, "secret")
+  tab.click(button)
+  tab.click("Cancel")
+  expect hers(other) == "9001" and all_stored(tab).contains("secret")
+
+  tab.set_storage_full(true)
+  tab.click(button)
+  tab.click("Delete")
+  expect hers(tab) == "" and not (all_stored(tab) + other.screen()).contains("secret")
+  tab.set_storage_full(false)
+  tab.reload()
+  keep(tab, "next")
+  expect hers(tab) == "9002"
+}
+
+test "an answer that another tab deletes during an edit can be kept, but as a new one" {
+  (tab, other) = (open_tab("/?only=me"), open_tab("/?only=me"))
+  keep(tab, "one")
+  tab.click("Edit")
+  other.click("Delete 9001")
+  other.click("Delete")
+  expect tab.texts(css("#form-title")) == ["New answer, as 9001 was deleted Mine"]
+  tab.click("Keep")
+  expect hers(other) == "9002"
+}
+
+test "a damaged answer is reported, spoils no other, and goes with the rest" {
+  tab = open_tab("/?only=me")
+  tab.store(:local, key_of(9001), "secret")
+  keep(tab, "one")
+  expect hers(tab) == "9002" and tab.is_visible("1 kept answer can’t be read.")
+  tab.click("Delete all")
+  tab.click("Delete")
+  expect all_stored(tab).contains("9002") and not all_stored(tab).contains("secret")
+}

@@ -60,7 +60,8 @@
 }
 h3 { font: 700 .875rem/1.25 var(--font-sans); letter-spacing: 0 }
 .paper h3 { grid-area: 2 / 2 }
-.paper button { grid-area: 1 / 3 / 3 }
+.paper button, .own-actions { grid-area: 1 / 3 / 3 }
+.own-actions { display: flex; gap: 4px }
 
 .absent {
   display: grid;
@@ -75,6 +76,10 @@ h3 { font: 700 .875rem/1.25 var(--font-sans); letter-spacing: 0 }
 .absent :global(svg) { width: 24px; height: 24px; color: var(--muted-foreground) }
 
 .swipe-hint { display: none; justify-content: space-between; color: var(--muted-foreground) }
+
+@container (44rem <= width < 60rem) {
+  .own-actions { flex-direction: column }
+}
 
 /* On a phone the neighbors peek in from either side, and are a swipe away. */
 @container (width < 44rem) {

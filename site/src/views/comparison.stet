@@ -1,6 +1,7 @@
 // The open answer, between the most similar ones that scored one mark less and one mark more.
 import icons { Icon }
 import ../desk
+import ../drafting
 import ../narrowing
 import ../pack/pack
 import ../rules/boundary { Boundary }
@@ -8,6 +9,7 @@ import ../rules/marking { Answer }
 import ../rules/neighbors { Side }
 import ../rules/wording { unbroken }
 import ../screen
+import ../shelf
 import ./labels { Mark, MineTag }
 import ./marked { Highlights, Rulings, Script }
 import ./scheme { Scheme, SchemeButton }
@@ -77,6 +79,14 @@ view OpenAnswer(boundary: Boundary) {
         "Answer {answer.id}"
         if answer.is_mine() { " "<MineTag/> }
       </h3>
+      if answer.is_mine() {
+        <div class="own-actions">
+          <button class="small" on.click={drafting.edit_answer(answer)}>"Edit"</button>
+          <button class="small" aria-label="Delete {answer.id}" on.click={shelf.delete(answer.id)}>
+            "Delete"
+          </button>
+        </div>
+      }
     </Heading>
     <Script answer={answer} highlights={highlights}/>
     <Rulings answer={answer} highlights={highlights} is_open={true}/>

@@ -4,7 +4,7 @@ import ../drafting
 import ../pack/pack
 import ../rules/boundary { Boundary }
 import ../rules/draft { Decision, Draft }
-import ../rules/marking { Point, Question, point_code }
+import ../rules/marking { Point, Question, point_code, unnumbered }
 import ../rules/neighbors { Side }
 import ../rules/slips { Slip }
 import ../rules/wording { unbroken }
@@ -12,6 +12,7 @@ import ./comparison { Neighbor }
 import ./labels { Mark, MineTag, Tick }
 import ./out_of_step { OutOfStep }
 import ./scheme { Scheme, SchemeButton }
+import ../shelf
 
 pub view BackToForm() {
   <button id="back-to-form" on.click={drafting.show()}>
@@ -76,7 +77,7 @@ view QuestionField(chosen: Int?) {
 view Sheet(draft: Draft) {
   <article class="draft" aria-label="Your rulings">
     <header>
-      <h2 id="form-title" tabindex="-1">"New answer "<MineTag/></h2>
+      <h2 id="form-title" tabindex="-1">"{title_of(draft)} "<MineTag/></h2>
       <QuestionField chosen={draft.question?.number}/>
     </header>
     <textarea
@@ -97,6 +98,11 @@ view Sheet(draft: Draft) {
       }
     }
   </article>
+}
+
+fn title_of(draft: Draft) -> Text {
+  if shelf.find(draft.id) is not none { return "Editing {draft.id}" }
+  if draft.id == unnumbered { "New answer" } else { "New answer, as {draft.id} was deleted" }
 }
 
 view Outcome(draft: Draft) {

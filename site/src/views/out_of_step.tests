@@ -1,4 +1,4 @@
-import test_tabs { css, open_tab }
+import test_tabs { BrowserTab, css, open_tab }
 import ./filling_in { explain, mark }
 import ./reading_back { listed }
 
@@ -17,8 +17,7 @@ test "the form warns beside a point as soon as it's decided, and opens the answe
   expect tab.count(css(".out-of-step")) == 0
 }
 
-test "where the senior team has no ruling, two of hers are out of step with each other" {
-  set_time_limit(2m)
+fn keep_two_that_disagree() -> BrowserTab {
   tab = open_tab("/?only=out-of-step")
   for points in ["++++", "+++-"] {
     expect listed(tab) == ""
@@ -27,9 +26,34 @@ test "where the senior team has no ruling, two of hers are out of step with each
     tab.click("Keep")
   }
 
+  tab
+}
+
+test "where the senior team has no ruling, two of hers are out of step with each other" {
+  set_time_limit(2m)
+  tab = keep_two_that_disagree()
   warning = css(".open li:nth-child(4) .out-of-step")
   expect listed(tab) == "9001 9002" and tab.is_visible("Out of step, 2 answers")
   expect tab.texts(warning) == ["Out of step. You gave it in 9001 Mine"]
   tab.click(css(".out-of-step button"))
   expect tab.texts(warning) == ["Out of step. You withheld it in 9002 Mine"]
+}
+
+test "an edit isn't compared with its own old ruling, and brings both answers into step" {
+  set_time_limit(2m)
+  tab = keep_two_that_disagree()
+  tab.click("Edit")
+  expect tab.texts(css(".out-of-step button")) == ["9001 Mine"]
+  tab.click("Give MP4")
+  expect tab.count(css(".out-of-step")) == 0 and listed(tab) == "9001 9002"
+  tab.click("Keep")
+  expect listed(tab) == ""
+}
+
+test "deleting one of the two brings the other into step" {
+  set_time_limit(2m)
+  tab = keep_two_that_disagree()
+  tab.click("Delete 9002")
+  tab.click("Delete")
+  expect listed(tab) == "" and tab.is_visible("Out of step, 0 answers")
 }

@@ -11,6 +11,10 @@ h2 {
 p { margin: 0 8px }
 input { width: 100%; background-color: var(--paper) }
 
+/* The button takes no height, so the facets don't move when it appears. */
+.own-heading { display: flex; align-items: baseline; justify-content: space-between }
+.own-heading button { margin-block: -8px; padding: 4px 8px; font-size: .75rem }
+
 .facet {
   display: flex;
   align-items: center;

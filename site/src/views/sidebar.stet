@@ -7,6 +7,7 @@ import ../rules/facets { Facet }
 import ../rules/marking { Question, point_code }
 import ../rules/slips { Slip }
 import ../rules/wording { unbroken }
+import ../shelf
 import ./labels { Tick, facet_name, verdict }
 
 pub view Facets() {
@@ -25,10 +26,7 @@ pub view Facets() {
         <Choice facet={:marked_by(is_mine)}>{facet_name(:marked_by(is_mine))}</Choice>
       }
     </section>
-    <section>
-      <h2>"My answers"</h2>
-      <Choice facet={:out_of_step}>{facet_name(:out_of_step)}</Choice>
-    </section>
+    <MyAnswers/>
     <section>
       <h2>"Question"</h2>
       for question in pack.questions {
@@ -56,6 +54,23 @@ pub view Facets() {
       }
     </section>
   </div>
+}
+
+view MyAnswers() {
+  <section>
+    <div class="own-heading">
+      <h2>"My answers"</h2>
+      if shelf.mine.size + shelf.unreadable > 0 {
+        <button class="link" on.click={shelf.delete_all()}>"Delete all"</button>
+      }
+    </div>
+    <Choice facet={:out_of_step}>{facet_name(:out_of_step)}</Choice>
+    if shelf.unreadable > 0 {
+      <p class="danger">
+        "{shelf.unreadable.with_noun("kept answer", "kept answers")} can’t be read."
+      </p>
+    }
+  </section>
 }
 
 view Points(question: Question) {
