@@ -55,13 +55,17 @@ fn treatment_of(slip: Slip) -> Text {
     + " (senior team’s rows only)"
 }
 
-// One page holds every answer, so that every row is drawn and can be scrolled to.
+// A browser is slow to lay out many more rows than this, so then only those in view are drawn.
+const most_rows_drawn = 200
+
+// One page holds every answer, so that every row can be scrolled to.
 pub live table = data_table.table(
   @rows,
   row => "{row.id}",
   @columns.filter(column => not column.hidden),  // A phone would offer to sort by a hidden one.
   Query { sort: @sort, page_size: shelf.answers.size },
   default_sort: if @is_ranking { "-likeness" } else { "id" },
+  is_paged: shelf.answers.size <= most_rows_drawn,
   on.query: @sort = value.sort,
 )
 

@@ -37,7 +37,9 @@ view Answers() {
   task reveal_the_open_row {
     restart on desk.opened?.id
 
-    if desk.shown_row is some(row) { Window.scroll_into_view("words-{desk.order[row]}") }
+    id = desk.order[desk.shown_row else return]
+    Window.reveal_row("answers", "{id}")
+    Window.scroll_into_view("words-{id}")
   }
 
   <data_table.Table

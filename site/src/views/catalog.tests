@@ -1,4 +1,7 @@
-import test_tabs { css, open_tab }
+import test_tabs { BrowserTab, css, open_blank_tab, open_tab, wait }
+import ../rules/samples { sample }
+import ../rules/saving { write_answer }
+import ./filling_in { keep }
 
 with test_tabs
 
@@ -67,4 +70,46 @@ test "every row has its words, just the points that were given, and their number
     expect tab.texts(css("{row} .words")).join("") == answer.words().replace("\n", "; ")
     expect tab.texts(css("{row} .mark")) == ["{given.size}/{pack.question(number).points.size}"]
   }
+}
+
+fn open_with_500(address: Str, width: Int) -> BrowserTab {
+  tab = open_blank_tab()
+  for id in 9001..=9500 {
+    answer = sample(id, "++++", words: "E = 504 000 J ".repeat(1 + id % 9))
+    tab.store(:local, "borderline/answer/{id}", write_answer(answer))
+  }
+
+  tab.resize(width, 800)
+  tab.visit(address)
+  tab
+}
+
+fn is_in_view(tab: BrowserTab, id: Int) -> Bool {
+  wait(1s)
+  (table, words) = (tab.bounding_box(css("#answers")), tab.bounding_box(css("#words-{id}")))
+  words.y >= table.y and words.y + words.height <= table.y + table.height
+}
+
+test "with 500 of hers, few rows are drawn, but a link, the keys and Keep still reach theirs" {
+  set_time_limit(3m)
+  tab = open_with_500("/?answer=9250", 1400)
+  expect is_in_view(tab, 9250) and tab.count(css("tbody .row-link")) < 100
+  expect tab.texts(css(".total")) == ["612 of 612 answers"]
+  tab.scroll_by(css("#answers"), 0.0, -9000.0)
+  wait(1s)
+  tab.press("j")
+  expect is_in_view(tab, 9251) and tab.is_focused("Answer 9251")
+  keep(tab, "one more")
+  expect is_in_view(tab, 9501)
+}
+
+test "with 500 of hers, the table scrolls to its last row" {
+  set_time_limit(3m)
+  tab = open_with_500("/", each(390, 1400))
+  for _ in 0..3 {
+    tab.scroll_by(css("#answers"), 0.0, 90_000.0)
+    wait(1s)
+  }
+
+  expect is_in_view(tab, 9500)
 }
