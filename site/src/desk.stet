@@ -9,7 +9,7 @@ import ./rules/boundary { Boundary }
 import ./rules/listing { slip_totals }
 import ./rules/marking { Answer }
 import ./rules/slips { Slip }
-import ./rules/wording { likeness_of_typed, terms }
+import ./rules/wording { Wording, terms }
 import ./screen
 import ./shelf
 
@@ -23,11 +23,15 @@ var sort = ""
 pub data Row { id: Int, question: Int, mark: Int, likeness: Int }
 pub Row is fields.Fields
 
+// These are worked out once, and not for each row at each keystroke.
+live typed_wording = Wording(@typed_answer)
+live terms_by_id = Map.of(shelf.answers, answer => (answer.id, terms(answer.words())))
+
 live rows = narrowing.rows.map(answer => Row {
   id: answer.id,
   question: answer.question,
   mark: answer.mark(),
-  likeness: if @is_ranking { likeness_of_typed(@typed_answer, answer.words()) } else { 0 },
+  likeness: if @is_ranking { @typed_wording.likeness_to(@terms_by_id[answer.id]) } else { 0 },
 })
 
 live columns = [

@@ -5,15 +5,17 @@ import ./pack/pack
 import ./rules/choices { read_facets, write_facets }
 import ./rules/facets { Facet, Filter }
 import ./rules/listing { Listing }
-import ./rules/search { search }
+import ./rules/search { search, searchable }
 import ./shelf
 
 pub live filter = read_facets(router.query("only") else "", pack.questions)
 pub live search_text = router.query("search") else ""
 pub live is_filtered = @filter != Filter() or not @search_text.is_blank()
 
+live entries = searchable(shelf.answers)
+
 // The search comes first, so that the facets' counts allow for it.
-live found = search(shelf.answers, @search_text)
+live found = search(@entries, @search_text)
 pub live listing = Listing { answers: @found, filter: @filter }
 pub live rows = @listing.rows()
 

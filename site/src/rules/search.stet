@@ -1,18 +1,29 @@
-// Looks for words in what the candidates wrote, and in the senior team's reasons and slips.
+// Looks for words in what the candidates wrote, and in the reasons and slips of the rulings.
 import ./marking { Answer }
 import ./notation { is_letter }
 import ./standard_form { in_full }
 import ./wording { is_inside_number, is_inside_word, plain, tie_thousands }
 
+// An answer with its text made ready to search, which is too slow to do at each keystroke.
+pub type Searchable { pub readonly answer: Answer, text: Text }
+  claim @text == text_of(@answer)
+
+pub fn searchable(answers: [Answer]) -> List<Searchable> {
+  claim result.map(entry => entry.answer) == answers
+
+  answers.map(answer => Searchable { answer, text: text_of(answer) })
+}
+
 // Returns the answers that have every word and number of the query, in any order.
-pub fn search(answers: [Answer], query: Str) -> List<Answer> {
+pub fn search(entries: [Searchable], query: Str) -> List<Answer> {
+  spec answers = entries.map(entry => entry.answer)
   claim every answer in result { answers.has(answer) }
 
   // No precedent is left out or listed twice.
-  claim result == answers.filter(answer => has_all(answer, words_of(query)))
+  claim result == answers.filter(answer => has_all(text_of(answer), words_of(query)))
 
   words = words_of(query)
-  answers.filter(answer => has_all(answer, words))
+  entries.filter(entry => has_all(entry.text, words)).map(entry => entry.answer)
 }
 
 // Returns the query's words, numbers and signs, which are the same however it's spaced.
@@ -44,15 +55,14 @@ fn set_apart(before: Char, char: Char, after: Char) -> Text {
 
 // "50 400" looks just like the two numbers "480 240", so a run of words may be found as one. An
 // answer has them all if some way of cutting them into runs gets from the first word to the last.
-fn has_all(answer: Answer, words: [Text]) -> Bool {
+fn has_all(text: Str, words: [Text]) -> Bool {
   // Having each word is enough, and no word is ever passed over.
-  claim if every at in 0..words.size { has_run(text_of(answer), words, at, at + 1) } { result }
+  claim if every at in 0..words.size { has_run(text, words, at, at + 1) } { result }
   claim if result {
-    every at in 0..words.size { is_in_a_run(text_of(answer), words, at) }
+    every at in 0..words.size { is_in_a_run(text, words, at) }
   }
 
   if words.is_empty() { return true }
-  text = text_of(answer)
   var is_found_up_to = List.filled_by(words.size + 1, place => place == 0)
   for start in 0..words.size {
     invariant every place, is_found in is_found_up_to {

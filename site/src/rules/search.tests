@@ -13,7 +13,7 @@ fn found(query: Str) -> List<Int> {
     },
     Answer { ..sample(73, "+"), lines: [[Phrase { text: "60" }], [Phrase { text: "480" }]] },
   ]
-  search(answers, query).map(answer => answer.id)
+  search(searchable(answers), query).map(answer => answer.id)
 }
 
 test "a blank search finds everything" { expect found(each("", "  ")) == [71, 72, 73] }
@@ -30,7 +30,7 @@ test "numbers on two lines aren't run together" {
 }
 
 fn finds(query: Str, words: Str) -> Bool {
-  not search([sample(7, "+", words: words)], query).is_empty()
+  not search(searchable([sample(7, "+", words: words)]), query).is_empty()
 }
 
 test finds {
@@ -58,7 +58,9 @@ test finds {
   "°C", "J/kg°C"                       => true
 }
 
-fn found_in_pack(query: Str) -> List<Int> { search(pack.answers, query).map(answer => answer.id) }
+fn found_in_pack(query: Str) -> List<Int> {
+  search(searchable(pack.answers), query).map(answer => answer.id)
+}
 
 test "a long number lists just the samples that have it" {
   expect found_in_pack(each("50 400", "50400", "50,400", "50\u{a0}400", " 50  400 ")) == [104, 120]
@@ -107,8 +109,8 @@ test "every sample is found by its number, and by any line or reason that's copi
     var queries = answer.rulings.map(ruling => ruling.reason)
     queries.push("{answer.id}")
     for line in answer.words().lines() { queries.push(line) }
-    expect queries.filter(query => search([answer], query).is_empty()) == []
-    expect queries.filter(query => search([answer], unbroken(query)).is_empty()) == []
+    expect queries.filter(query => search(searchable([answer]), query).is_empty()) == []
+    expect queries.filter(query => search(searchable([answer]), unbroken(query)).is_empty()) == []
   }
 }
 
@@ -244,7 +246,7 @@ test "an answer is found by the name of each of its slips, whether or not it cos
   for slip in Slip.all {
     sought = slip.label.lower_ascii()
     has_each_word = sought.words().list().all(word => names.words().list().has(word))
-    expect search([answer], slip.label).has(answer) == has_each_word
+    expect search(searchable([answer]), slip.label).has(answer) == has_each_word
   }
 }
 

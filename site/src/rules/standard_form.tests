@@ -1,5 +1,5 @@
 import ./samples { sample }
-import ./search { search }
+import ./search { search, searchable }
 import ./wording { likeness_of_typed, raised, unbroken }
 
 type Power = Int where -99 <= it <= 99
@@ -63,7 +63,7 @@ fn Form.value(self) -> Text {
 fn spell_digits(figures: [Digit]) -> Text { figures.map(digit => "{digit}").join("") }
 
 fn finds(query: Str, words: Str) -> Bool {
-  not search([sample(987_654_321_123, "+", words: words)], query).is_empty()
+  not search(searchable([sample(987_654_321_123, "+", words: words)]), query).is_empty()
 }
 
 test "a number in standard form is its value, whichever of them she and the candidate wrote" (

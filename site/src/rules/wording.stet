@@ -95,7 +95,12 @@ fn kind_of(char: Char) -> Kind {
 // Returns the distinct words and numbers in the text. "1.5kg" has two of them, and "5.0 × 10⁵" has
 // just 500000. "480 240" is one number, unless the terms that it's being compared `against` have
 // only its parts.
-pub fn terms(text: Str, against: Set<Text> = Set()) -> Set<Text> {
+pub fn terms(text: Str, against: Set<Text> = Set()) -> Set<Text> { Wording(text).terms(against) }
+
+// A text that has been cut into words and numbers, ready to be compared with many others.
+pub type Wording { words: Set<Text> }
+
+pub fn Wording.new(text: Str) -> Wording {
   var spaced = "", previous = Kind.gap
   chars = in_full(tie_thousands(keyboard_form(text))).chars.list()
   for at, char in chars {
@@ -106,8 +111,17 @@ pub fn terms(text: Str, against: Set<Text> = Set()) -> Set<Text> {
     previous = kind
   }
 
+  Wording { words: Set.of(spaced.words().list().map(word => Text(word))) }
+}
+
+fn Wording.terms(self, against: Set<Text>) -> Set<Text> {
   var found = Set<Text>()
-  for word in spaced.words() {
+  for word in @words {
+    if not word.contains("\u{a0}") {
+      found.add(word)
+      continue
+    }
+
     groups = word.split_text("\u{a0}").list()
     for term in cut_into(against, groups) else [groups.join("")] { found.add(term) }
   }
@@ -152,8 +166,5 @@ pub fn likeness(first: Set<Text>, second: Set<Text>) -> Int {
   if all == 0 { 0 } else { 100 * shared / all }
 }
 
-// She leaves out signs and line breaks as she types, so the sample settles where her numbers end.
-pub fn likeness_of_typed(typed: Str, sample: Str) -> Int {
-  written = terms(sample)
-  likeness(terms(typed, against: written), written)
-}
+// She leaves out signs and line breaks as she types, so the row settles where her numbers end.
+pub fn Wording.likeness_to(self, written: Set<Text>) -> Int { likeness(@terms(written), written) }

@@ -106,6 +106,10 @@ test "only a whole number takes in the three digits after it" (quantity: Quantit
   if quantity is not :decimal(_, _) { expect plain("{written}250") == "{value} 250" }
 }
 
+pub fn likeness_of_typed(typed: Str, sample: Str) -> Int {
+  Wording(typed).likeness_to(terms(sample))
+}
+
 test likeness_of_typed {
   "480 240", "480 → 240"       => 100
   "480 240", "480 240"         => 100
