@@ -17,10 +17,10 @@ import ./views/small_layout { SmallLayout }
 // The built site works in any folder.
 const config = site.Config { base: "./" }
 
-// Nothing is saved except by Keep, and nothing is deleted until she has confirmed it.
+// Nothing is saved except by Keep, or deleted except by the function that asks first.
 claim never uses Storage.set except [shelf.save, shelf.erase]
 claim never uses shelf.save except [drafting.keep]
-claim before shelf.erase(_) { dialog.confirm returned true }
+claim never uses shelf.erase except [shelf.erase_if_confirmed]
 
 const layout = [
   Pane { label: "Catalog", least: 240 },

@@ -23,7 +23,14 @@ pub fn search(entries: [Searchable], query: Str) -> List<Answer> {
   claim result == answers.filter(answer => has_all(text_of(answer), words_of(query)))
 
   words = words_of(query)
-  entries.filter(entry => has_all(entry.text, words)).map(entry => entry.answer)
+  var found = List<Answer>()
+  for at, entry in entries {
+    invariant found == answers[..at].filter(answer => has_all(text_of(answer), words))
+
+    if has_all(entry.text, words) { found.push(entry.answer) }
+  }
+
+  found
 }
 
 // Returns the query's words, numbers and signs, which are the same however it's spaced.
