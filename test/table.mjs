@@ -66,6 +66,16 @@ function squeeze() {
   }
 }
 
+// Runs in the page, and keeps two answers of her own with awkward words and reasons.
+function keepAwkwardAnswers() {
+  const texts = { 9001: "w".repeat(1000), 9002: "E  = 504 000\n= 5.04 × 10⁵ J ".repeat(30) };
+  for (const [id, words] of Object.entries(texts)) {
+    const ruling = { is_given: true, reason: words.slice(0, 280), slip: "wrong_unit" };
+    const answer = { question: 1, words, rulings: Array(4).fill(ruling) };
+    localStorage[`borderline/answer/${id}`] = JSON.stringify(answer);
+  }
+}
+
 // The rows are cards up to 768 pixels, and the facets sit beside the table from 1000.
 const widths = [320, 390, 768, 769, 999, 1000, 1100, 1280, 1366, 1920];
 
@@ -101,6 +111,15 @@ await withTab(async (tab) => {
       await tab.run(showTheScheme);
       await tab.run(squeeze);
       assert.deepEqual(await tab.run(splitNumbers, "body"), []);
+    }
+  });
+
+  await test("at any width, her own long words and reasons are all there", async () => {
+    await tab.run(keepAwkwardAnswers);
+    for (const width of widths) {
+      await tab.visit("/?only=me.wrong_unit", width, 800);
+      assert.deepEqual([width, await tab.run(rowsCutOff)], [width, []]);
+      assert.deepEqual([width, await tab.run(splitNumbers, "tbody")], [width, []]);
     }
   });
 });

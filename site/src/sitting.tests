@@ -154,7 +154,7 @@ test "she marks, keeps, finds, edits and deletes her answers" {
 fn touch(tab: BrowserTab, target: Str) {
   tab.tap(target)
   wait(1s)
-  expect not tab.overflows_horizontally(css("html, .marking"))
+  expect not tab.overflows_horizontally(css("html, .contents, .marking, .out-of-step"))
 }
 
 test "she marks and keeps an answer by touch, on a phone" {

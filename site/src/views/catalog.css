@@ -65,6 +65,7 @@
   .answers :global(:is(td, th)) { height: 28px; padding: 0 8px; text-align: start }
   .answers :global(:is(td, th):first-child) { padding-inline-start: 16px }
   .answers :global(th:last-child) { line-height: 1.15; white-space: normal }
+  .answers:has(.treatment) { scroll-padding-top: 76px } /* A slip's heading may take five lines. */
   .answers :global(td:has([aria-current])) { box-shadow: inset 3px 0 var(--ink) }
 }
 

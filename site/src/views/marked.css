@@ -35,10 +35,10 @@ sup { color: var(--verdict); font: normal 700 .6875rem/0 var(--font-sans); white
   line-height: 1.35;
 }
 .rulings li > :global(svg) { width: 17px; height: 17px; color: var(--verdict); stroke-width: 3 }
-.rulings p { grid-column: 2; margin: 0; line-height: inherit }
+.rulings :global(p) { grid-column: 2; margin: 0; line-height: inherit; overflow-wrap: anywhere }
 .point { display: flex; flex-wrap: wrap; align-items: baseline; gap: 0 6px }
 .verdict { color: var(--verdict) }
-.reason { opacity: .85; overflow-wrap: anywhere }
+.reason { opacity: .85 }
 .deciding {
   margin-inline-start: auto;
   padding: 1px 5px;

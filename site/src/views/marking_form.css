@@ -36,7 +36,7 @@
 }
 
 /* There's room for a neighbor's heading, so that the points hardly move when one appears. */
-header { display: flex; align-items: center; gap: 8px; min-height: 54px; padding: 8px 10px }
+header { display: flex; align-items: center; gap: 8px; min-height: 70px; padding: 8px 10px }
 header select { width: auto; margin-inline-start: auto }
 h2 { outline: none; font: 700 1.0625rem/1.1 var(--font-heading); scroll-margin-top: 200px }
 
@@ -86,6 +86,7 @@ select, textarea { background-color: var(--paper) }
   .sheets { grid-template-columns: minmax(0, 1fr); margin-bottom: 0 }
   .sheets > :global(*) { grid-area: span calc(var(--points) + 2) / 1; margin-bottom: 10px }
   .awaited { display: none }
+  header { min-height: 0 }
 }
 
 @container (width < 30rem) {

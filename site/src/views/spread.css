@@ -26,6 +26,11 @@
 .dot.above { background: #ffdc3d }
 .dot.current { background: var(--foreground) }
 
+@container (width < 28rem) {
+  .spread { flex-wrap: wrap; justify-content: center; row-gap: 0 }
+  .spread p { display: flex; justify-content: center; gap: 4px; width: 100% }
+}
+
 @container (width < 24rem) {
   .dots { width: 35px }
 }
