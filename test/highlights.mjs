@@ -36,6 +36,9 @@ const differ = (first, second) => first.some((part, at) => Math.abs(part - secon
 await withTab(async (tab) => {
   async function seen(selector) {
     await tab.run((it) => document.querySelector(it).scrollIntoView({ block: "center" }), selector);
+
+    // A picture that's taken at once may be of the frame before the scroll.
+    for (const _ of [1, 2, 3]) await tab.run(() => new Promise(requestAnimationFrame));
     return tab.run(colorOnScreen, await tab.screenshot(), selector);
   }
 
