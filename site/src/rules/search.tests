@@ -2,7 +2,7 @@ import ../pack/pack
 import ./marking { Phrase, Ruling }
 import ./samples { sample }
 import ./slips { Slip }
-import ./wording { unbroken }
+import ./wording { terms, unbroken }
 
 fn found(query: Str) -> List<Int> {
   answers = [
@@ -251,3 +251,15 @@ test "an answer is found by the name of each of its slips, whether or not it cos
 }
 
 test "no query makes it panic" (query: Text, words: Text) { _ = finds(query, words) }
+
+// What she keeps is read again at every visit, so words that caused a panic would spoil the page.
+test "any jumble of notation that she keeps can be drawn, and found by its number" (
+  picks: List<u8>,
+) {
+  parts = "10| |,|.|000|5|x|×|^|-|⁻|⁵|½|Δ|é|\u{301}|\u{a0}|\u{2009}|\n| × 10^99".split('|').list()
+  words = picks.map(pick => parts[Int(pick) % parts.size]).join("")
+  answer = sample(9001, "+", words: words)
+  expect search(searchable([answer]), "9001") == [answer]
+  expect unbroken(words).replace("\u{a0}", " ") == words.replace("\u{a0}", " ")
+  expect terms(words).all(term => not term.is_empty())
+}

@@ -1,5 +1,6 @@
-import test_tabs { css, open_tab }
+import test_tabs { BrowserTab, css, open_tab }
 import ../rules/choices { all_facets, token }
+import ./filling_in { explain, mark }
 import ./reading_back { cross, facet, listed, tick }
 
 with test_tabs
@@ -36,6 +37,22 @@ test "every count is the number of rows that choosing it gives" {
       "/?search=missing+unit+5.04+x+10%5E5",
     )
   )
+  check_every_count(tab)
+}
+
+test "with her answers too, every count is the number of rows that choosing it gives" {
+  set_time_limit(5m)
+  tab = open_tab(each("/?only=q1.wrong_unit", "/?only=me"))
+  for points in ["++++", "+++-"] {
+    mark(tab, "80 N", points)
+    explain(tab, "MP4", "Wrong unit", "N")
+    tab.click("Keep")
+  }
+
+  check_every_count(tab)
+}
+
+fn check_every_count(tab: BrowserTab) {
   present_size = "{tab.count(css("tbody tr"))}"
   expect tab.texts(css(".facet[aria-pressed=true] .count"))
     == List.filled(tab.count(css(".facet[aria-pressed=true]")), present_size)
