@@ -1,13 +1,21 @@
 # Borderline Answer Finder
 
 A catalog of 112 marked answers to six physics questions, where an examiner finds the closest
-precedent and sees what one more mark would have taken. The questions, answers and rulings are all
-made up. It's a web page with no server, written in Stet, whose pages are experimental.
+precedent and sees what one more mark would have taken. She can mark and keep her own answers beside
+them, and is told when a ruling is out of step. The questions and samples are all made up. It's a web
+page with no server, written in Stet, whose pages are experimental.
 
     stet run --watch    # serves it at http://127.0.0.1:8080, and needs Node 22.15 or later
     stet test --scripts # the scripts in test/ need Chromium, as do some of the tests
     stet prove
     stet release        # writes the site to site/dist
+
+## Questions for the owner
+
+- **Should her own rulings be compared where the senior team went both ways?** They aren't, so there
+  she can give a point in one script and withhold it in the next, with no warning.
+- **Does she need a way to export her answers?** They're only in this browser, so clearing its site
+  data loses them, and starts the numbers again at 9001.
 
 ## Using it
 
@@ -17,18 +25,22 @@ made up. It's a web page with no server, written in Stet, whose pages are experi
 - **Open a row** to see the candidate's words, each point and its reason. The most similar answers
   with one mark less and one mark more sit on either side, with the deciding points highlighted.
 - **Press "Mark scheme"** beside the question's text, to show or hide what each point asks for.
-- **Use the keys:** J and K for rows, ← and → for neighbors, and ? for the rest. Tab to one of the
-  open answer's points, or point at it, to see its mark scheme. Escape leaves the typed answer.
+- **Press "Mark this answer"** to give or withhold each point yourself, and **Keep** to add it to the
+  table. Open one of yours to edit or delete it. "Delete all" is among the facets.
+- **Use the keys:** J and K for rows, ← and → for neighbors, M for the form, and ? for the rest. Tab
+  to one of the open answer's points, or point at it, to see its mark scheme. Escape leaves the typed
+  answer.
 
 The filters and the open answer are in the address, so Back works and a link can be shared. The
-answer that you type is never saved or put there. On a small screen, the facets and the comparison
-open over the table.
+answer that you type is never put there, and isn't saved unless you keep it. On a small screen, the
+facets, the comparison and the form open over the table.
 
 ## What was decided
 
 - Each point is worth one mark. A point can be given in spite of a slip, which is then "let through".
 - An answer has to match every choice, so two slips give the answers that have both. A choice
-  replaces its rivals: another mark, another question and its points, or the same point's opposite.
+  replaces its rivals: another mark or marker, another question and its points, or the same point's
+  opposite.
 - A facet's count is the size of the table once it's chosen, allowing for the search and the other
   choices. A facet that's already chosen shows the present size, and a click lets go of it.
 - The marking points on offer are the chosen question's, or else those of the answer on show.
@@ -49,7 +61,7 @@ open over the table.
   and an x with no letter beside it.
 - "6 300" may be one number or two, so a search for it lists 117, which has 6300, and 13 answers with
   a 6 and a 300. A search for "480,240" looks for one number.
-- The typed answer is a real candidate's work, so it stays unsaved, and a reload loses it.
+- The typed answer is a real candidate's work, so a reload loses it unless it's been kept.
 - A number times ten to a whole power is one number: its value in full, with no zeros at the end of
   its decimals. So 5.0 × 10⁻³ is 0.005, in a search, a typed answer or a sample. The power is raised
   or follows ^, and has one or two digits and perhaps a minus sign. So 10^100, 10^2.5, 10^+5, 10^(5)
@@ -81,7 +93,8 @@ These must always hold:
 
 **The form** starts with the typed answer, for the chosen question, or else that of the answer on
 show. Each point starts undecided, and another question clears the rulings. There's one form at a
-time, and the page asks before replacing one that you've worked on. A reload loses it.
+time, and the page asks before replacing one that you've worked on. Opening a precedent puts it
+aside, and "Back to the form", M or the browser's Back returns to it. A reload loses it.
 
 **Keep** needs a letter or a digit in the words, in any alphabet, every point decided, and a reason
 wherever there's a slip or a withheld point. Any other blank reason becomes the point's usual one.
@@ -91,6 +104,15 @@ save, the form says what, and stays filled in.
 **Kept answers** are in this browser alone, where every tab sees them. They're rows like any other,
 with their words exactly as typed. Numbers run from 9001 and are never reused, and an edit keeps its
 number. Deleting asks first.
+
+- An edit starts with the usual reasons blank again, so a point that you then withhold needs its own.
+- If two tabs edit one answer, the later Keep wins. If it's deleted during an edit, the form says so,
+  and Keep gives it a new number. A save that fails may use up a number.
+- A browser has no lock on its storage, so two tabs that pressed Keep within a few milliseconds of
+  each other could take the same number, and one answer would be lost.
+- A stored answer that can't be read is counted under "My answers", and stays until you delete all.
+- A slip's totals are for the senior team's rows in the table, so with "Me" chosen they're both 0.
+- With more than 200 answers in all, only the rows in view are drawn, which keeps the page quick.
 
 **A ruling is out of step** by comparison with others for the same question, point and slip.
 
@@ -102,32 +124,40 @@ number. Deleting asks first.
 
 | Rule | Proved, for any answers | Only tested |
 |-|-|-|
-| A facet's count matches what choosing it gives. | The count equals the number of rows after that choice, and a chosen facet's is the present number. The rows are the answers that match every choice, and each facet matches just the answers with its question, verdict, slip or mark. A choice replaces its rivals, and never drops an earlier one that an answer could also have met. | The facets' labels and ticks, the trip through the address, and that the table draws those rows. From five starting points, two with a search, a page test clicks every unchosen facet and counts the rows. |
+| A facet's count matches what choosing it gives. | The count equals the number of rows after that choice, and a chosen facet's is the present number. The rows are the answers that match every choice, and each facet matches just the answers with its question, verdict, slip, mark or marker, or those flagged as out of step. A choice replaces its rivals, and never drops an earlier one that an answer could also have met. | The facets' labels and ticks, the trip through the address, and that the table draws those rows. From seven starting points, two with a search and two with your answers, a page test clicks every unchosen facet and counts the rows. |
 | A mark is the sum of the points shown as given. | The mark is the sum of the points that are given. | That the page draws those points. For all 112 answers, page tests read back each point in the table, and its tick or cross and its verdict on all three sheets. |
-| An answer has one ruling for each of its question's points. | That holds in every pack, where no two answers or questions share a number either. The brackets that are found in an answer's words each name a different one of those points. An answer that fits is never refused. | Reading the files, including that the rulings are in the points' order, and finding the brackets. |
+| An answer has one ruling for each of its question's points. | That holds for any answer of yours that's read from storage, and in every pack, where no two answers or questions share a number either. The brackets that are found in an answer's words each name a different one of those points. A sample that fits, and has a number below 9000, is never refused. | Reading the files, including that the rulings are in the points' order, and finding the brackets. |
 | Neighbors come from the same question, even if filtered out. | A neighbor is one of the pack's answers to the same question, exactly one mark away. No such answer is closer by the measure above, and a tie goes to the earlier one. | Cutting an answer into the words and numbers that the measure counts, and that the page draws those neighbors. A page test keeps one answer open under every facet in turn, and another tries a search and a typed answer. site/src/pack/boundaries.expected pins each sample's mark, neighbors and deciding points. |
 | The deciding points are highlighted. | They're just the points that the two answers were marked differently on, and always include one that only the better answer was given. | The highlights, which a page test reads back from the words and rulings of all 112 comparisons, and the heading that names the points. test/highlights.mjs reads their colors from the screen, for 104 and its neighbors, in light and dark. |
 | When there's no neighbor, the page says so. | There's none exactly when no answer to that question has that mark. | The words that say so. |
-| A slip that cost a point isn't shown as let through. | A slip counts as let through just if every point with it was given. The ruling that stands for it has that slip, and is a withheld one if there's any. | The tags, the last column and the totals in its heading. |
+| A slip that cost a point isn't shown as let through. | A slip counts as let through just if every point with it was given. The ruling that stands for it has that slip, and is a withheld one if there's any. | That the tags, the last column and its heading show those. |
 | The search finds every word, but only whole numbers and the starts of words. | An answer that has each word is listed, once. A listed answer has every word, alone or joined to those beside it. A word is found exactly if it occurs somewhere that isn't judged to split a number, or to begin inside a word. | Those judgments, the notations, standard form, and splitting the query into words. Every sample is found by each of its own lines and reasons. |
+| Your rulings never pass for the senior team's. | No pack has an answer of yours, and no neighbor is one. Whatever is read from storage has a number from 9001 up, which is what makes it yours. A slip's totals count only the samples. | The "Mine" tags, and the dots of "Samples by mark". |
+| Keep refuses just what's amiss. | The form gives an answer to keep exactly when it has a question, and meets the conditions above. That answer has your verdicts and slips. Every point starts undecided, and is again after a change of question. | Telling a letter, a digit or a blank reason, the messages, the usual reasons, and that the words are kept as typed. |
+| Numbers run from 9001, and aren't reused. | A new number is at least 9001, and is above each of those that were found in storage. | Storing and finding those, which includes the last one used. |
+| A ruling is out of step as described above. | The answers that are named are just those that the rule gives, and each went the other way. There are none if a sample agrees with you. An answer is flagged exactly when one of its rulings has any. | That the page passes the samples and your answers to that rule, and draws its result beside the right point. |
+| A candidate's words are saved only by Keep. | The compiler checks that only site/src/shelf.stet uses storage, that only Keep saves, and that deleting goes through the function that asks first. | That Cancel deletes nothing, that deleted words are gone, and that the address doesn't have them. |
 
 The proofs are about the values in site/src/rules, and calls that return. None says what a view
 draws. The neighbors are worked out from a `Pack`, and package.stet lets only site/src/pack make one,
-so the filtered rows can't be passed in its place. That the open answer is in that pack
-is checked at run time, on every call.
+so the filtered rows can't be passed in its place. That the open answer is in that pack, or is yours
+and fits its question, is checked at run time, on every call.
 
 Everything else is only tested, including sorting, ranking, the keys and the small layout.
-test/table.mjs checks at ten widths that no row's words are cut off, and no number is split. The tests
-see which class a verdict has, but its color is checked only by eye. The page has been looked at only
-in Chromium, and not tried with a screen reader.
+test/table.mjs checks at ten widths that no row's words or reason are cut off, and no number is split.
+test/many.mjs times the page with 500 answers of yours. The tests see which class a verdict has, but
+its color is checked only by eye. The page has been looked at only in Chromium, and not tried with a
+screen reader.
 
 ## The code
 
 - site/src/rules has the rules and their claims, with no vars or views.
 - site/src/pack has the samples as plain text, in the format that reading.stet describes. They're
   read at build time, so a malformed one stops the build.
-- narrowing.stet, desk.stet, keys.stet and screen.stet have the state, and site/src/views draws it.
-- test has Node scripts for what a page test can't see, which is colors and where lines break.
+- narrowing.stet, desk.stet, drafting.stet, shelf.stet, keys.stet and screen.stet have the state, and
+  site/src/views draws it.
+- saved has the layout of a kept answer, so that a later build can still read it.
+- test has Node scripts for what a page test can't see, which is colors, where lines break, and speed.
 
 It uses Stet's look, data_table, panes, dialog, shortcuts, tooltips and icons. These were left out:
 
@@ -136,3 +166,5 @@ It uses Stet's look, data_table, panes, dialog, shortcuts, tooltips and icons. T
 - diff_view marks every word that changed between two drafts. These are different candidates, and
   only the words that decided a point should stand out.
 - tabs would hide two of the three answers on a phone, where a swipe keeps them side by side.
+- storage's slot may keep copies of old text, which would outlast a deletion, and its records show a
+  change before it's known to be saved.

@@ -2,7 +2,7 @@
 import widgets/dialog
 import widgets/shortcuts
 import ../keys
-import ./labels { SlipTag }
+import ./labels { MineTag, SlipTag }
 
 pub view Help(on.close) {
   <dialog.Dialog aria-label="How to read this page" class="stack" on.close={on.close()}>
@@ -20,6 +20,11 @@ pub view Help(on.close) {
       "The most similar is the one with the fewest points marked differently, and then with the "
       "closest wording and slips. Blue highlights what decides one mark less, and yellow what "
       "decides one mark more."
+    </p>
+    <p>
+      "Answers that you mark and keep are tagged "<MineTag/>", and stay in this browser. A ruling "
+      "with a slip is out of step if the senior team always went the other way on that point and "
+      "slip. Where they never met it, it’s compared with your other answers."
     </p>
     <shortcuts.Sheet commands={keys.commands}/>
     <button class="primary" on.click={on.close()}>"Close"</button>
