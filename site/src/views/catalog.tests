@@ -72,9 +72,9 @@ test "every row has its words, just the points that were given, and their number
   }
 }
 
-fn open_with_500(address: Str, width: Int) -> BrowserTab {
+fn open_with_hers(count: Int, address: Str, width: Int) -> BrowserTab {
   tab = open_blank_tab()
-  for id in 9001..=9500 {
+  for id in 9001..9001 + count {
     answer = sample(id, "++++", words: "E = 504 000 J ".repeat(1 + id % 9))
     tab.store(:local, "borderline/answer/{id}", write_answer(answer))
   }
@@ -92,7 +92,7 @@ fn is_in_view(tab: BrowserTab, id: Int) -> Bool {
 
 test "with 500 of hers, few rows are drawn, but a link, the keys and Keep still reach theirs" {
   set_time_limit(3m)
-  tab = open_with_500("/?answer=9250", 1400)
+  tab = open_with_hers(500, "/?answer=9250", 1400)
   expect is_in_view(tab, 9250) and tab.count(css("tbody .row-link")) < 100
   expect tab.texts(css(".total")) == ["612 of 612 answers"]
   tab.scroll_by(css("#answers"), 0.0, -9000.0)
@@ -105,11 +105,22 @@ test "with 500 of hers, few rows are drawn, but a link, the keys and Keep still 
 
 test "with 500 of hers, the table scrolls to its last row" {
   set_time_limit(3m)
-  tab = open_with_500("/", each(390, 1400))
+  tab = open_with_hers(500, "/", each(390, 1400))
   for _ in 0..3 {
     tab.scroll_by(css("#answers"), 0.0, 90_000.0)
     wait(1s)
   }
 
   expect is_in_view(tab, 9500)
+}
+
+test "the table follows her past 200 answers, and has every row again once she deletes hers" {
+  set_time_limit(3m)
+  tab = open_with_hers(88, "/", 1400)
+  expect tab.count(css("tbody .row-link")) == 200
+  keep(tab, "one more")
+  expect is_in_view(tab, 9089)
+  tab.click("Delete all")
+  tab.click("Delete")
+  expect tab.count(css("tbody tr")) == 112
 }
