@@ -12,10 +12,9 @@ page with no server, written in Stet, whose pages are experimental.
 
 ## Questions for the owner
 
-- **Should her own rulings be compared where the senior team went both ways?** They aren't, so there
-  she can give a point in one script and withhold it in the next, with no warning.
-- **Does she need a way to export her answers?** They're only in this browser, so clearing its site
-  data loses them, and starts the numbers again at 9001.
+- **May an unfinished form save the candidate's words?** The form should come back "down to the last
+  thing that she entered", but a real candidate's words are saved only by Keep, and that rule must
+  always hold. So everything else comes back, the form says so, and she types the words again.
 
 ## Using it
 
@@ -90,11 +89,24 @@ These must always hold:
   mark is the sum of the points shown as given.
 - A real candidate's words are saved only by Keep, stay out of the address unless you search for
   them, and are gone from the browser's storage once deleted.
+- A form that's brought back never gives or withholds a point except as you did, and never has
+  another question's or another tab's rulings.
+- An unfinished form adds no row, changes no count or kept answer, and uses up no number.
 
 **The form** starts with the typed answer, for the chosen question, or else that of the answer on
 show. Each point starts undecided, and another question clears the rulings. There's one form at a
 time, and the page asks before replacing one that you've worked on. Opening a precedent puts it
-aside, and "Back to the form", M or the browser's Back returns to it. A reload loses it.
+aside, and "Back to the form", M or the browser's Back returns to it.
+
+**After a reload** the form comes back, in view or put aside as it was, and says so. It has its
+question, verdicts, slips and reasons, and the page still asks before replacing it if you'd worked on it.
+
+- The candidate's words don't come back, since only Keep saves them. A new answer has none. An edit
+  is of the same answer, with its words as they were last kept, or none if it has been deleted.
+- Reasons are held as you type them, with anything that you quote in them, until the form goes.
+- Each tab has its own form, and a new tab has none. After Keep or Discard, nothing comes back.
+- If the browser won't hold a change, you can go on marking, but a reload then brings back no form,
+  since an earlier one could have a ruling that you've changed. Nor does one that can't be read.
 
 **Keep** needs a letter or a digit in the words, in any alphabet, every point decided, and a reason
 wherever there's a slip or a withheld point. Any other blank reason becomes the point's usual one.
@@ -105,6 +117,8 @@ save, the form says what, and stays filled in.
 with their words exactly as typed. Numbers run from 9001 and are never reused, and an edit keeps its
 number. Deleting asks first.
 
+- There's no export, by the owner's decision. Clearing the site's data loses your answers, and starts
+  the numbers again at 9001.
 - An edit starts with the usual reasons blank again, so a point that you then withhold needs its own.
 - If two tabs edit one answer, the later Keep wins. If it's deleted during an edit, the form says so,
   and Keep gives it a new number. A save that fails may use up a number.
@@ -118,6 +132,8 @@ number. Deleting asks first.
 
 - If the senior team has any, it's out of step when all of theirs went the other way.
 - If they have none, it's out of step when any other answer of yours has one that went the other way.
+- Where the senior team went both ways, your rulings aren't compared, even with each other. That's
+  the owner's decision, since the wording decides those, as in 101 and 105.
 - Rulings with no slip aren't compared. Being out of step never stops you keeping an answer.
 
 ## The rules, and how they're checked
