@@ -1,4 +1,5 @@
 // An answer that the examiner is still marking, and what it needs before it can be kept.
+import json { Json }
 import unicode
 import ./drift { Judgment }
 import ./marking { Answer, Point, Question, Ruling, own_answer, point_code, unnumbered }
@@ -10,6 +11,7 @@ const longest_reason = 300
 
 // What she has entered for one point. `is_given` is none until she decides.
 pub data Decision { is_given: Bool? = none, slip: Slip? = none, reason: Text = "" }
+pub Decision is Json
 
 pub fn Decision.needs_reason(self) -> Bool { @is_given == false or @slip is not none }
 
@@ -53,6 +55,11 @@ pub fn Draft.editing(answer: Answer, question: Question) -> Draft {
   decisions =
     List.filled_by(answer.rulings.size, at => Decision.of(answer.rulings[at], question.points[at]))
   Draft { id: answer.id, words: answer.words(), question, decisions }
+}
+
+pub fn Draft.resuming(id: Int, words: Str, question: Question?, decisions: [Decision]) -> Draft? {
+  if id < unnumbered or decisions.size != (question?.points.size else 0) { return none }
+  Draft { id, words, question, decisions }
 }
 
 pub fn Draft.set_words(edit self, words: Str) { @words = words }

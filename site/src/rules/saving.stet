@@ -1,5 +1,6 @@
-// How the examiner's own answers are numbered, and written in the browser's storage.
+// How the examiner's own answers are numbered, and how they and her form are written in storage.
 import json { Json }
+import ./draft { Decision, Draft }
 import ./marking { Answer, Question, Ruling, own_answer, unnumbered }
 
 // The number is in the key that it's stored under.
@@ -30,4 +31,30 @@ pub fn number_after(used: [Int]) -> Int {
   claim result == 9001 or used.has(result - 1)
 
   max(used.max() else unnumbered, unnumbered) + 1
+}
+
+// A form that she hasn't yet kept or discarded.
+pub data Unfinished { draft: Draft, is_worked_on: Bool }
+
+// It has no place for the candidate's words, since only Keep may save those.
+data SavedForm { id: Int, question: Int?, decisions: List<Decision>, is_worked_on: Bool }
+SavedForm is Json { is_saved = true }
+
+pub fn write_form(form: Unfinished) -> Text {
+  json.encode(SavedForm {
+    id: form.draft.id,
+    question: form.draft.question?.number,
+    decisions: form.draft.decisions,
+    is_worked_on: form.is_worked_on,
+  })
+}
+
+// An edit takes its words from the answer in `kept`, if that's still there.
+pub fn read_form(text: Str, questions: [Question], kept: [Answer]) -> Unfinished? {
+  saved = try json.try_decode<SavedForm>(text)
+  question = copy questions.first_where(question => question.number == saved.question)
+  if question?.number != saved.question { return none }
+  words = kept.first_where(answer => answer.id == saved.id)?.words() else ""
+  draft = try Draft.resuming(saved.id, words, question, saved.decisions)
+  Unfinished { draft, is_worked_on: saved.is_worked_on }
 }

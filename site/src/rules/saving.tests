@@ -19,3 +19,49 @@ test "numbers run from 9001, and a gap isn't filled" {
   expect number_after([]) == 9001 and number_after([101]) == 9001
   expect number_after([9005, 9001]) == 9006
 }
+
+test "any form is read back as it was, but for the candidate's words" (
+  decisions: [Decision; 3],
+  is_worked_on: Bool,
+) {
+  questions = pack_of([]).questions
+  var draft = Draft.resuming(unnumbered, "secret", questions[0], decisions) else panic("it fits")
+  text = write_form(Unfinished { draft, is_worked_on })
+  draft.set_words("")
+  expect text == write_form(Unfinished { draft, is_worked_on })
+  expect read_form(text, questions, []) == Unfinished { draft, is_worked_on }
+}
+
+test "a form with no question is read back too" {
+  form = Unfinished { draft: Draft("", none), is_worked_on: false }
+  expect read_form(write_form(form), pack_of([]).questions, []) == form
+}
+
+test "an edit is read back with its own answer's words, or with none once that's deleted" {
+  questions = pack_of([]).questions
+  rulings = sample(9001, "++-").rulings
+  kept = [own_answer(9001, 1, "one", rulings), own_answer(9002, 1, "two", rulings)]
+  form = Unfinished { draft: Draft.editing(kept[1], questions[0]), is_worked_on: false }
+  expect read_form(write_form(form), questions, kept) == form
+
+  orphan = read_form(write_form(form), questions, kept[..1]) else panic("it fits")
+  expect orphan.draft.id == 9002 and orphan.draft.words == ""
+}
+
+test "a form that's damaged, has a sample's number or doesn't fit its question isn't read" {
+  questions = pack_of([]).questions
+  text = `{"id":9000,"question":1,"decisions":[{},{},{"is_given":true}],"is_worked_on":true}`
+  expect read_form(text, questions, []) is not none
+  (good, bad) = each(
+    ("]", ""),
+    ("9000", "101"),
+    (`"question":1`, `"question":7`),
+    (`"question":1,`, ""),
+    (`1,"decisions":[{},{},{"is_given":true}]`, `7,"decisions":[]`),
+    (`{},{},`, `{},`),
+    (`{},{},`, `{},{},{},`),
+    (`"is_given":true`, `"is_given":"no"`),
+    (`"is_given":true`, `"slip":"unheard_of"`),
+  )
+  expect read_form(text.replace(good, bad), questions, []) is none
+}
