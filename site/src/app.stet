@@ -17,8 +17,8 @@ import ./views/small_layout { SmallLayout }
 // The built site works in any folder.
 const config = site.Config { base: "./" }
 
-// Nothing is saved except by Keep, or deleted except by the function that asks first.
-claim never uses Storage.set except [shelf.save, shelf.erase]
+// No answer is saved except by Keep, or deleted except by the function that asks first.
+claim never uses Storage.set except [shelf.save, shelf.erase, shelf.hold_form]
 claim never uses shelf.save except [drafting.keep]
 claim never uses shelf.erase except [shelf.erase_if_confirmed]
 

@@ -1,5 +1,6 @@
-// The form in which the examiner marks an answer of her own. What's in it is a real candidate's
-// work, so it's only in memory until she keeps it. The address just says whether it's in view.
+// The form in which the examiner marks an answer of her own. Its words are a real candidate's, so
+// they're only in memory until she keeps them. The tab holds the rest of it against a reload, and
+// the address just says whether it's in view.
 import router
 import widgets/dialog
 import ./desk
@@ -7,13 +8,18 @@ import ./pack/pack
 import ./rules/boundary { Boundary }
 import ./rules/draft { Draft }
 import ./rules/marking { Answer }
+import ./rules/saving { Unfinished }
 import ./rules/slips { Slip }
 import ./shelf
 
-pub var draft: Draft? = none
+// The form as a reload brought it back, until she keeps, discards or replaces it.
+pub var brought_back = shelf.held_form()
+
+pub var draft: Draft? = @brought_back?.draft
 
 // The form as it was opened, which tells whether she has any work to lose.
-var untouched: Draft? = none
+var untouched: Draft? = @draft
+live is_worked_on = @draft != @untouched or @brought_back?.is_worked_on == true
 
 // Why Keep did nothing, the last time that she pressed it.
 pub type Refusal = has_problems | not_saved
@@ -39,7 +45,7 @@ pub fn edit_answer(answer: Answer) { begin(Draft.editing(answer, pack.question(a
 action begin(next: Draft) {
   skip if running
 
-  if @draft != @untouched {
+  if @is_worked_on {
     if next.id == @untouched?.id and next.words == @untouched?.words { return show() }
     is_replaced = await dialog.confirm(
       "Discard the answer that you were marking?",
@@ -57,8 +63,12 @@ action begin(next: Draft) {
 fn replace_with(take next: Draft?) {
   @draft = next
   @untouched = next
+  @brought_back = none
   @refusal = none
+  hold()
 }
+
+fn hold() { shelf.hold_form(@draft.map(draft => Unfinished { draft, is_worked_on: @is_worked_on })) }
 
 pub fn keep() {
   answer = @draft?.answer_to_keep() else {
@@ -95,4 +105,5 @@ pub fn set_reason(index: Int, reason: Str) { change(it => it.set_reason(index, r
 
 fn change(make_change: pure fn(edit Draft)) {
   if edit @draft is some(draft) { make_change(edit draft) }
+  hold()
 }

@@ -1,18 +1,20 @@
 // Every marked answer: the senior team's samples, and the examiner's own, which this browser keeps.
 // Each of hers has a key of its own, so that one tab's save can't undo another's. They aren't in a
 // storage.slot, which may keep copies of old text, or in storage.records, which shows a change
-// before it's known to be saved.
+// before it's known to be saved. Her unfinished form is held apart from them, by its tab alone.
 import storage
 import widgets/dialog
 import ./pack/pack
 import ./rules/drift { flag_drift }
 import ./rules/marking { Answer }
-import ./rules/saving { number_after, read_answer, write_answer }
+import ./rules/saving { Unfinished, number_after, read_answer, read_form, write_answer, write_form }
 
 const answer_prefix = "borderline/answer/"
 
 // This outlasts the answers, so that a deleted one's number isn't used again.
 const last_number_key = "borderline/last-number"
+
+const form_key = "borderline/form"
 
 var stored = read_stored()
 live other_tabs = storage.watch(answer_prefix, on.outside_change: @stored = read_stored())
@@ -76,4 +78,15 @@ fn erase(ids: [Int]) {
   // A browser refuses this only if it allows no storage, and then there's nothing to erase.
   for id in ids { _ = Storage.set(:local, key_of(id), none) }
   @stored = read_stored()
+}
+
+pub fn held_form() -> Unfinished? {
+  read_form(try Storage.get(:session, form_key), pack.questions, @mine)
+}
+
+pub fn hold_form(form: Unfinished?) {
+  // If the browser won't take it, the earlier one goes too. It may have a ruling that she's
+  // changed.
+  if form is some(latest) and Storage.set(:session, form_key, write_form(latest)) { return }
+  _ = Storage.set(:session, form_key, none)
 }

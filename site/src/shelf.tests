@@ -1,5 +1,7 @@
 import test_tabs { BrowserTab, css, open_tab, role }
-import ./views/filling_in { all_stored, decide, explain, keep, mark, typed_answer, words_field }
+import ./views/filling_in {
+  all_stored, decide, explain, keep, mark, stored_besides_form, typed_answer, words_field,
+}
 import ./views/reading_back { facet, listed }
 
 with test_tabs
@@ -22,7 +24,8 @@ test "Keep says all that's amiss, and saves nothing until it's put right" {
   decide(tab, ".+")
   tab.click("Keep")
   expect tab.texts(role(:alert)) == ["Not kept. The words have more than 1,000 characters."]
-  expect tab.value(words_field).size == 1001 and all_stored(tab) == ""
+  expect tab.value(words_field).size == 1001 and stored_besides_form(tab) == ""
+  expect not all_stored(tab).contains("= ?")
 }
 
 test "Keep clears the typed answer and opens the kept one, which outlasts a reload" {
@@ -121,7 +124,8 @@ test "an edit keeps its number, and changes nothing unless it's saved" {
   decide(tab, "+++")
   tab.set_storage_full(true)
   tab.click("Keep")
-  expect tab.has_text(role(:alert), "wasn’t saved") and all_stored(tab) == before
+  expect tab.has_text(role(:alert), "wasn’t saved") and stored_besides_form(tab) == before
+  expect not all_stored(tab).contains("other")
   tab.set_storage_full(false)
   tab.click("Keep")
   expect tab.texts(css("tbody td"))[..3] == ["9001 Mine", "Q6 Half-life", "3/3"]

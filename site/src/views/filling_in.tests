@@ -1,5 +1,5 @@
 // Helpers that fill in the form as an examiner would.
-import test_tabs { BrowserTab, TabStorageArea }
+import test_tabs { BrowserTab, TabStorageArea, css }
 import ../pack/pack
 
 pub const typed_answer = "The answer you’re marking"
@@ -30,11 +30,27 @@ pub fn keep(tab: BrowserTab, words: Str) {
   tab.click("Keep")
 }
 
+// The form's verdicts, written as `decide` takes them. It's empty if no form is in view.
+pub fn decided(tab: BrowserTab) -> Text {
+  List.filled_by(tab.count(css(".draft .point")), index => {
+    is_given = tab.attribute("Give MP{index + 1}", "aria-pressed") == "true"
+    is_withheld = tab.attribute("Withhold MP{index + 1}", "aria-pressed") == "true"
+    if is_given { "+" } else if is_withheld { "-" } else { "." }
+  }).join("")
+}
+
 // Every key and value in the browser's storage.
-pub fn all_stored(tab: BrowserTab) -> Text {
+pub fn all_stored(tab: BrowserTab) -> Text { stored_but_for(tab, none) }
+
+pub fn stored_besides_form(tab: BrowserTab) -> Text { stored_but_for(tab, "borderline/form") }
+
+fn stored_but_for(tab: BrowserTab, left_out: Str?) -> Text {
   var stored = ""
   for area in TabStorageArea.all {
-    for key in tab.stored_keys(area) { stored.add("{key} {tab.stored(area, key) else ""}\n") }
+    for key in tab.stored_keys(area) {
+      if key == left_out and area is :session | :tab { continue }
+      stored.add("{key} {tab.stored(area, key) else ""}\n")
+    }
   }
 
   stored

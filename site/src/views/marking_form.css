@@ -10,6 +10,14 @@
 
 .marking .prompt { margin-bottom: 8px; color: var(--muted-foreground); line-height: 1.35 }
 
+.marking .brought-back {
+  margin-bottom: 8px;
+  padding: 4px 10px;
+  border-radius: 6px;
+  background: var(--chosen);
+  line-height: 1.35;
+}
+
 /* As in the comparison, the three sheets share their rows. The form is first for the Tab key. */
 .sheets {
   display: grid;

@@ -25,6 +25,15 @@ pub view MarkingForm() {
   draft = drafting.draft else return
 
   <section class="marking" aria-label="Marking form" data-never-store="">
+    if drafting.brought_back is some(form) {
+      <p class="brought-back" role="status">
+        if form.draft.words.is_empty() {
+          "This form was brought back, without the candidate’s words. Only Keep saves those."
+        } else {
+          "This form was brought back, with the candidate’s words as they were last kept."
+        }
+      </p>
+    }
     if draft.question is some(question) {
       <p class="prompt">"{unbroken(question.prompt)} "<SchemeButton/></p>
       <Scheme question={question}/>

@@ -1,5 +1,7 @@
 import test_tabs { BrowserTab, css, open_tab }
-import ./filling_in { all_stored, decide, explain, mark, typed_answer, words_field }
+import ./filling_in {
+  all_stored, decide, explain, mark, stored_besides_form, typed_answer, words_field,
+}
 import ./reading_back { facet }
 
 with test_tabs
@@ -42,7 +44,7 @@ test "another question clears the rulings, and keeps the words" {
   expect tab.value(words_field) == "80 N"
 }
 
-test "she can filter, search and open precedents, and the form is neither lost nor saved" {
+test "she can filter, search and open precedents, and the form is neither lost nor kept" {
   set_time_limit(2m)
   tab = open_tab("/?only=q1")
   mark(tab, newtons, "+++-")
@@ -59,7 +61,7 @@ test "she can filter, search and open precedents, and the form is neither lost n
   tab.click("Back to the form")
   expect verdicts(tab) == "Give Give Give Withhold" and tab.value(words_field) == newtons
   expect tab.value("MP4 slip") == "wrong_unit" and tab.value("MP4 reason") == "Newtons."
-  expect all_stored(tab) == "" and not tab.address().contains("504000")
+  expect stored_besides_form(tab) == "" and not (all_stored(tab) + tab.address()).contains("504000")
 }
 
 test "a discarded form is gone, even after Back" {
