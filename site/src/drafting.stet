@@ -60,15 +60,29 @@ action begin(next: Draft) {
   show()
 }
 
-fn replace_with(take next: Draft?) {
+// Back can wake this page from the browser's cache, after a later one in the same tab has gone on
+// with the form.
+task catch_up_on_waking {
+  loop {
+    await Window.wait_for(["pagehide"])
+    left = shelf.held_form()
+    await Window.wait_for(["pageshow"])
+    found = shelf.held_form()
+    if found != left { replace_with(found?.draft, from: found) }
+  }
+}
+
+fn replace_with(take next: Draft?, take from: Unfinished? = none) {
   @draft = next
   @untouched = next
-  @brought_back = none
+  @brought_back = from
   @refusal = none
   hold()
 }
 
-fn hold() { shelf.hold_form(@draft.map(draft => Unfinished { draft, is_worked_on: @is_worked_on })) }
+fn hold() {
+  shelf.hold_form(@draft.map(draft => Unfinished { draft, is_worked_on: @is_worked_on }))
+}
 
 pub fn keep() {
   answer = @draft?.answer_to_keep() else {

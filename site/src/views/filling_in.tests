@@ -32,11 +32,13 @@ pub fn keep(tab: BrowserTab, words: Str) {
 
 // The form's verdicts, written as `decide` takes them. It's empty if no form is in view.
 pub fn decided(tab: BrowserTab) -> Text {
-  List.filled_by(tab.count(css(".draft .point")), index => {
-    is_given = tab.attribute("Give MP{index + 1}", "aria-pressed") == "true"
-    is_withheld = tab.attribute("Withhold MP{index + 1}", "aria-pressed") == "true"
-    if is_given { "+" } else if is_withheld { "-" } else { "." }
-  }).join("")
+  List
+    .filled_by(tab.count(css(".draft .point")), index => {
+      is_given = tab.attribute("Give MP{index + 1}", "aria-pressed") == "true"
+      is_withheld = tab.attribute("Withhold MP{index + 1}", "aria-pressed") == "true"
+      if is_given { "+" } else if is_withheld { "-" } else { "." }
+    })
+    .join("")
 }
 
 // Every key and value in the browser's storage.

@@ -1,0 +1,41 @@
+#!/usr/bin/env node
+// Checks the form in what a page test's tabs don't do, such as waking from the browser's cache.
+import assert from "node:assert/strict";
+import { setTimeout as sleep } from "node:timers/promises";
+import { withTab } from "./helpers/chromium.mjs";
+
+// These two run in the page.
+async function click(selector) {
+  document.querySelector(selector).click();
+  await new Promise(requestAnimationFrame);
+}
+
+function readForm() {
+  const form = document.querySelector(".draft");
+  return form && [...form.querySelectorAll("[aria-pressed=true]")].map((it) => it.ariaLabel).join();
+}
+
+async function becomes(read, expected) {
+  for (let tries = 0; tries < 200 && (await read()) !== expected; tries++) await sleep(50);
+  assert.equal(await read(), expected);
+}
+
+async function beginForm(tab) {
+  await tab.visit("/?only=q1", 1366, 768);
+  await tab.run(click, ".typed > button");
+  await tab.run(click, '[aria-label="Give MP1"]');
+}
+
+// She loads the page afresh in the same tab, presses a button there, and goes Back to the first.
+async function wakes(tab, button, expected) {
+  await beginForm(tab);
+  await tab.run(() => (window.isFirstPage = true));
+  await tab.visit("/?answer=form", 1366, 768);
+  await tab.run(click, button);
+  await tab.run((steps) => history.go(steps), expected === null ? -2 : -1);
+  await becomes(() => tab.run(() => window.isFirstPage).catch(() => false), true);
+  await becomes(() => tab.run(readForm), expected);
+}
+
+await withTab((tab) => wakes(tab, '[aria-label="Withhold MP1"]', "Withhold MP1"));
+await withTab((tab) => wakes(tab, ".actions button:not(.primary)", null)); // Discard
