@@ -105,6 +105,8 @@ question, verdicts, slips and reasons, and the page still asks before replacing 
   is of the same answer, with its words as they were last kept, or none if it has been deleted.
 - Reasons are held as you type them, with anything that you quote in them, until the form goes.
 - Each tab has its own form, and a new tab has none. After Keep or Discard, nothing comes back.
+- A browser gives a duplicated tab a copy of the form, which the page drops as soon as the first tab
+  says that it's still there. If that tab is asleep, it can't say so, and the copy stays.
 - If the browser won't hold a change, you can go on marking, but a reload then brings back no form,
   since an earlier one could have a ruling that you've changed. Nor does one that can't be read.
 

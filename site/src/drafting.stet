@@ -1,7 +1,9 @@
 // The form in which the examiner marks an answer of her own. Its words are a real candidate's, so
 // they're only in memory until she keeps them. The tab holds the rest of it against a reload, and
 // the address just says whether it's in view.
+import browser
 import router
+import uuid
 import widgets/dialog
 import ./desk
 import ./pack/pack
@@ -20,6 +22,9 @@ pub var draft: Draft? = @brought_back?.draft
 // The form as it was opened, which tells whether she has any work to lose.
 var untouched: Draft? = @draft
 live is_worked_on = @draft != @untouched or @brought_back?.is_worked_on == true
+
+// This is new each time that the page loads or wakes.
+var page_id = new_page_id()
 
 // Why Keep did nothing, the last time that she pressed it.
 pub type Refusal = has_problems | not_saved
@@ -60,18 +65,6 @@ action begin(next: Draft) {
   show()
 }
 
-// Back can wake this page from the browser's cache, after a later one in the same tab has gone on
-// with the form.
-task catch_up_on_waking {
-  loop {
-    await Window.wait_for(["pagehide"])
-    left = shelf.held_form()
-    await Window.wait_for(["pageshow"])
-    found = shelf.held_form()
-    if found != left { replace_with(found?.draft, from: found) }
-  }
-}
-
 fn replace_with(take next: Draft?, take from: Unfinished? = none) {
   @draft = next
   @untouched = next
@@ -81,8 +74,46 @@ fn replace_with(take next: Draft?, take from: Unfinished? = none) {
 }
 
 fn hold() {
-  shelf.hold_form(@draft.map(draft => Unfinished { draft, is_worked_on: @is_worked_on }))
+  shelf.hold_form(@draft.map(draft => Unfinished { draft, is_worked_on: @is_worked_on }), @page_id)
 }
+
+// Back can wake this page from the browser's cache, after a later one in the same tab has gone on
+// with the form.
+task catch_up_on_waking {
+  loop {
+    await Window.wait_for(["pagehide"])
+    left = shelf.held_form()
+    await Window.wait_for(["pageshow"])
+    @page_id = new_page_id()
+    found = shelf.held_form()
+    if found != left { replace_with(found?.draft, from: found) }
+  }
+}
+
+// A duplicated tab starts with a copy of the other's storage, and so looks just like a reload. The
+// difference is that the page that held the form is still there to answer.
+task let_go_of_a_copy {
+  run while @draft is not none
+  restart on @page_id
+
+  holder = shelf.form_holder() else @page_id
+  channel = BroadcastChannel("borderline/form")
+  channel.on_message(event => {
+    message = event.data?.as_text()
+    if message == "is {@page_id} there?" { channel.post_message("{@page_id} is here") }
+    if message == "{holder} is here" and @draft == @untouched { replace_with(none) }
+  })
+
+  if holder != @page_id {
+    hold()
+    channel.post_message("is {holder} there?")
+  }
+
+  await Window.wait_for(["pagehide"])
+  channel.close()
+}
+
+fn new_page_id() -> Text { "{uuid.v4(Random.bytes(16))}" }
 
 pub fn keep() {
   answer = @draft?.answer_to_keep() else {

@@ -15,6 +15,7 @@ const answer_prefix = "borderline/answer/"
 const last_number_key = "borderline/last-number"
 
 const form_key = "borderline/form"
+const holder_key = "borderline/form-holder"
 
 var stored = read_stored()
 live other_tabs = storage.watch(answer_prefix, on.outside_change: @stored = read_stored())
@@ -84,9 +85,16 @@ pub fn held_form() -> Unfinished? {
   read_form(try Storage.get(:session, form_key), pack.questions, @mine)
 }
 
-pub fn hold_form(form: Unfinished?) {
-  // If the browser won't take it, the earlier one goes too. It may have a ruling that she's
-  // changed.
-  if form is some(latest) and Storage.set(:session, form_key, write_form(latest)) { return }
-  _ = Storage.set(:session, form_key, none)
+// The id of the page that last held a form.
+pub fn form_holder() -> Text? { Storage.get(:session, holder_key) }
+
+pub fn hold_form(form: Unfinished?, page_id: Str) {
+  is_held = form is some(latest)
+    and Storage.set(:session, holder_key, page_id)
+    and Storage.set(:session, form_key, write_form(latest))
+
+  // An earlier form mustn't stay in its place, since it may have a ruling that she's changed.
+  if not is_held {
+    for key in [form_key, holder_key] { _ = Storage.set(:session, key, none) }
+  }
 }

@@ -81,6 +81,7 @@ async function openTab(sendToBrowser, origin) {
     const { result, exceptionDetails } = await send("Runtime.evaluate", {
       expression: `(${code})(...${JSON.stringify(args)})`,
       awaitPromise: true,
+      userGesture: true, // Or the page may not open a tab.
       returnByValue: true,
     });
     if (exceptionDetails) throw new Error(exceptionDetails.exception.description);

@@ -42,15 +42,17 @@ pub fn decided(tab: BrowserTab) -> Text {
 }
 
 // Every key and value in the browser's storage.
-pub fn all_stored(tab: BrowserTab) -> Text { stored_but_for(tab, none) }
+pub fn all_stored(tab: BrowserTab) -> Text { stored_but_for(tab, []) }
 
-pub fn stored_besides_form(tab: BrowserTab) -> Text { stored_but_for(tab, "borderline/form") }
+pub fn stored_besides_form(tab: BrowserTab) -> Text {
+  stored_but_for(tab, ["borderline/form", "borderline/form-holder"])
+}
 
-fn stored_but_for(tab: BrowserTab, left_out: Str?) -> Text {
+fn stored_but_for(tab: BrowserTab, left_out: [Str]) -> Text {
   var stored = ""
   for area in TabStorageArea.all {
     for key in tab.stored_keys(area) {
-      if key == left_out and area is :session | :tab { continue }
+      if left_out.has(key) and area is :session | :tab { continue }
       stored.add("{key} {tab.stored(area, key) else ""}\n")
     }
   }
