@@ -99,7 +99,7 @@ time, and the page asks before replacing one that you've worked on. Opening a pr
 aside, and "Back to the form", M or the browser's Back returns to it.
 
 **After a reload** the form comes back, in view or put aside as it was, and says so. It has its
-question, verdicts, slips and reasons, and the page still asks before replacing it if you'd worked on it.
+question, verdicts, slips and reasons. If you'd worked on it, the page still asks before replacing it.
 
 - The candidate's words don't come back, since only Keep saves them. A new answer has none. An edit
   is of the same answer, with its words as they were last kept, or none if it has been deleted.
@@ -154,7 +154,9 @@ number. Deleting asks first.
 | Keep refuses just what's amiss. | The form gives an answer to keep exactly when it has a question, and meets the conditions above. That answer has your verdicts and slips. Every point starts undecided, and is again after a change of question. | Telling a letter, a digit or a blank reason, the messages, the usual reasons, and that the words are kept as typed. |
 | Numbers run from 9001, and aren't reused. | A new number is at least 9001, and is above each of those that were found in storage. | Storing and finding those, which includes the last one used. |
 | A ruling is out of step as described above. | The answers that are named are just those that the rule gives, and each went the other way. There are none if a sample agrees with you. An answer is flagged exactly when one of its rulings has any. | That the page passes the samples and your answers to that rule, and draws its result beside the right point. |
-| A candidate's words are saved only by Keep. | The compiler checks that only site/src/shelf.stet uses storage, that only Keep saves, and that deleting goes through the function that asks first. | That Cancel deletes nothing, that deleted words are gone, and that the address doesn't have them. |
+| A candidate's words are saved only by Keep. | The compiler checks that only site/src/shelf.stet uses storage, that only Keep saves an answer, and that deleting goes through the function that asks first. The only other writer is the one that holds the form. The text that a form is written as is the same whatever its words are. | That this text and the page's random id are all that's held, that Cancel deletes nothing, that deleted words are gone, and that the address doesn't have them. |
+| A form comes back as you left it, but for the words. | If its question is in the pack, or it has none, a form reads back with the same answer's number, question, verdicts, slips and reasons, and whether you'd worked on it. Whatever is stored, a form that's read has one decision for each of its question's points, and no words but those of the answer that it edits. | That every change is written, that nothing comes back after Keep, Discard or a refused write, that an edit gets its words, and what the page then shows and asks. |
+| A form is its tab's alone, and changes no kept answer or number. | Holding a form writes only to the tab's own storage, where no answer or number is kept. | The rows and counts, and two tabs at once. test/tabs.mjs tries a tab that's copied by `window.open`, and a page that Back wakes from the browser's cache. A phone putting a tab to sleep hasn't been tried. |
 
 The proofs are about the values in site/src/rules, and calls that return. None says what a view
 draws. The neighbors are worked out from a `Pack`, and package.stet lets only site/src/pack make one,
@@ -174,8 +176,9 @@ screen reader.
   read at build time, so a malformed one stops the build.
 - narrowing.stet, desk.stet, drafting.stet, shelf.stet, keys.stet and screen.stet have the state, and
   site/src/views draws it.
-- saved has the layout of a kept answer, so that a later build can still read it.
-- test has Node scripts for what a page test can't see, which is colors, where lines break, and speed.
+- saved has the layouts of a kept answer and a held form, so that a later build can still read them.
+- test has Node scripts for what a page test can't see, which is colors, where lines break, speed,
+  and copied tabs.
 
 It uses Stet's look, data_table, panes, dialog, shortcuts, tooltips and icons. These were left out:
 
@@ -186,3 +189,4 @@ It uses Stet's look, data_table, panes, dialog, shortcuts, tooltips and icons. T
 - tabs would hide two of the three answers on a phone, where a swipe keeps them side by side.
 - storage's slot may keep copies of old text, which would outlast a deletion, and its records show a
   change before it's known to be saved.
+- drafts.Autosave keeps every edit of a form, which here would include the candidate's words.

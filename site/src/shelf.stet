@@ -89,6 +89,9 @@ pub fn held_form() -> Unfinished? {
 pub fn form_holder() -> Text? { Storage.get(:session, holder_key) }
 
 pub fn hold_form(form: Unfinished?, page_id: Str) {
+  // The kept answers and the last number are in another area, which every tab shares.
+  claim before Storage.set(area, _, _) { area == :session }
+
   is_held = form is some(latest)
     and Storage.set(:session, holder_key, page_id)
     and Storage.set(:session, form_key, write_form(latest))

@@ -51,10 +51,38 @@ pub fn write_form(form: Unfinished) -> Text {
 
 // An edit takes its words from the answer in `kept`, if that's still there.
 pub fn read_form(text: Str, questions: [Question], kept: [Answer]) -> Unfinished? {
+  // Whatever is stored, the form has no words but those of the answer that it's editing.
+  claim if result is some(form) {
+    form.draft.words == "" or any answer in kept {
+      answer.id == form.draft.id and answer.words() == form.draft.words
+    }
+  }
+
   saved = try json.try_decode<SavedForm>(text)
   question = copy questions.first_where(question => question.number == saved.question)
   if question?.number != saved.question { return none }
   words = kept.first_where(answer => answer.id == saved.id)?.words() else ""
   draft = try Draft.resuming(saved.id, words, question, saved.decisions)
   Unfinished { draft, is_worked_on: saved.is_worked_on }
+}
+
+// A form comes back for the same answer and question, with every verdict, slip and reason.
+pub proof fn form_reads_back(form: Unfinished, questions: [Question], kept: [Answer]) {
+  require form.draft.question is none or any known in questions { form.draft.question == known }
+  require every a in questions {
+    every b in questions { a.number != b.number or a == b }
+  }
+
+  claim read_form(write_form(form), questions, kept) is some(back)
+    and back.draft.id == form.draft.id
+    and back.draft.question == form.draft.question
+    and back.draft.decisions == form.draft.decisions
+    and back.is_worked_on == form.is_worked_on
+}
+
+// Nothing of the candidate's words can be learned from what's stored.
+pub proof fn words_are_not_written(a: Unfinished, b: Unfinished) {
+  require a.draft.id == b.draft.id and a.draft.question == b.draft.question
+  require a.draft.decisions == b.draft.decisions and a.is_worked_on == b.is_worked_on
+  claim write_form(a) == write_form(b)
 }
