@@ -140,34 +140,49 @@ number. Deleting asks first.
 
 ## The rules, and how they're checked
 
-| Rule | Proved, for any answers | Only tested |
+The proofs are about what the page works out, for any answers, and not about what it draws. So for
+every rule, it's only tested that a click or a key reaches the proved code, and that the page shows
+the result. Anything more that's only tested is listed beside its rule. "Samples" are the senior
+team's answers.
+
+| Rule | Proved | Only tested |
 |-|-|-|
-| A facet's count matches what choosing it gives. | The count equals the number of rows after that choice, and a chosen facet's is the present number. The rows are the answers that match every choice, and each facet matches just the answers with its question, verdict, slip, mark or marker, or those flagged as out of step. A choice replaces its rivals, and never drops an earlier one that an answer could also have met. | The facets' labels and ticks, the trip through the address, and that the table draws those rows. From seven starting points, two with a search and two with your answers, a page test clicks every unchosen facet and counts the rows. |
-| A mark is the sum of the points shown as given. | The mark is the sum of the points that are given. | That the page draws those points. For all 112 answers, page tests read back each point in the table, and its tick or cross and its verdict on all three sheets. |
-| An answer has one ruling for each of its question's points. | That holds for any answer of yours that's read from storage, and in every pack, where no two answers or questions share a number either. The brackets that are found in an answer's words each name a different one of those points. A sample that fits, and has a number below 9000, is never refused. | Reading the files, including that the rulings are in the points' order, and finding the brackets. |
-| Neighbors come from the same question, even if filtered out. | A neighbor is one of the pack's answers to the same question, exactly one mark away. No such answer is closer by the measure above, and a tie goes to the earlier one. | Cutting an answer into the words and numbers that the measure counts, and that the page draws those neighbors. A page test keeps one answer open under every facet in turn, and another tries a search and a typed answer. site/src/pack/boundaries.expected pins each sample's mark, neighbors and deciding points. |
-| The deciding points are highlighted. | They're just the points that the two answers were marked differently on, and always include one that only the better answer was given. | The highlights, which a page test reads back from the words and rulings of all 112 comparisons, and the heading that names the points. test/highlights.mjs reads their colors from the screen, for 104 and its neighbors, in light and dark. |
-| When there's no neighbor, the page says so. | There's none exactly when no answer to that question has that mark. | The words that say so. |
-| A slip that cost a point isn't shown as let through. | A slip counts as let through just if every point with it was given. The ruling that stands for it has that slip, and is a withheld one if there's any. | That the tags, the last column and its heading show those. |
-| The search finds every word, but only whole numbers and the starts of words. | An answer that has each word is listed, once. A listed answer has every word, alone or joined to those beside it. A word is found exactly if it occurs somewhere that isn't judged to split a number, or to begin inside a word. | Those judgments, the notations, standard form, and splitting the query into words. Every sample is found by each of its own lines and reasons. |
-| Your rulings never pass for the senior team's. | No pack has an answer of yours, and no neighbor is one. Whatever is read from storage has a number from 9001 up, which is what makes it yours. A slip's totals count only the samples. | The "Mine" tags, and the dots of "Samples by mark". |
-| Keep refuses just what's amiss. | The form gives an answer to keep exactly when it has a question, and meets the conditions above. That answer has your verdicts and slips. Every point starts undecided, and is again after a change of question. | Telling a letter, a digit or a blank reason, the messages, the usual reasons, and that the words are kept as typed. |
-| Numbers run from 9001, and aren't reused. | A new number is at least 9001, and is above each of those that were found in storage. | Storing and finding those, which includes the last one used. |
-| A ruling is out of step as described above. | The answers that are named are just those that the rule gives, and each went the other way. There are none if a sample agrees with you. An answer is flagged exactly when one of its rulings has any. | That the page passes the samples and your answers to that rule, and draws its result beside the right point. |
-| A candidate's words are saved only by Keep. | The compiler checks that only site/src/shelf.stet uses storage, that only Keep saves an answer, and that deleting goes through the function that asks first. The only other writer is the one that holds the form. The text that a form is written as is the same whatever its words are. | That this text and the page's random id are all that's held, that Cancel deletes nothing, that deleted words are gone, and that the address doesn't have them. |
-| A form comes back as you left it, but for the words. | If its question is in the pack, or it has none, a form reads back with the same answer's number, question, verdicts, slips and reasons, and whether you'd worked on it. Whatever is stored, a form that's read has one decision for each of its question's points, and no words but those of the answer that it edits. | That every change is written, that nothing comes back after Keep, Discard or a refused write, that an edit gets its words, and what the page then shows and asks. |
-| A form is its tab's alone, and changes no kept answer or number. | Holding a form writes only to the tab's own storage, where no answer or number is kept. | The rows and counts, and two tabs at once. test/tabs.mjs tries a tab that's copied by `window.open`, and a page that Back wakes from the browser's cache. A phone putting a tab to sleep hasn't been tried. |
+| A facet's count matches what choosing it gives. | The count is the number of rows after that choice, or the present number if it's already chosen. The rows are just the answers that match every choice. A new choice replaces its rivals, such as another mark, but never a choice that an answer could also have met. | Keeping the choices in the address. |
+| A mark is the sum of the points shown as given. | The mark is the number of points that are given. | |
+| An answer has one ruling for each of its question's points. | That holds for every sample, and for every answer of yours that's read from storage. No two samples share a number. | Reading the samples' files, including which ruling and which words go with each point. |
+| Neighbors come from the same question, even if filtered out. | A neighbor is a sample from the same question, exactly one mark away. No such sample is more similar, by the measure above, and a tie goes to the earlier one. The code that finds them can't be handed the filtered rows in place of the samples. | Cutting an answer into the words and numbers that the measure counts. |
+| The deciding points are highlighted. | They're just the points that the two answers were marked differently on. At least one was given only to the better answer. | |
+| When there's no neighbor, the page says so. | There's none exactly when no sample for that question has that mark. An answer of yours may still have it. | |
+| A slip that cost a point isn't shown as let through. | A slip counts as let through only if every point with it was given. If it cost a point, the ruling picked for the table's last column is a withheld one. | |
+| The search finds every word, but only whole numbers and the starts of words. | An answer that has every searched word is listed, once. A listed answer has them all, though "50 400" may be found as 50400. | Which of an answer's text is searched, where a word or a number begins and ends, and how punctuation, symbols and standard form are read. REVIEWS.md has two faults here. |
+| Your rulings never pass for the senior team's. | No answer of yours is ever a sample or a neighbor, whatever is in storage. A slip's totals count only the samples. | That "Samples by mark" leaves yours out. |
+| Keep refuses just what's amiss. | A form is accepted exactly when it has a question and meets the conditions above. The answer then has the form's verdicts and slips. Every point is undecided in a new form, and after a change of question. | What counts as a letter, a digit or a blank reason. That the form records what you enter, and an edit starts with what you kept. That words and reasons are kept as typed, and a kept answer reads back unchanged. |
+| Numbers run from 9001, and aren't reused. | A new number is at least 9001, and is above all those that were found in storage. | Storing and finding those, including the last one used. |
+| A ruling is out of step as described above. | It's out of step with just the answers that the rule gives, and never if a sample agrees with you. A kept answer counts as out of step exactly when one of its rulings is. | That the rule is given all the samples and all your answers, and the right ruling from a form. |
+| A candidate's words are saved only by Keep. | The page writes to storage only to keep an answer, delete one or hold a form. Only Keep's code saves an answer. The text that's made for holding a form leaves out the words, but not what you quote in a reason. | That only the Keep button runs that code, and that nothing but that text and a random id is held. That deleting waits for your yes, and removes the words. That they stay out of the address. |
+| A form comes back as you left it, but for the words. | A form that's written and then read has the same question, verdicts, slips and reasons. It edits the same answer, if any, and remembers whether you'd worked on it. Any words in it are that answer's, as last kept. | That every change is written, and that an edit gets its words back. That nothing comes back after Keep, Discard or a refused write. |
+| A form is its tab's alone, and changes no kept answer or number. | Holding a form writes only to the tab's own storage. | That a form is read only from there, and changes no row, count or number. That a copied tab drops its copy. |
 
-The proofs are about the values in site/src/rules, and calls that return. None says what a view
-draws. The neighbors are worked out from a `Pack`, and package.stet lets only site/src/pack make one,
-so the filtered rows can't be passed in its place. That the open answer is in that pack, or is yours
-and fits its question, is checked at run time, on every call.
+The rules on numbers and tabs have known exceptions. A copied tab keeps its copy of the form if the
+first tab is asleep, or has left the page. A Keep that the browser refuses may use up a number, and
+two tabs that Keep at the same instant may take the same one.
 
-Everything else is only tested, including sorting, ranking, the keys and the small layout.
-test/table.mjs checks at ten widths that no row's words or reason are cut off, and no number is split.
-test/many.mjs times the page with 500 answers of yours. The tests see which class a verdict has, but
-its color is checked only by eye. The page has been looked at only in Chromium, and not tried with a
-screen reader.
+That the open answer is a sample, or is yours and fits its question, is checked each time that its
+neighbors are worked out. Everything else is only tested, including sorting, ranking, the keys and
+the small layout.
+
+- Page tests read back the points and highlights of all 112 samples. From seven starting points, they
+  click every unchosen facet and count the rows.
+- site/src/pack/boundaries.expected pins each sample's mark, neighbors and deciding points.
+- test/highlights.mjs reads the highlights' colors from the screen, for 104 and its neighbors, in
+  light and dark. A verdict's color is checked only by eye.
+- test/table.mjs checks at ten widths that no row's words or reason are cut off, and no number is split.
+- test/many.mjs times the page with 500 answers of yours.
+- test/tabs.mjs tries a tab that's copied by `window.open`, and a page that Back wakes from the
+  browser's cache.
+
+The page has been looked at only in Chromium. It hasn't been tried with a screen reader, or on a phone
+that puts a tab to sleep.
 
 ## The code
 
