@@ -30,6 +30,14 @@ pub fn keep(tab: BrowserTab, words: Str) {
   tab.click("Keep")
 }
 
+// Types the words above the table, and keeps them with every point given.
+pub fn keep_typed(tab: BrowserTab, words: Str, question: Int = 1) {
+  tab.type(typed_answer, "")
+  tab.paste(typed_answer, words)
+  mark(tab, "", "+".repeat(pack.question(question).points.size), question: question)
+  tab.click("Keep")
+}
+
 // The form's verdicts, written as `decide` takes them. It's empty if no form is in view.
 pub fn decided(tab: BrowserTab) -> Text {
   List
