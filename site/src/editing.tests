@@ -1,6 +1,6 @@
 // An edit of an answer that another tab keeps again in the meantime.
 import test_tabs { BrowserTab, css, open_tab, role }
-import ./views/filling_in { decide, decided, keep_typed, words_field }
+import ./views/filling_in { all_stored, decide, decided, keep_typed, words_field }
 
 with test_tabs
 
@@ -61,4 +61,74 @@ test "a reload doesn't put an edit's rulings on the words that another tab has k
   first.click("Keep")
   expect first.texts(role(:alert)) == ["Not kept. The words need a letter or a digit."]
   expect not is_asking(first) and row(second) == ["Q6", "3/3", hours]
+}
+
+const key = "borderline/answer/9001"
+
+// What the other tab changes. Even a Keep that changes nothing makes a newer version.
+type Change = reason | words | nothing
+
+fn keep_again(tab: BrowserTab, change: Change, text: Str) {
+  if tab.count(css(".draft")) == 0 { tab.click("Edit") }
+  if change == :reason { tab.type("MP1 reason", text) }
+  if change == :words { tab.type(words_field, text) }
+  tab.click("Keep")
+}
+
+// What happens to her form between Edit and Keep.
+type Event = other_keeps | reload | put_aside | changes_question
+
+test "whatever was kept since Edit, and whenever, it stays until she says yes to replacing it" {
+  set_time_limit(5m)
+  change = each(Change.all)
+  events: List<Event> = each(
+    [:reload, :other_keeps, :put_aside],
+    [:other_keeps, :reload, :reload],
+    [:other_keeps, :changes_question],
+  )
+
+  (first, second) = edit_in_two_tabs()
+  for event in events {
+    match event {
+      :other_keeps => keep_again(second, change, "second")
+      :reload => first.reload()
+      :put_aside => for button in ["Answer 9001", "Back to the form"] { first.click(button) }
+      :changes_question => first.type("Question answered", "Q3 Charge flow")
+    }
+  }
+
+  expect first.value(words_field) == if events[1] == :reload { "" } else { joules }
+  first.type(words_field, "hers")
+  decide(first, "++++")
+  var newest = first.stored(:local, key)
+  first.click("Keep")
+  expect first.stored(:local, key) == newest and says_changed(first)
+
+  // Her yes is only for the version that she was asked about.
+  keep_again(second, change, "third")
+  newest = first.stored(:local, key)
+  first.click("Replace it")
+  expect first.stored(:local, key) == newest and not all_stored(first).contains("hers")
+  first.click("Replace it")
+  expect row(second)[1..] == ["4/4", "hers"]
+}
+
+// This is how an answer was stored before each Keep had a version.
+fn stored_of_old(words: Str) -> Text {
+  rulings = List.filled(3, `{"is_given":true,"reason":"Fine."}`).join(",")
+  `{"question":6,"words":"WORDS","rulings":[RULINGS]}`
+    .replace("WORDS", words)
+    .replace("RULINGS", rulings)
+}
+
+test "Keep goes by what's stored, even if this tab hasn't heard of it, or an old page wrote it" {
+  set_time_limit(2m)
+  tab = open_tab("/?only=me")
+  tab.store(:local, key, stored_of_old("one"))
+  tab.click("Edit")
+  tab.reload()
+  expect tab.value(words_field) == "one" and not says_changed(tab)
+  tab.store(:local, key, stored_of_old("two"), is_heard: each(false, true))
+  tab.click("Keep")
+  expect tab.stored(:local, key) == stored_of_old("two") and is_asking(tab) and says_changed(tab)
 }
