@@ -10,12 +10,6 @@ page with no server, written in Stet, whose pages are experimental.
     stet prove
     stet release        # writes the site to site/dist
 
-## Questions for the owner
-
-- **May an unfinished form save the candidate's words?** The form should come back "down to the last
-  thing that she entered", but a real candidate's words are saved only by Keep, and that rule must
-  always hold. So everything else comes back, the form says so, and she types the words again.
-
 ## Using it
 
 - **Narrow the table** by question, marking point (given or withheld), kind of slip, mark or a
@@ -89,6 +83,7 @@ These must always hold:
   mark is the sum of the points shown as given.
 - A real candidate's words are saved only by Keep, stay out of the address unless you search for
   them, and are gone from the browser's storage once deleted.
+- Keep never replaces a version of an answer that was kept after your edit began, unless you say yes.
 - A form that's brought back never gives or withholds a point except as you did, and never has
   another question's or another tab's rulings.
 - An unfinished form adds no row, changes no count or kept answer, and uses up no number.
@@ -101,8 +96,9 @@ aside, and "Back to the form", M or the browser's Back returns to it.
 **After a reload** the form comes back, in view or put aside as it was, and says so. It has its
 question, verdicts, slips and reasons. If you'd worked on it, the page still asks before replacing it.
 
-- The candidate's words don't come back, since only Keep saves them. A new answer has none. An edit
-  is of the same answer, with its words as they were last kept, or none if it has been deleted.
+- The candidate's words don't come back, since the owner has decided that an unfinished form never
+  saves them. A new answer has none. An edit is of the same answer, with its words as they were last
+  kept, or none if it has been changed or deleted since you pressed Edit.
 - Reasons are held as you type them, with anything that you quote in them, until the form goes.
 - Each tab has its own form, and a new tab has none. After Keep or Discard, nothing comes back.
 - A browser gives a duplicated tab a copy of the form, which the page drops as soon as the first tab
@@ -122,10 +118,15 @@ number. Deleting asks first.
 - There's no export, by the owner's decision. Clearing the site's data loses your answers, and starts
   the numbers again at 9001.
 - An edit starts with the usual reasons blank again, so a point that you then withhold needs its own.
-- If two tabs edit one answer, the later Keep wins. If it's deleted during an edit, the form says so,
-  and Keep gives it a new number. A save that fails may use up a number.
+- If an answer is kept again during your edit, even with nothing altered, the form says that it has
+  changed, and Keep asks before replacing it. If it changes while you're asked, you're asked again.
+- If it's deleted during an edit, the form says so, and Keep gives it a new number. A save that fails
+  may use up a number.
+- Each Keep stores a random version, which is how a reload can tell that an answer has changed.
+  Earlier builds stored none, so an edit that one of them held comes back as changed, to be safe. If
+  one is still open in another tab, a reload can miss its change to an answer that has no version.
 - A browser has no lock on its storage, so two tabs that pressed Keep within a few milliseconds of
-  each other could take the same number, and one answer would be lost.
+  each other could take the same number or replace the same version, and one Keep would be lost.
 - A stored answer that can't be read is counted under "My answers", and stays until you delete all.
 - A slip's totals are for the senior team's rows in the table, so with "Me" chosen they're both 0.
 - With more than 200 answers in all, only the rows in view are drawn, which keeps the page quick.
@@ -157,15 +158,16 @@ team's answers.
 | The search finds every word, but only whole numbers and the starts of words. | An answer that has every searched word is listed, once. A listed answer has them all, though "50 400" may be found as 50400. | Which of an answer's text is searched, where a word or a number begins and ends, and how punctuation, symbols and standard form are read. REVIEWS.md has two faults here. |
 | Your rulings never pass for the senior team's. | No answer of yours is ever a sample or a neighbor, whatever is in storage. A slip's totals count only the samples. | That "Samples by mark" leaves yours out. |
 | Keep refuses just what's amiss. | A form is accepted exactly when it has a question and meets the conditions above. The answer then has the form's verdicts and slips. Every point is undecided in a new form, and after a change of question. | What counts as a letter, a digit or a blank reason. That the form records what you enter, and an edit starts with what you kept. That words and reasons are kept as typed, and a kept answer reads back unchanged. |
+| Keep replaces a newer version only if you say yes. | An answer is written only under a new number, or over a version that was just read from storage and is either the one given as the edit's start or one that you said yes to. | That Keep is given the form's own starting version, that each Keep stores a new one, and that the form says when it has changed. |
 | Numbers run from 9001, and aren't reused. | A new number is at least 9001, and is above all those that were found in storage. | Storing and finding those, including the last one used. |
 | A ruling is out of step as described above. | It's out of step with just the answers that the rule gives, and never if a sample agrees with you. A kept answer counts as out of step exactly when one of its rulings is. | That the rule is given all the samples and all your answers, and the right ruling from a form. |
 | A candidate's words are saved only by Keep. | The page writes to storage only to keep an answer, delete one or hold a form. Only Keep's code saves an answer. The text that's made for holding a form leaves out the words, but not what you quote in a reason. | That only the Keep button runs that code, and that nothing but that text and a random id is held. That deleting waits for your yes, and removes the words. That they stay out of the address. |
-| A form comes back as you left it, but for the words. | A form that's written and then read has the same question, verdicts, slips and reasons. It edits the same answer, if any, and remembers whether you'd worked on it. Any words in it are that answer's, as last kept. | That every change is written, and that an edit gets its words back. That nothing comes back after Keep, Discard or a refused write. |
+| A form comes back as you left it, but for the words. | A form that's written and then read has the same question, verdicts, slips and reasons. It edits the same answer, if any, and remembers whether you'd worked on it. Any words in it are that answer's, from the version that the edit began with. | That every change is written, and that an edit gets its words back. That nothing comes back after Keep, Discard or a refused write. |
 | A form is its tab's alone, and changes no kept answer or number. | Holding a form writes only to the tab's own storage. | That a form is read only from there, and changes no row, count or number. That a copied tab drops its copy. |
 
 The rules on numbers and tabs have known exceptions. A copied tab keeps its copy of the form if the
 first tab is asleep, or has left the page. A Keep that the browser refuses may use up a number, and
-two tabs that Keep at the same instant may take the same one.
+two tabs that Keep at the same instant may take the same one, or overwrite each other.
 
 That the open answer is a sample, or is yours and fits its question, is checked each time that its
 neighbors are worked out. Everything else is only tested, including sorting, ranking, the keys and

@@ -19,8 +19,14 @@ const config = site.Config { base: "./" }
 
 // No answer is saved except by Keep, or deleted except by the function that asks first.
 claim never uses Storage.set except [shelf.save, shelf.erase, shelf.hold_form]
-claim never uses shelf.save except [drafting.keep]
+claim never uses shelf.save except [drafting.save_or_ask]
+claim never uses drafting.save_or_ask except [drafting.keep]
 claim never uses shelf.erase except [shelf.erase_if_confirmed]
+
+// A newer version is replaced only once she has said yes to that very one.
+claim before shelf.save(_, _, agreed) {
+  agreed is none or any drafting.may_replace(newer) returned true { agreed == newer }
+}
 
 const layout = [
   Pane { label: "Catalog", least: 240 },

@@ -34,6 +34,8 @@ pub var refusal: Refusal? = none
 pub live is_shown = @draft is not none and router.query("answer") == "form"
 pub live is_put_aside = @draft is not none and not @is_shown
 
+pub live is_stale = @draft?.is_stale(shelf.mine) == true
+
 pub live boundary = @draft?.answer().map(answer => Boundary(pack.contents, answer))
 
 pub fn show() {
@@ -51,7 +53,8 @@ action begin(next: Draft) {
   skip if running
 
   if @is_worked_on {
-    if next.id == @untouched?.id and next.words == @untouched?.words { return show() }
+    is_same_answer = next.id == @untouched?.id and next.original == @untouched?.original
+    if is_same_answer and next.words == @untouched?.words { return show() }
     is_replaced = await dialog.confirm(
       "Discard the answer that you were marking?",
       detail: "It hasn’t been kept.",
@@ -82,11 +85,13 @@ fn hold() {
 task catch_up_on_waking {
   loop {
     await Window.wait_for(["pagehide"])
-    left = shelf.held_form()
+    left = shelf.held_text()
     await Window.wait_for(["pageshow"])
     @page_id = new_page_id()
+    if shelf.held_text() == left { continue }
+    shelf.catch_up()
     found = shelf.held_form()
-    if found != left { replace_with(found?.draft, from: found) }
+    replace_with(found?.draft, from: found)
   }
 }
 
@@ -115,21 +120,46 @@ task let_go_of_a_copy {
 
 fn new_page_id() -> Text { "{uuid.v4(Random.bytes(16))}" }
 
-pub fn keep() {
+pub action keep() {
+  skip if running
+
   answer = @draft?.answer_to_keep() else {
     @refusal = Refusal.has_problems
     return
   }
 
-  id = shelf.save(answer) else {
-    @refusal = Refusal.not_saved
-    return
+  match await save_or_ask(answer, @draft?.original) {
+    :saved(id) => {
+      replace_with(none)
+      desk.rank_by("")
+      desk.open(id)
+      Window.focus("open-heading")
+    }
+    :refused => @refusal = Refusal.not_saved
+    :changed(_) => {}
+  }
+}
+
+// Yet another version may be kept while she's being asked, and then she's asked again.
+fn save_or_ask(answer: Answer, original: Answer?) -> shelf.Outcome {
+  var outcome = shelf.save(answer, original, none)
+  while copy outcome is :changed(newer) and await may_replace(newer) {
+    outcome = shelf.save(answer, original, newer)
   }
 
-  replace_with(none)
-  desk.rank_by("")
-  desk.open(id)
-  Window.focus("open-heading")
+  outcome
+}
+
+fn may_replace(newer: Answer) -> Bool {
+  claim if result { dialog.confirm returned true }
+
+  await dialog.confirm(
+    "Replace the newer version of {newer.id}?",
+    detail: "It was kept after you pressed Edit, as an answer to Q{newer.question} with "
+      + "{newer.mark()}/{newer.rulings.size}.",
+    accept: "Replace it",
+    is_destructive: true,
+  )
 }
 
 pub fn discard() {

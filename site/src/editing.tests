@@ -39,7 +39,7 @@ test "Keep asks before it undoes a ruling that another tab has kept" {
   expect row(second) == ["Q1", "3/4", joules]
   expect says_changed(first) and decided(first) == "++++" and first.value(words_field) == joules
   for button in ["Keep", "Replace it"] { first.click(button) }
-  expect row(second) == ["Q1", "4/4", joules]
+  expect row(second) == ["Q1", "4/4", joules] and first.is_focused(css("#open-heading"))
 
   first.click("Edit")
   first.reload()
@@ -61,6 +61,15 @@ test "a reload doesn't put an edit's rulings on the words that another tab has k
   first.click("Keep")
   expect first.texts(role(:alert)) == ["Not kept. The words need a letter or a digit."]
   expect not is_asking(first) and row(second) == ["Q6", "3/3", hours]
+}
+
+test "Edit offers the newer version in place of a form that's stale" {
+  set_time_limit(2m)
+  (first, second) = edit_in_two_tabs()
+  first.type("MP1 reason", "first")
+  keep_again(second, :reason, "second")
+  for button in ["Answer 9001", "Edit", "Discard it"] { first.click(button) }
+  expect first.value("MP1 reason") == "second" and not says_changed(first)
 }
 
 const key = "borderline/answer/9001"

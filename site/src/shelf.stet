@@ -3,6 +3,7 @@
 // storage.slot, which may keep copies of old text, or in storage.records, which shows a change
 // before it's known to be saved. Her unfinished form is held apart from them, by its tab alone.
 import storage
+import uuid
 import widgets/dialog
 import ./pack/pack
 import ./rules/drift { flag_drift }
@@ -18,7 +19,7 @@ const form_key = "borderline/form"
 const holder_key = "borderline/form-holder"
 
 var stored = read_stored()
-live other_tabs = storage.watch(answer_prefix, on.outside_change: @stored = read_stored())
+live other_tabs = storage.watch(answer_prefix, on.outside_change: catch_up())
 
 pub live mine = @stored.filter_map(((id, text)) => read_answer(id, text, pack.questions))
 pub live unreadable = @stored.size - @mine.size
@@ -38,14 +39,38 @@ fn read_stored() -> List<(Int, Text)> {
   stored_ids().filter_map(id => some((id, try Storage.get(:local, key_of(id)))))
 }
 
-// Returns the answer's number, or none if the browser wouldn't save it. One that has been deleted
-// while she was editing it gets a new number.
-pub fn save(answer: Answer) -> Int? {
-  is_edit = find(answer.id) is not none and stored_ids().has(answer.id)
-  id = if is_edit { answer.id } else { try take_number() }
-  if not Storage.set(:local, key_of(id), write_answer(answer)) { return none }
-  @stored = read_stored()
-  id
+pub fn catch_up() { @stored = read_stored() }
+
+// This asks the storage itself, since the tab may not yet have heard of another's Keep.
+fn read_latest(id: Int) -> Answer? {
+  read_answer(id, try Storage.get(:local, key_of(id)), pack.questions)
+}
+
+pub type Outcome = saved(id: Int) | refused | changed(newer: Answer)
+
+// An edit is saved only over the version that it began from, or one that she has `agreed` to
+// replace. One that has been deleted while she was editing it gets a new number.
+pub fn save(answer: Answer, original: Answer?, agreed: Answer?) -> Outcome {
+  claim before write(id, _) {
+    take_number returned id
+      or (last read_latest(id) returned some(found) and (found == original or found == agreed))
+  }
+
+  latest = read_latest(answer.id)
+  if latest is some(newer) and newer != original and newer != agreed {
+    catch_up()
+    return :changed(newer)
+  }
+
+  id = if latest is none { take_number() else return :refused } else { answer.id }
+  if not write(id, answer) { return :refused }
+  catch_up()
+  :saved(id)
+}
+
+fn write(id: Int, answer: Answer) -> Bool {
+  version = "{uuid.v4(Random.bytes(16))}"
+  Storage.set(:local, key_of(id), write_answer(Answer { ..answer, version }))
 }
 
 fn take_number() -> Int? {
@@ -78,12 +103,12 @@ fn erase_if_confirmed(question: Str, ids: [Int]) {
 fn erase(ids: [Int]) {
   // A browser refuses this only if it allows no storage, and then there's nothing to erase.
   for id in ids { _ = Storage.set(:local, key_of(id), none) }
-  @stored = read_stored()
+  catch_up()
 }
 
-pub fn held_form() -> Unfinished? {
-  read_form(try Storage.get(:session, form_key), pack.questions, @mine)
-}
+pub fn held_text() -> Text? { Storage.get(:session, form_key) }
+
+pub fn held_form() -> Unfinished? { read_form(try held_text(), pack.questions, @mine) }
 
 // The id of the page that last held a form.
 pub fn form_holder() -> Text? { Storage.get(:session, holder_key) }

@@ -36,6 +36,8 @@ pub type Draft {
   pub readonly words: Text,
   pub readonly question: Question?,
   pub readonly decisions: List<Decision>,
+  // For an edit, the answer as it was when she pressed Edit, unless a reload found it gone.
+  pub readonly original: Answer? = none,
 }
   claim @id >= unnumbered
   claim @decisions.size == (@question?.points.size else 0)
@@ -50,16 +52,27 @@ pub fn Draft.new(words: Str, question: Question?) -> Draft {
 
 pub fn Draft.editing(answer: Answer, question: Question) -> Draft {
   require answer.is_mine() and answer.rulings.size == question.points.size
-  claim result.id == answer.id
+  claim result.id == answer.id and result.original == Answer { ..answer, is_out_of_step: false }
 
   decisions =
     List.filled_by(answer.rulings.size, at => Decision.of(answer.rulings[at], question.points[at]))
-  Draft { id: answer.id, words: answer.words(), question, decisions }
+  original = Answer { ..answer, is_out_of_step: false }
+  Draft { id: answer.id, words: answer.words(), question, decisions, original }
 }
 
-pub fn Draft.resuming(id: Int, words: Str, question: Question?, decisions: [Decision]) -> Draft? {
+pub fn Draft.resuming(
+  id: Int,
+  original: Answer?,
+  question: Question?,
+  decisions: [Decision],
+) -> Draft? {
   if id < unnumbered or decisions.size != (question?.points.size else 0) { return none }
-  Draft { id, words, question, decisions }
+  Draft { id, words: original?.words() else "", question, decisions, original }
+}
+
+// Whether the answer that it edits has been kept again since she pressed Edit.
+pub fn Draft.is_stale(self, mine: [Answer]) -> Bool {
+  mine.any(answer => answer.id == @id and answer != @original)
 }
 
 pub fn Draft.set_words(edit self, words: Str) { @words = words }

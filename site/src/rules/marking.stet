@@ -22,6 +22,8 @@ pub data Answer {
   question: Int,
   lines: List<List<Phrase>>,
   rulings: List<Ruling>,
+  // Each Keep picks a new one at random, so it tells versions apart and says nothing of the words.
+  version: Text = "",
   // This depends on the other answers, so it's never saved. drift.stet works it out.
   is_out_of_step: Bool = false,
 }

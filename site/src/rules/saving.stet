@@ -4,7 +4,7 @@ import ./draft { Decision, Draft }
 import ./marking { Answer, Question, Ruling, own_answer, unnumbered }
 
 // The number is in the key that it's stored under.
-data SavedAnswer { question: Int, words: Text, rulings: List<Ruling> }
+data SavedAnswer { question: Int, words: Text, rulings: List<Ruling>, version: Text = "" }
 SavedAnswer is Json { is_saved = true }
 
 pub fn write_answer(answer: Answer) -> Text {
@@ -12,6 +12,7 @@ pub fn write_answer(answer: Answer) -> Text {
     question: answer.question,
     words: answer.words(),
     rulings: answer.rulings,
+    version: answer.version,
   })
 }
 
@@ -22,7 +23,11 @@ pub fn read_answer(id: Int, text: Str, questions: [Question]) -> Answer? {
 
   if id <= unnumbered { return none }
   saved = try json.try_decode<SavedAnswer>(text)
-  answer = own_answer(id, saved.question, saved.words, saved.rulings)
+  answer = Answer {
+    ..own_answer(id, saved.question, saved.words, saved.rulings),
+    version: saved.version,
+  }
+
   if answer.fits(questions) { answer } else { none }
 }
 
@@ -36,8 +41,16 @@ pub fn number_after(used: [Int]) -> Int {
 // A form that she hasn't yet kept or discarded.
 pub data Unfinished { draft: Draft, is_worked_on: Bool }
 
-// It has no place for the candidate's words, since only Keep may save those.
-data SavedForm { id: Int, question: Int?, decisions: List<Decision>, is_worked_on: Bool }
+// It has no place for the candidate's words, since only Keep may save those. `version` is that of
+// the answer that it edits.
+data SavedForm {
+  id: Int,
+  question: Int?,
+  decisions: List<Decision>,
+  is_worked_on: Bool,
+  version: Text? = none,
+}
+
 SavedForm is Json { is_saved = true }
 
 pub fn write_form(form: Unfinished) -> Text {
@@ -46,10 +59,11 @@ pub fn write_form(form: Unfinished) -> Text {
     question: form.draft.question?.number,
     decisions: form.draft.decisions,
     is_worked_on: form.is_worked_on,
+    version: form.draft.original?.version,
   })
 }
 
-// An edit takes its words from the answer in `kept`, if that's still there.
+// An edit takes its words from the answer in `kept`, if the same version is still there.
 pub fn read_form(text: Str, questions: [Question], kept: [Answer]) -> Unfinished? {
   // Whatever is stored, the form has no words but those of the answer that it's editing.
   claim if result is some(form) {
@@ -61,8 +75,9 @@ pub fn read_form(text: Str, questions: [Question], kept: [Answer]) -> Unfinished
   saved = try json.try_decode<SavedForm>(text)
   question = copy questions.first_where(question => question.number == saved.question)
   if question?.number != saved.question { return none }
-  words = kept.first_where(answer => answer.id == saved.id)?.words() else ""
-  draft = try Draft.resuming(saved.id, words, question, saved.decisions)
+  original =
+    copy kept.first_where(answer => answer.id == saved.id and answer.version == saved.version)
+  draft = try Draft.resuming(saved.id, original, question, saved.decisions)
   Unfinished { draft, is_worked_on: saved.is_worked_on }
 }
 
@@ -78,11 +93,20 @@ pub proof fn form_reads_back(form: Unfinished, questions: [Question], kept: [Ans
     and back.draft.question == form.draft.question
     and back.draft.decisions == form.draft.decisions
     and back.is_worked_on == form.is_worked_on
+
+  // Her rulings are never put on the words of a later version, and nor does that pass for the one
+  // that she began from.
+  claim if read_form(write_form(form), questions, kept) is some(back) {
+    back.draft.words == (back.draft.original?.words() else "")
+      and (back.draft.original is none
+        or back.draft.original?.version == form.draft.original?.version)
+  }
 }
 
 // Nothing of the candidate's words can be learned from what's stored.
 pub proof fn words_are_not_written(a: Unfinished, b: Unfinished) {
   require a.draft.id == b.draft.id and a.draft.question == b.draft.question
   require a.draft.decisions == b.draft.decisions and a.is_worked_on == b.is_worked_on
+  require a.draft.original?.version == b.draft.original?.version
   claim write_form(a) == write_form(b)
 }

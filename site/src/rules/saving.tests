@@ -1,7 +1,11 @@
 import ./samples { pack_of, sample }
 
-test "any words and rulings are read back as they were" (words: Text, rulings: [Ruling; 3]) {
-  answer = own_answer(9001, 1, words, rulings)
+test "any words and rulings are read back as they were" (
+  words: Text,
+  rulings: [Ruling; 3],
+  version: Text,
+) {
+  answer = Answer { ..own_answer(9001, 1, words, rulings), version }
   expect read_answer(9001, write_answer(answer), pack_of([]).questions) == answer
 }
 
@@ -25,7 +29,8 @@ test "any form is read back as it was, but for the candidate's words" (
   is_worked_on: Bool,
 ) {
   questions = pack_of([]).questions
-  var draft = Draft.resuming(unnumbered, "secret", questions[0], decisions) else panic("it fits")
+  var draft = Draft.resuming(unnumbered, none, questions[0], decisions) else panic("it fits")
+  draft.set_words("secret")
   text = write_form(Unfinished { draft, is_worked_on })
   draft.set_words("")
   expect text == write_form(Unfinished { draft, is_worked_on })
@@ -46,6 +51,14 @@ test "an edit is read back with its own answer's words, or with none once that's
 
   orphan = read_form(write_form(form), questions, kept[..1]) else panic("it fits")
   expect orphan.draft.id == 9002 and orphan.draft.words == ""
+}
+
+test "a form that was held before answers had versions is read, but can't vouch for its answer" {
+  kept = [sample(9001, "++-", words: "one")]
+  text = `{"id":9001,"question":1,"decisions":[{},{},{"is_given":true}],"is_worked_on":true}`
+  form = read_form(text, pack_of([]).questions, kept) else panic("it fits")
+  expect form.draft.decisions[2].is_given == true
+  expect form.draft.is_stale(kept) and form.draft.words == ""
 }
 
 test "a form that's damaged, has a sample's number or doesn't fit its question isn't read" {

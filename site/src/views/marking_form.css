@@ -85,7 +85,9 @@ select, textarea { background-color: var(--paper) }
   border-top: 1px solid var(--faint);
   background: var(--desk);
 }
-.refusal { width: 100%; color: var(--withheld); font-weight: 700; line-height: 1.25 }
+.refusal, .warning { width: 100%; font-weight: 700; line-height: 1.25 }
+.refusal { color: var(--withheld) }
+.warning { color: var(--drift) }
 .outcome { display: flex; flex: 1; align-items: center; gap: 8px; line-height: 1.25 }
 .outcome :global(.mark) { font: 1.375rem var(--font-heading) }
 

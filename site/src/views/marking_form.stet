@@ -53,6 +53,11 @@ pub view MarkingForm() {
     <div class="actions">
       refusal = describe_refusal(draft)
       if not refusal.is_empty() { <p class="refusal" role="alert">{refusal}</p> }
+      if drafting.is_stale {
+        <p class="warning" role="status">
+          "{draft.id} has changed since you pressed Edit. Keep will ask before replacing it."
+        </p>
+      }
       <Outcome draft={draft}/>
       <button on.click={drafting.discard()}>"Discard"</button>
       <button class="primary" on.click={drafting.keep()}>"Keep"</button>
