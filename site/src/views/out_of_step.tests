@@ -1,5 +1,5 @@
-import test_tabs { BrowserTab, css, open_tab }
-import ./filling_in { explain, mark }
+import test_tabs { BrowserTab, css, open_blank_tab, open_tab, wait }
+import ./filling_in { decide, explain, mark }
 import ./reading_back { listed }
 
 with test_tabs
@@ -56,4 +56,41 @@ test "deleting one of the two brings the other into step" {
   tab.click("Delete 9002")
   tab.click("Delete")
   expect listed(tab) == "" and tab.is_visible("Out of step, 0 answers")
+}
+
+fn open_form(width: Int, height: Int) -> BrowserTab {
+  tab = open_blank_tab()
+  if width < 1000 { tab.add_touch_screen() }
+  tab.resize(width, height)
+  tab.visit("/?only=q1.mark-4")
+  tab.click("Mark this answer")
+  tab
+}
+
+// The warnings that can be read without scrolling, which are in the bar with Keep, and not cut off.
+fn warnings_in_view(tab: BrowserTab) -> List<Text> {
+  wait(1s)
+  warning = css(".actions .warning")
+  if tab.count(warning) == 0 { return [] }
+  (box, keep) = (tab.bounding_box(warning), tab.bounding_box("Keep"))
+  pane = tab.bounding_box(css(":has(> .marking)"))
+  is_in_view = pane.y <= box.y
+    and box.y + box.height <= keep.y
+    and keep.y + keep.height <= pane.y + pane.height
+  if is_in_view { tab.texts(warning) } else { [] }
+}
+
+test "she can read that she's out of step as she's about to keep, and after a reload" {
+  set_time_limit(3m)
+  (width, height) = each((1440, 900), (1366, 680), (390, 800))
+  tab = open_form(width, height)
+  decide(tab, "++++")
+  explain(tab, "MP4", "Wrong unit", "Only a scribble.")
+  expect warnings_in_view(tab) == ["Out of step on MP4."]
+  tab.reload()
+  expect warnings_in_view(tab) == ["Out of step on MP4."]
+  tab.type("MP3 slip", "Arithmetic")
+  expect warnings_in_view(tab) == ["Out of step on MP3 and MP4."]
+  decide(tab, "..--")
+  expect tab.count(css(".warning, .out-of-step")) == 0
 }
