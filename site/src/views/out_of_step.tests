@@ -94,3 +94,31 @@ test "she can read that she's out of step as she's about to keep, and after a re
   decide(tab, "..--")
   expect tab.count(css(".warning, .out-of-step")) == 0
 }
+
+// The points that have a note beside them.
+fn noted_points(tab: BrowserTab) -> List<Text> {
+  tab.texts(css(".point:has(.out-of-step) > b")).map(title => Text(title[..3]))
+}
+
+test "wherever the form is scrolled to, the warning by Keep names just the points with a note" {
+  set_time_limit(5m)
+  (width, height) = each((1000, 520), (320, 568), (740, 360))
+  tab = open_form(width, height)
+  tab.click("Keep")  // Its refusal takes up room in the bar too.
+  slips = ["Wrong value used", "Unit conversion", "Arithmetic", "Wrong unit"]
+  for index, slip in slips { tab.type("MP{index + 1} slip", slip) }
+  var most_noted = 0
+  for points in ["+", ".++", "...+", "-.-"] {
+    decide(tab, points)
+    noted = noted_points(tab)
+    most_noted = max(most_noted, noted.size)
+    for distance in [-2000.0, 200.0, 2000.0] {
+      tab.scroll_by(css(":has(> .marking)"), 0.0, distance)
+      warning = warnings_in_view(tab).join("")
+      expect noted
+        == List.filled_by(4, index => "MP{index + 1}").filter(code => warning.contains(code))
+    }
+  }
+
+  expect most_noted == 4
+}
