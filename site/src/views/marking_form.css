@@ -6,7 +6,7 @@
   padding: 10px 16px 0;
 }
 .marking :global(:is(h2, h3, p)) { margin: 0 }
-.marking :global(:is(button, select, textarea)) { scroll-margin-bottom: 100px } /* For .actions */
+.marking :global(:is(button, select, textarea)) { scroll-margin-bottom: 130px } /* For .actions */
 
 .marking .prompt { margin-bottom: 8px; color: var(--muted-foreground); line-height: 1.35 }
 
@@ -88,6 +88,7 @@ select, textarea { background-color: var(--paper) }
 .refusal, .warning { width: 100%; font-weight: 700; line-height: 1.25 }
 .refusal { color: var(--withheld) }
 .warning { color: var(--drift) }
+.warning :global(svg) { width: 13px; height: 13px; margin-inline-end: 4px; vertical-align: -2px }
 .outcome { display: flex; flex: 1; align-items: center; gap: 8px; line-height: 1.25 }
 .outcome :global(.mark) { font: 1.375rem var(--font-heading) }
 

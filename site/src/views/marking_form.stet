@@ -58,6 +58,7 @@ pub view MarkingForm() {
           "{draft.id} has changed since you pressed Edit. Keep will ask before replacing it."
         </p>
       }
+      <DriftWarning draft={draft}/>
       <Outcome draft={draft}/>
       <button on.click={drafting.discard()}>"Discard"</button>
       <button class="primary" on.click={drafting.keep()}>"Keep"</button>
@@ -117,6 +118,15 @@ view Sheet(draft: Draft) {
 fn title_of(draft: Draft) -> Text {
   if shelf.find(draft.id) is not none { return "Editing {draft.id}" }
   if draft.id == unnumbered { "New answer" } else { "New answer, as {draft.id} was deleted" }
+}
+
+// The note beside a point may be scrolled away, or behind the bar, just as she presses Keep.
+view DriftWarning(draft: Draft) {
+  codes = draft.out_of_step(pack.answers, shelf.mine).map(point_code)
+  last = codes.last() else return
+  points = if codes.size == 1 { last } else { "{codes[..codes.size - 1].join(", ")} and {last}" }
+
+  <p class="warning" role="status"><Icon name={icons.triangle_alert}/>"Out of step on {points}."</p>
 }
 
 view Outcome(draft: Draft) {
