@@ -1,6 +1,7 @@
 import test_tabs { BrowserTab, css, open_tab, role }
 import ./views/filling_in {
-  all_stored, decide, explain, keep, mark, stored_besides_form, typed_answer, words_field,
+  all_stored, decide, explain, keep, keep_typed, mark, stored_besides_form, typed_answer,
+  words_field,
 }
 import ./views/reading_back { facet, listed }
 
@@ -39,6 +40,22 @@ test "Keep clears the typed answer and opens the kept one, which outlasts a relo
   expect hers(tab) == "9001" and tab.texts(css(".open h3")) == ["Answer 9001 Mine"]
   expect tab.texts(css("#words-9001, .open .script")) == List.filled(2, "[1 80] <b>J</b> 504,000")
   expect tab.count(css(".open .script :is(b, sup, .phrase)")) == 0
+}
+
+test "Keep doesn't wipe the next script" {
+  set_time_limit(2m)
+  tab = open_tab("/?only=me")
+  keep_typed(tab, "504000 J")
+  expect tab.value(typed_answer) == ""
+  tab.paste(typed_answer, "next script")
+  for button in ["Answer 9001", "Edit", "Keep"] { tab.click(button) }
+  expect tab.value(typed_answer) == "next script"
+
+  mark(tab, "", "++++")
+  tab.type(typed_answer, "third script")
+  for button in ["Back to the form", "Keep"] { tab.click(button) }
+  expect tab.texts(css(".open :is(h3, .script)")) == ["Answer 9002 Mine", "next script"]
+  expect tab.value(typed_answer) == "third script"
 }
 
 test "Match, sorting and the keys treat her answer like any other" {
