@@ -58,6 +58,43 @@ test "Keep doesn't wipe the next script" {
   expect tab.value(typed_answer) == "third script"
 }
 
+// What she does before pressing Keep. The scripts are all alike, as two candidates' may be.
+type Move = types | opens_form | edits | rewords | reloads
+
+test "Keep clears the typed answer just if the form came from it, and she hasn't typed since" {
+  set_time_limit(5m)
+  tab = open_tab("/?only=me")
+  keep(tab, "6")
+  moves: List<Move> = each(
+    [:types, :opens_form, :rewords],
+    [:types, :edits],
+    [:opens_form, :types],
+    [:types, :opens_form, :types],
+    [:types, :opens_form, :types, :opens_form],
+    [:types, :opens_form, :edits],
+    [:types, :opens_form, :reloads, :rewords, :types],
+  )
+
+  for move in moves {
+    match move {
+      :types => for text in ["", "6"] { tab.type(typed_answer, text) }
+      :opens_form => mark(tab, "", "++++")
+      :edits => for button in ["Answer 9001", "Edit"] { tab.click(button) }
+      :rewords => tab.type(words_field, "7")
+      :reloads => tab.reload()
+    }
+
+    if tab.is_visible("Discard it") { tab.click("Discard it") }
+  }
+
+  tab.press_in("Help", "m")
+  if tab.value(words_field) == "" { tab.type(words_field, "6") }
+  tab.click("Keep")
+  is_from_typed = moves.last_where(move => move != :rewords) == :opens_form
+  expect tab.count(css(".marking")) == 0
+  expect tab.value(typed_answer) == if is_from_typed { "" } else { "6" }
+}
+
 test "Match, sorting and the keys treat her answer like any other" {
   tab = open_tab("/?only=q1.mark-4")
   keep(tab, "half a megajoule")
