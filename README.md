@@ -109,7 +109,8 @@ question, verdicts, slips and reasons. If you'd worked on it, the page still ask
 **Keep** needs a letter or a digit in the words, in any alphabet, every point decided, and a reason
 wherever there's a slip or a withheld point. Any other blank reason becomes the point's usual one.
 The words may have 1,000 characters, and a reason 300. If anything's amiss, or the browser won't
-save, the form says what, and stays filled in.
+save, the form says what, and stays filled in. Keep clears the typed answer only if the form was
+opened from it, and you haven't changed it since, even to the same words.
 
 **Kept answers** are in this browser alone, where every tab sees them. They're rows like any other,
 with their words exactly as typed. Numbers run from 9001 and are never reused, and an edit keeps its

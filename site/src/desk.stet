@@ -17,6 +17,9 @@ import ./shelf
 pub var typed_answer = ""
 pub live is_ranking = not terms(@typed_answer).is_empty()
 
+// Two candidates may write the same, so this tells one typed answer from the next.
+pub var times_typed = 0
+
 var sort = ""
 
 // The fields that the table sorts by.
@@ -127,6 +130,14 @@ pub fn close() {
 // Her own order and her open answer give way, so that the closest precedent is shown as she types.
 pub fn rank_by(text: Str) {
   @typed_answer = text
+  @times_typed += 1
   @sort = ""
   if @is_ranking { close() }
+}
+
+// `typed_at` is the value of `times_typed` when its form was opened from the typed answer, if it was.
+pub fn open_kept(id: Int, typed_at: Int?) {
+  if typed_at == @times_typed { @typed_answer = "" }
+  @sort = ""
+  open(id)
 }

@@ -23,6 +23,9 @@ pub var draft: Draft? = @brought_back?.draft
 var untouched: Draft? = @draft
 live is_worked_on = @draft != @untouched or @brought_back?.is_worked_on == true
 
+// Which typed answer the form was opened from, if any, as the desk counts them.
+var typed_at: Int? = none
+
 // This is new each time that the page loads or wakes.
 var page_id = new_page_id()
 
@@ -44,17 +47,21 @@ pub fn show() {
 }
 
 pub fn mark_typed_answer() {
-  begin(Draft(desk.typed_answer, desk.question_in_hand.map(number => pack.question(number))))
+  question = desk.question_in_hand.map(number => pack.question(number))
+  begin(Draft(desk.typed_answer, question), desk.times_typed)
 }
 
-pub fn edit_answer(answer: Answer) { begin(Draft.editing(answer, pack.question(answer.question))) }
+pub fn edit_answer(answer: Answer) { begin(Draft.editing(answer, pack.question(answer.question)), none) }
 
-action begin(next: Draft) {
+action begin(next: Draft, typed_at: Int?) {
   skip if running
 
-  if @is_worked_on {
-    is_same_answer = next.id == @untouched?.id and next.original == @untouched?.original
-    if is_same_answer and next.words == @untouched?.words { return show() }
+  is_same_answer = next.id == @untouched?.id
+    and next.original == @untouched?.original
+    and next.words == @untouched?.words
+  if not @is_worked_on {
+    replace_with(next)
+  } else if not is_same_answer {
     is_replaced = await dialog.confirm(
       "Discard the answer that you were marking?",
       detail: "It hasn’t been kept.",
@@ -62,9 +69,10 @@ action begin(next: Draft) {
       is_destructive: true,
     )
     if not is_replaced { return }
+    replace_with(next)
   }
 
-  replace_with(next)
+  @typed_at = typed_at
   show()
 }
 
@@ -73,6 +81,7 @@ fn replace_with(take next: Draft?, take from: Unfinished? = none) {
   @untouched = next
   @brought_back = from
   @refusal = none
+  @typed_at = none
   hold()
 }
 
@@ -130,9 +139,8 @@ pub action keep() {
 
   match await save_or_ask(answer, @draft?.original) {
     :saved(id) => {
+      desk.open_kept(id, @typed_at)
       replace_with(none)
-      desk.rank_by("")
-      desk.open(id)
       Window.focus("open-heading")
     }
     :refused => @refusal = Refusal.not_saved
