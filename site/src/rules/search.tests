@@ -147,6 +147,74 @@ test "it finds just the numbers that were written, in any notation" (
   expect finds(write(sought), write(written)) == has_each
 }
 
+// With so few groups, a number often turns up both by itself and inside another.
+table Group | digits: Str {
+  halved    | "240"
+  hundreds  | "400"
+  zeros     | "000"
+  padded    | "040"
+}
+
+table Joining | sign: Str {
+  ordinary    | " "
+  comma       | ","
+  unbreakable | "\u{a0}"
+  thin        | "\u{2009}"
+}
+
+table Lead | digits: Str {
+  nought   | "0"
+  tens     | "50"
+  hundreds | "240"
+}
+
+type Groups = List<(Joining, Group)> where it.size <= 3
+pub data Grouped { lead: Lead, groups: Groups }
+
+pub fn Grouped.written(self) -> Text {
+  @lead.digits + @groups.map(((joining, group)) => "{joining.sign}{group.digits}").join("")
+}
+
+pub fn Grouped.as_one(self) -> Text {
+  @lead.digits + @groups.map(((_, group)) => group.digits).join("")
+}
+
+// The numbers between its ordinary spaces, or just the one if any of those begins with 0.
+pub fn Grouped.as_several(self) -> List<Text> {
+  var numbers: List<Text> = [@lead.digits]
+  for (joining, group) in @groups {
+    if joining == :ordinary { numbers.push("") }
+    numbers[numbers.size - 1].add(group.digits)
+  }
+
+  if numbers.any(number => number.starts_with("0")) { [@as_one()] } else { numbers }
+}
+
+test "grouped digits are found as one number, and in her words or reasons as several too" (
+  written: List<Grouped>,
+  others: List<Grouped>,
+  is_mine: Bool,
+  is_reason: Bool,
+) {
+  text = written.map(number => number.written()).join(" J; ")
+  rulings = [Ruling { is_given: true, reason: if is_reason { text } else { "" } }]
+  id = if is_mine { 9001 } else { 7 }
+  entries =
+    searchable([Answer { ..sample(id, "", words: if is_reason { "" } else { text }), rulings }])
+
+  var numbers = written.map(number => number.as_one())
+  if is_mine {
+    numbers.extend(written.flat_map(number => number.as_several()))
+  }
+
+  for other in written + others {
+    for sought in other.as_several() + [other.as_one()] {
+      expect (sought, search(entries, sought).size)
+        == (sought, if numbers.has(sought) { 1 } else { 0 })
+    }
+  }
+}
+
 table Sign | printed: Str | typed: Str {
   times    | "×"          | "x"
   star     | "×"          | "*"

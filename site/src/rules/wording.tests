@@ -1,3 +1,5 @@
+import ./search { Grouped }
+
 test "notation is written as it would be typed" {
   expect plain("E = 1.5 × 504 000 J") == "e = 1.5 * 504000 j"
   expect plain("1.5 x 504,000,000") == "1.5 * 504000000"
@@ -118,6 +120,24 @@ test likeness_of_typed {
   "504 000", "504"             => 0
   "5.0 10⁵", "5.0 × 10⁵"       => 0
   "6 300", "6300 = 6 × 300"    => 33
+}
+
+fn likeness_of_hers(typed: Str, words: Str) -> Int { Wording(typed).likeness_to(terms(words)) }
+
+// How she types one of her own grouped numbers.
+type Retyped = as_written | as_one | as_several
+
+test "her answer is a full match however each of its grouped numbers is typed" (
+  numbers: List<(Grouped, Retyped)>,
+) {
+  written = numbers.map(((number, _)) => number.written())
+  typed = numbers.map(((number, retyped)) => match retyped {
+    :as_written => number.written()
+    :as_one => number.as_one()
+    :as_several => number.as_several().join(", ")
+  })
+
+  expect likeness_of_hers("so {typed.join(" J ")}", "so {written.join(" J ")}") == 100
 }
 
 test "a very long run of numbers is read quickly" {
