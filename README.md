@@ -54,6 +54,13 @@ facets, the comparison and the form open over the table.
   and an x with no letter beside it.
 - "6 300" may be one number or two, so a search for it lists 117, which has 6300, and 13 answers with
   a 6 and a 300. A search for "480,240" looks for one number.
+- In your own words and reasons, digits grouped by ordinary spaces count both as one number and as
+  separate ones, unless a group begins with 0. So "240" finds your "480 240 120", and "504" doesn't
+  find your "504 000". The limit is that "400" also finds your "50 400". In a sample, and in choosing
+  neighbors, such digits are always one number.
+- Match reads each such number of yours as the typed answer has it. That's as separate ones if the
+  typed answer has any of them and not the whole, both ways if it has them all and the whole, and
+  otherwise as one.
 - The typed answer is a real candidate's work, so a reload loses it unless it's been kept.
 - A number times ten to a whole power is one number: its value in full, with no zeros at the end of
   its decimals. So 5.0 × 10⁻³ is 0.005, in a search, a typed answer or a sample. The power is raised

@@ -9,7 +9,7 @@ import ./rules/boundary { Boundary }
 import ./rules/listing { slip_totals }
 import ./rules/marking { Answer }
 import ./rules/slips { Slip }
-import ./rules/wording { Wording, terms }
+import ./rules/wording { RowTerms, Wording, terms }
 import ./screen
 import ./shelf
 
@@ -28,7 +28,7 @@ pub Row is fields.Fields
 
 // These are worked out once, and not for each row at each keystroke.
 live typed_wording = Wording(@typed_answer)
-live terms_by_id = Map.of(shelf.answers, answer => (answer.id, terms(answer.words())))
+live terms_by_id = Map.of(shelf.answers, answer => (answer.id, RowTerms(answer.words(), answer.is_mine())))
 
 live rows = narrowing.rows.map(answer => Row {
   id: answer.id,

@@ -47,8 +47,8 @@ pub fn show() {
 }
 
 pub fn mark_typed_answer() {
-  question = desk.question_in_hand.map(number => pack.question(number))
-  begin(Draft(desk.typed_answer, question), desk.times_typed)
+  next = Draft(desk.typed_answer, desk.question_in_hand.map(number => pack.question(number)))
+  begin(next, desk.times_typed)
 }
 
 pub fn edit_answer(answer: Answer) { begin(Draft.editing(answer, pack.question(answer.question)), none) }

@@ -2,7 +2,7 @@
 import ./marking { Answer }
 import ./notation { is_letter }
 import ./standard_form { in_full }
-import ./wording { is_inside_number, is_inside_word, plain, tie_thousands }
+import ./wording { is_inside_number, is_inside_word, plain, plain_with_parts, tie_thousands }
 
 // An answer with its text made ready to search, which is too slow to do at each keystroke.
 pub type Searchable { pub readonly answer: Answer, text: Text }
@@ -90,10 +90,12 @@ fn has_all(text: Str, words: [Text]) -> Bool {
 }
 
 // This has 1.7 × 10⁻⁵ both as it's written and in full, so "10^-5" and "0.000017" each find it.
+// If it's hers, it has "480 240" both as one number and as two.
 fn text_of(answer: Answer) -> Text {
   reasons = answer.rulings.map(ruling => ruling.reason).join("\n")
   slips = answer.rulings.filter_map(ruling => ruling.slip).map(slip => slip.label).join("\n")
-  written = plain("{answer.id}\n{answer.words()}\n{reasons}\n{slips}")
+  text = "{answer.id}\n{answer.words()}\n{reasons}\n{slips}"
+  written = if answer.is_mine() { plain_with_parts(text) } else { plain(text) }
   "{written}\n{in_full(written)}"
 }
 

@@ -2,7 +2,7 @@ import ../pack/pack
 import ./marking { Phrase, Ruling }
 import ./samples { sample }
 import ./slips { Slip }
-import ./wording { terms, unbroken }
+import ./wording { RowTerms, Wording, terms, unbroken }
 
 fn found(query: Str) -> List<Int> {
   answers = [
@@ -324,10 +324,12 @@ test "no query makes it panic" (query: Text, words: Text) { _ = finds(query, wor
 test "any jumble of notation that she keeps can be drawn, and found by its number" (
   picks: List<u8>,
 ) {
-  parts = "10| |,|.|000|5|x|×|^|-|⁻|⁵|½|Δ|é|\u{301}|\u{a0}|\u{2009}|\n| × 10^99".split('|').list()
+  parts =
+    "10| |,|.|000|5| 240|\t|x|×|^|-|⁻|⁵|½|Δ|é|\u{301}|\u{a0}|\u{2009}|\n| × 10^99".split('|').list()
   words = picks.map(pick => parts[Int(pick) % parts.size]).join("")
   answer = sample(9001, "+", words: words)
   expect search(searchable([answer]), "9001") == [answer]
   expect unbroken(words).replace("\u{a0}", " ") == words.replace("\u{a0}", " ")
   expect terms(words).all(term => not term.is_empty())
+  expect terms(words).is_empty() or Wording(words).likeness_to(RowTerms(words, true)) == 100
 }

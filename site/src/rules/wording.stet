@@ -5,6 +5,41 @@ import ./standard_form { in_full, standard_forms }
 // Returns the text as it would be typed, so that "1.5 × 504 000" is "1.5 * 504000".
 pub fn plain(text: Str) -> Text { join_thousands(keyboard_form(text), "") }
 
+// Returns her own text as `plain` does, followed by the parts of each loose number.
+pub fn plain_with_parts(text: Str) -> Text {
+  (typed, loose) = find_loose_numbers(text)
+  join_thousands("{typed}\n{loose.join("\n")}", "")
+}
+
+// Whatever may still belong to a number after its groups, which is decimals or a power of ten.
+const number_ending = ascii_set("0123456789,. *^-")
+
+// A loose number, such as her "480 240", may be one or several. Its digits are grouped by ordinary
+// spaces, and no group begins with 0. This returns the text in keyboard form, and each loose number
+// with its ending, and with tabs between its groups. No number carries on past a tab.
+fn find_loose_numbers(text: Str) -> (Text, List<Text>) {
+  // The keyboard form makes all spaces alike, so the ordinary ones are marked first.
+  marked = keyboard_form(text.replace("\t", "\n").replace(" ", "\t"))
+  typed = marked.replace("\t", " ")
+
+  var places = List<(Int, Int)>(), end = 0
+  while typed.bytes[end..].find_in(digits) is some(offset) {
+    start = end + offset
+    end = typed.bytes.skip(start, digits)
+    while end < typed.size and is_thousands_gap(typed.bytes, end) { end += 4 }
+    groups = marked[start..end]
+    if groups.has('\t') and not "\t{groups}".contains("\t0") { places.push((start, end)) }
+  }
+
+  loose = List.filled_by(places.size, at => {
+    (from, to) = places[at]
+    rest = typed[to..(places.get(at + 1)?.0 else typed.size)]
+    "{marked[from..to]}{rest[..rest.bytes.skip(0, number_ending)]}"
+  })
+
+  (typed, loose)
+}
+
 // Makes the gaps in a number such as 504 000 unbreakable, which tells them from other spaces.
 pub fn tie_thousands(text: Str) -> Text { join_thousands(text, "\u{a0}") }
 
@@ -100,9 +135,12 @@ pub fn terms(text: Str, against: Set<Text> = Set()) -> Set<Text> { Wording(text)
 // A text that has been cut into words and numbers, ready to be compared with many others.
 pub type Wording { words: Set<Text> }
 
-pub fn Wording.new(text: Str) -> Wording {
+pub fn Wording.new(text: Str) -> Wording { Wording { words: Set.of(cut_up(keyboard_form(text))) } }
+
+// The gaps inside a number are kept, as unbreakable ones.
+fn cut_up(typed: Str) -> List<Text> {
   var spaced = "", previous = Kind.gap
-  chars = in_full(tie_thousands(keyboard_form(text))).chars.list()
+  chars = in_full(tie_thousands(typed)).chars.list()
   for at, char in chars {
     is_between_digits = previous == :digit and chars.get(at + 1)?.is_digit() == true
     kind = if char is '.' | '\u{a0}' and is_between_digits { previous } else { kind_of(char) }
@@ -111,7 +149,7 @@ pub fn Wording.new(text: Str) -> Wording {
     previous = kind
   }
 
-  Wording { words: Set.of(spaced.words().list().map(word => Text(word))) }
+  spaced.words().list().map(word => Text(word))
 }
 
 fn Wording.terms(self, against: Set<Text>) -> Set<Text> {
@@ -166,5 +204,56 @@ pub fn likeness(first: Set<Text>, second: Set<Text>) -> Int {
   if all == 0 { 0 } else { 100 * shared / all }
 }
 
-// She leaves out signs and line breaks as she types, so the row settles where her numbers end.
-pub fn Wording.likeness_to(self, written: Set<Text>) -> Int { likeness(@terms(written), written) }
+// The two readings of a loose number.
+data Loose { whole: Text, parts: List<Text> }
+
+// A row's words and numbers. `possible` has the firm ones, and both readings of each loose one.
+pub type RowTerms { firm: Set<Text>, loose: List<Loose>, possible: Set<Text> }
+
+pub fn RowTerms.new(text: Str, is_mine: Bool) -> RowTerms {
+  if not is_mine {
+    firm = terms(text)
+    return RowTerms { firm, loose: [], possible: firm }
+  }
+
+  (typed, numbers) = find_loose_numbers(text)
+  loose = numbers.map(number => Loose {
+    whole: solid_terms(number.replace("\t", " "))[0],
+    parts: solid_terms(number)[..=number.count("\t")],
+  })
+
+  // A loose number's whole is firm too if she also wrote it somewhere else.
+  var firm = solid_terms(typed)
+  var possible = Set.of(firm)
+  for number in loose {
+    _ = firm.swap_remove(firm.find(number.whole) else panic("a loose number isn't in its text"))
+    for part in number.parts { possible.add(part) }
+  }
+
+  RowTerms { firm: Set.of(firm), loose, possible }
+}
+
+fn solid_terms(typed: Str) -> List<Text> { cut_up(typed).map(word => word.replace("\u{a0}", "")) }
+
+// Each loose number is read as the typed answer has it, which may be both ways, or else as one.
+fn RowTerms.terms(self, typed: Set<Text>) -> Set<Text> {
+  var found = @firm
+  for number in @loose {
+    is_whole = typed.has(number.whole)
+    parts_typed = number.parts.count(part => typed.has(part))
+    is_parted = if is_whole { parts_typed == number.parts.size } else { parts_typed > 0 }
+    if is_whole or not is_parted { found.add(number.whole) }
+    if is_parted {
+      for part in number.parts { found.add(part) }
+    }
+  }
+
+  found
+}
+
+// She leaves out signs and line breaks as she types, so the row settles where her numbers end. If
+// it's one of hers, the typed answer then does the same for it.
+pub fn Wording.likeness_to(self, written: RowTerms) -> Int {
+  typed = @terms(written.possible)
+  likeness(typed, written.terms(typed))
+}

@@ -109,7 +109,7 @@ test "only a whole number takes in the three digits after it" (quantity: Quantit
 }
 
 pub fn likeness_of_typed(typed: Str, sample: Str) -> Int {
-  Wording(typed).likeness_to(terms(sample))
+  Wording(typed).likeness_to(RowTerms(sample, false))
 }
 
 test likeness_of_typed {
@@ -122,7 +122,22 @@ test likeness_of_typed {
   "6 300", "6300 = 6 × 300"    => 33
 }
 
-fn likeness_of_hers(typed: Str, words: Str) -> Int { Wording(typed).likeness_to(terms(words)) }
+fn likeness_of_hers(typed: Str, words: Str) -> Int {
+  Wording(typed).likeness_to(RowTerms(words, true))
+}
+
+test likeness_of_hers {
+  "240 J", "480 240 120 J"        => 50
+  "480 240", "480 240 120"        => 66
+  "J", "480 240 120 J"            => 50
+  "6300 = 6 × 300", "6 300"       => 100
+  "6300 or 6", "6 300"            => 33
+  "504", "504 000"                => 0
+  "400", "50\u{a0}400"            => 0
+  "1.5", "1 500 × 10⁻³"           => 100
+  "1, 0.5", "1 500 × 10⁻³"        => 100
+  "0.05, 300, 400", ".05 300 400" => 100
+}
 
 // How she types one of her own grouped numbers.
 type Retyped = as_written | as_one | as_several
