@@ -104,6 +104,18 @@ test "working is found when it's typed with no spaces, or with punctuation" {
   expect found_in_pack("\"whizz about\"") == [409]
 }
 
+test "brackets, an ellipsis, a long dash or a hyphen doesn't empty the search" {
+  expect found_in_pack("carried-forward").size == 41
+  expect found_in_pack("air-resistance") == [204, 205, 215, 216]
+  expect found_in_pack(each("faster…", "[faster]")).size == 19
+  expect found_in_pack("faster — walls").size == 9
+}
+
+test "a minus sign or a unit's slash is still looked for" {
+  expect ["half-life", "m/s", "100 - 20"].map(query => found_in_pack(query).size) == [6, 11, 7]
+  expect found_in_pack("10^-5") == [315]
+}
+
 test "every sample is found by its number, and by any line or reason that's copied from it" {
   for answer in pack.answers {
     var queries = answer.rulings.map(ruling => ruling.reason)
