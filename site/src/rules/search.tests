@@ -1,3 +1,4 @@
+import unicode
 import ../pack/pack
 import ./marking { Phrase, Ruling }
 import ./samples { sample }
@@ -34,28 +35,35 @@ fn finds(query: Str, words: Str) -> Bool {
 }
 
 test finds {
-  "504 000", "504 J and 3000 J"        => false
-  "504 000", "504 000 000"             => false
-  "50400", "504 000"                   => false
-  "400", "50 400"                      => false
-  "5", "1.5"                           => false
-  "1", "1.5"                           => false
-  "1.5", "11.5 or 1.55"                => false
-  "1.5", "11.5 or 1.5kg"               => true
-  "80", "It is 80."                    => true
-  "80 504 000 J", "J: 504,000 from 80" => true
-  "240 480", "480 → 240"               => true
-  "1.5 X 80", "1.5 × 80"               => true
-  "weight\u{a0}drag", "drag = weight"  => true
-  "m/s", "mass = 6/2"                  => false
-  "10^-5", "10⁶ − 5"                   => false
-  "MP2", "2 amps"                      => false
-  "isn't", "it isn"                    => false
-  "chute", "Parachutes"                => false
-  "para", "Parachutes"                 => true
-  "kg", "1.5kg"                        => true
-  "2", "MP2"                           => true
-  "°C", "J/kg°C"                       => true
+  "504 000", "504 J and 3000 J"         => false
+  "504 000", "504 000 000"              => false
+  "50400", "504 000"                    => false
+  "400", "50 400"                       => false
+  "5", "1.5"                            => false
+  "1", "1.5"                            => false
+  "1.5", "11.5 or 1.55"                 => false
+  "1.5", "11.5 or 1.5kg"                => true
+  "80", "It is 80."                     => true
+  "80 504 000 J", "J: 504,000 from 80"  => true
+  "240 480", "480 → 240"                => true
+  "1.5 X 80", "1.5 × 80"                => true
+  "weight\u{a0}drag", "drag = weight"   => true
+  "m/s", "mass = 6/2"                   => false
+  "10^-5", "10⁶ − 5"                    => false
+  "MP2", "2 amps"                       => false
+  "isn't", "it isn"                     => false
+  "chute", "Parachutes"                 => false
+  "para", "Parachutes"                  => true
+  "kg", "1.5kg"                         => true
+  "2", "MP2"                            => true
+  "°C", "J/kg°C"                        => true
+  "100-20", "100 and 20"                => false
+  "v−u", "v and u"                      => false
+  "v-u", "v − u"                        => true
+  "<air resistance>.", "air resistance" => true
+  "drag > weight", "drag = weight"      => false
+  "v<5 or v>8", "v is 5 or 8"           => false
+  "5 × [10^3]", "5 × [10^3]"            => true
 }
 
 fn found_in_pack(query: Str) -> List<Int> {
@@ -315,6 +323,46 @@ test "a word is found just if one of the candidate's words starts with it" (
   starts_one =
     written.any(((_, word)) => sought.size <= word.size and word[..sought.size] == sought)
   expect finds(sought.map(letter => letter.typed).join(""), words.join("")) == starts_one
+}
+
+table Sought | text: Str     | is_word: Bool {
+  drag       | "drag"        | true
+  unknown    | "x"           | true
+  accented   | "cafe\u{301}" | true
+  greek      | "Δθ"          | true
+  speed      | "m/s"         | true
+  tens       | "50"          | false
+  hundreds   | "400"         | false
+  power      | "10^-5"       | false
+}
+
+type Line = List<Sought> where it.size <= 4
+
+test "a bracket, an ellipsis, a long dash or a hyphen between letters finds what a space does" (
+  written: Line,
+  sought: List<(Sought, u8)>,
+) {
+  marks = "( ) [ ] \{ } ⟨ ⟩ 【 】 （ … ... – — - \u{2010} \u{2011}".words().list()
+  var punctuated = ""
+  for at, (part, pick) in sought {
+    mark = marks[Int(pick) % marks.size]
+    is_hyphen = mark is "-" | "\u{2010}" | "\u{2011}"
+    is_between_letters = part.is_word and sought.get(at + 1)?.0.is_word == true
+    punctuated.add("{part.text}{if is_hyphen and not is_between_letters { " " } else { mark }}")
+  }
+
+  spaced = sought.map(((part, _)) => part.text).join(" ")
+  words = written.map(part => part.text).join(" ")
+  expect finds(punctuated, words) == finds(spaced, words)
+  expect finds(punctuated, spaced) and finds(spaced, punctuated) and finds(punctuated, punctuated)
+}
+
+test "every bracket that Unicode has counts as a space" {
+  for code in 0..0x10000 {
+    char = Char.of(code) else continue
+    if unicode.category(char) is not :open_punctuation | :close_punctuation { continue }
+    expect (char, finds("{char}drag{char}weight{char}", "weight, drag")) == (char, true)
+  }
 }
 
 test "an answer is found by the name of each of its slips, whether or not it cost a point" (
