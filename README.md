@@ -45,6 +45,9 @@ facets, the comparison and the form open over the table.
   their reasons or the names of their slips, even one that was let through. Case, accents and
   punctuation don't count, and nor do the spaces round a sign or before a unit, though "m/s" is one
   word. A number has to be whole, so 50400 doesn't find 504 000, and 5 doesn't find 1.5.
+- In a search, brackets of any shape, an ellipsis, a long dash (– or —) and a hyphen between letters
+  count as spaces. A minus sign is still looked for, which is any −, a hyphen that isn't between
+  letters, or a dash straight after ^. So are < and >, unless they enclose something, as in "<drag>".
 - A searched word that begins with a letter is found only where no letter, Latin or Greek, comes just
   before it. So "resist" finds "resistance", but "KE" doesn't find "taken", "Δθ" doesn't find "mcΔθ",
   and "v²" doesn't find "½mv²".
@@ -164,7 +167,7 @@ team's answers.
 | The deciding points are highlighted. | They're just the points that the two answers were marked differently on. At least one was given only to the better answer. | |
 | When there's no neighbor, the page says so. | There's none exactly when no sample for that question has that mark. An answer of yours may still have it. | |
 | A slip that cost a point isn't shown as let through. | A slip counts as let through only if every point with it was given. If it cost a point, the ruling picked for the table's last column is a withheld one. | |
-| The search finds every word, but only whole numbers and the starts of words. | An answer that has every searched word is listed, once. A listed answer has them all, though "50 400" may be found as 50400. | Which of an answer's text is searched, where a word or a number begins and ends, and how punctuation, symbols and standard form are read. REVIEWS.md has two faults here. |
+| The search finds every word, but only whole numbers and the starts of words. | An answer that has every searched word is listed, once. A listed answer has them all, though "50 400" may be found as 50400. | Which of an answer's text is searched, where a word or a number begins and ends, and how punctuation, symbols and standard form are read. |
 | Your rulings never pass for the senior team's. | No answer of yours is ever a sample or a neighbor, whatever is in storage. A slip's totals count only the samples. | That "Samples by mark" leaves yours out. |
 | Keep refuses just what's amiss. | A form is accepted exactly when it has a question and meets the conditions above. The answer then has the form's verdicts and slips. Every point is undecided in a new form, and after a change of question. | What counts as a letter, a digit or a blank reason. That the form records what you enter, and an edit starts with what you kept. That words and reasons are kept as typed, and a kept answer reads back unchanged. |
 | Keep replaces a newer version only if you say yes. | An answer is written only under a new number, or over a version that was just read from storage and is either the one given as the edit's start or one that you said yes to. | That Keep is given the form's own starting version, that each Keep stores a new one, and that the form says when it has changed. |

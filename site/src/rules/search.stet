@@ -1,4 +1,5 @@
 // Looks for words in what the candidates wrote, and in the reasons and slips of the rulings.
+import unicode
 import ./marking { Answer }
 import ./notation { is_letter }
 import ./standard_form { in_full }
@@ -36,7 +37,7 @@ pub fn search(entries: [Searchable], query: Str) -> List<Answer> {
 // Returns the query's words, numbers and signs, which are the same however it's spaced.
 fn words_of(query: Str) -> List<Text> {
   // Each word is made plain by itself, since "480 240" may be two numbers.
-  typed = query.words().list().map(word => plain(word)).join(" ")
+  typed = mark_breaks(query).words().list().map(word => plain(word)).join(" ")
   chars = " {in_full(tie_thousands(typed))} ".chars.list()
   var spaced = ""
   for at in 1..chars.size - 1 {
@@ -46,6 +47,40 @@ fn words_of(query: Str) -> List<Text> {
   spaced.words().list().map(word => Text(word))
 }
 
+// Turns what counts as a space into a semicolon, which is dropped once the numbers have been read.
+// This comes first, since the keyboard form can't tell a dash or a hyphen from a minus sign.
+fn mark_breaks(query: Str) -> Text {
+  chars = " {query} ".chars.list()
+  var marked = List<Char>(), opened: Int? = none
+  for at in 1..chars.size - 1 {
+    (before, char, after) = (chars[at - 1], chars[at], chars[at + 1])
+    marked.push(if is_break(before, char, after) { ';' } else { char })
+
+    // These are brackets in "<drag>", and signs anywhere else.
+    if char == '<' and not is_in_word(before) and is_in_word(after) { opened = marked.size - 1 }
+    if char == '>' and opened.take() is some(start) and before != ' ' and not is_in_word(after) {
+      for place in [start, marked.size - 1] { marked[place] = ';' }
+    }
+  }
+
+  marked.map(char => "{char}").join("")
+}
+
+fn is_break(before: Char, char: Char, after: Char) -> Bool {
+  match char {
+    '…' | '⋯' => true
+    '–' | '—' => before != '^'  // There it's the power's minus sign.
+    '-' | '\u{2010}' | '\u{2011}' =>
+      is_in_word(before) and not before.is_digit() and unicode.is_letter(after)
+    else => unicode.category(char) is :open_punctuation | :close_punctuation
+  }
+}
+
+// A letter's accent may be a character of its own.
+fn is_in_word(char: Char) -> Bool {
+  unicode.is_letter(char) or char.is_digit() or unicode.category(char) == :nonspacing_mark
+}
+
 // Drops punctuation, and puts spaces round a sign and after a number. It leaves "1.5", "10^-5",
 // "m/s" and "isn't" whole.
 fn set_apart(before: Char, char: Char, after: Char) -> Text {
@@ -53,7 +88,7 @@ fn set_apart(before: Char, char: Char, after: Char) -> Text {
     '.' if before.is_digit() and after.is_digit() => "."
     '-' if before == '^' => "-"
     '/' | '-' | '\'' if is_letter(before) and is_letter(after) => "{char}"
-    '.' | ',' | ';' | ':' | '?' | '!' | '(' | ')' | '"' | '\'' | '\u{a0}' => " "
+    '.' | ',' | ';' | ':' | '?' | '!' | '"' | '\'' | '\u{a0}' => " "
     '+' | '-' | '*' | '/' | '=' | '<' | '>' | '√' | '→' | '≈' => " {char} "
     '0'..='9' | '^' => "{char}"
     else => if before.is_digit() { " {char}" } else { "{char}" }
