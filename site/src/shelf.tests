@@ -1,6 +1,6 @@
 import test_tabs { BrowserTab, css, open_tab, role }
 import ./views/filling_in {
-  all_stored, decide, explain, keep, keep_typed, mark, stored_besides_form, typed_answer,
+  all_stored, decide, decided, explain, keep, keep_typed, mark, stored_besides_form, typed_answer,
   words_field,
 }
 import ./views/reading_back { facet, listed }
@@ -138,6 +138,14 @@ test "with the storage full, it says so, adds no row and leaves the form to try 
   tab.set_storage_full(false)
   tab.click("Keep")
   expect hers(tab) == "9001" and tab.texts(css(".open .script")) == ["one"]
+}
+
+test "with no number left to give, it says that the answer wasn't saved, and leaves the form" {
+  tab = open_tab("/?only=q1")
+  tab.store(:local, last_number_key, "9223372036854775807")
+  keep_typed(tab, "504000 J")
+  expect tab.has_text(role(:alert), "wasn’t saved") and tab.is_visible("Me, 0 answers")
+  expect tab.value(words_field) == "504000 J" and decided(tab) == "++++"
 }
 
 test "Senior team and Me divide the rows between them, and each replaces the other" {
