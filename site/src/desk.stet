@@ -28,7 +28,9 @@ pub Row is fields.Fields
 
 // These are worked out once, and not for each row at each keystroke.
 live typed_wording = Wording(@typed_answer)
-live terms_by_id = Map.of(shelf.answers, answer => (answer.id, RowTerms(answer.words(), answer.is_mine())))
+
+live terms_by_id =
+  Map.of(shelf.answers, answer => (answer.id, RowTerms(answer.words(), answer.is_mine())))
 
 live rows = narrowing.rows.map(answer => Row {
   id: answer.id,
@@ -135,7 +137,8 @@ pub fn rank_by(text: Str) {
   if @is_ranking { close() }
 }
 
-// `typed_at` is the value of `times_typed` when its form was opened from the typed answer, if it was.
+// `typed_at` is the value of `times_typed` when its form was opened from the typed answer, if it
+// was.
 pub fn open_kept(id: Int, typed_at: Int?) {
   if typed_at == @times_typed { @typed_answer = "" }
   @sort = ""

@@ -51,7 +51,9 @@ pub fn mark_typed_answer() {
   begin(next, desk.times_typed)
 }
 
-pub fn edit_answer(answer: Answer) { begin(Draft.editing(answer, pack.question(answer.question)), none) }
+pub fn edit_answer(answer: Answer) {
+  begin(Draft.editing(answer, pack.question(answer.question)), none)
+}
 
 action begin(next: Draft, typed_at: Int?) {
   skip if running

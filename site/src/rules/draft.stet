@@ -109,10 +109,12 @@ pub fn Draft.judgment(self, index: Int) -> Judgment? {
 // The indexes of the points that are out of step.
 pub fn Draft.out_of_step(self, samples: [Answer], mine: [Answer]) -> List<Int> {
   claim every index in 0..@decisions.size {
-    result.has(index) == (@judgment(index) is some(judgment) and not judgment.opposed_by(samples, mine).is_empty())
+    result.has(index)
+      == (@judgment(index) is some(judgment) and not judgment.opposed_by(samples, mine).is_empty())
   }
 
-  List.filled_by(@decisions.size, index => index)
+  List
+    .filled_by(@decisions.size, index => index)
     .filter(index => @judgment(index)?.opposed_by(samples, mine).is_empty() == false)
 }
 
