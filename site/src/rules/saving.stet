@@ -1,4 +1,7 @@
 // How the examiner's own answers are numbered, and how they and her form are written in storage.
+// What's stored may be damaged in any way, and that mustn't make the page panic.
+must only panic explicitly
+
 import json { Json }
 import ./draft { Decision, Draft }
 import ./marking { Answer, Question, Ruling, own_answer, unnumbered }
