@@ -138,6 +138,8 @@ number. Deleting asks first.
   one is still open in another tab, a reload can miss its change to an answer that has no version.
 - A browser has no lock on its storage, so two tabs that pressed Keep within a few milliseconds of
   each other could take the same number or replace the same version, and one Keep would be lost.
+- If the stored last number has been damaged to the largest there is, no new answer can be saved, and
+  Keep says so.
 - A stored answer that can't be read is counted under "My answers", and stays until you delete all.
 - A slip's totals are for the senior team's rows in the table, so with "Me" chosen they're both 0.
 - With more than 200 answers in all, only the rows in view are drawn, which keeps the page quick.
@@ -171,7 +173,7 @@ team's answers.
 | Your rulings never pass for the senior team's. | No answer of yours is ever a sample or a neighbor, whatever is in storage. A slip's totals count only the samples. | That "Samples by mark" leaves yours out. |
 | Keep refuses just what's amiss. | A form is accepted exactly when it has a question and meets the conditions above. The answer then has the form's verdicts and slips. Every point is undecided in a new form, and after a change of question. | What counts as a letter, a digit or a blank reason. That the form records what you enter, and an edit starts with what you kept. That words and reasons are kept as typed, and a kept answer reads back unchanged. |
 | Keep replaces a newer version only if you say yes. | An answer is written only under a new number, or over a version that was just read from storage and is either the one given as the edit's start or one that you said yes to. | That Keep is given the form's own starting version, that each Keep stores a new one, and that the form says when it has changed. |
-| Numbers run from 9001, and aren't reused. | A new number is at least 9001, and is above all those that were found in storage. | Storing and finding those, including the last one used. |
+| Numbers run from 9001, and aren't reused. | A new number is at least 9001, and is above all those that were found in storage. There's none only if the largest possible was found, and working it out never panics. | Storing and finding those, including the last one used. |
 | A ruling is out of step as described above. | It's out of step with just the answers that the rule gives, and never if a sample agrees with you. A kept answer counts as out of step exactly when one of its rulings is, and a form's points are named exactly when theirs are. | That the rule is given all the samples and all your answers, and the right ruling from a form. That the warning is in view with Keep. |
 | A candidate's words are saved only by Keep. | The page writes to storage only to keep an answer, delete one or hold a form. Only Keep's code saves an answer. The text that's made for holding a form leaves out the words, but not what you quote in a reason. | That only the Keep button runs that code, and that nothing but that text and a random id is held. That deleting waits for your yes, and removes the words. That they stay out of the address. |
 | A form comes back as you left it, but for the words. | A form that's written and then read has the same question, verdicts, slips and reasons. It edits the same answer, if any, and remembers whether you'd worked on it. Any words in it are that answer's, from the version that the edit began with. | That every change is written, and that an edit gets its words back. That nothing comes back after Keep, Discard or a refused write. |

@@ -76,7 +76,7 @@ fn write(id: Int, answer: Answer) -> Bool {
 fn take_number() -> Int? {
   var used = stored_ids()
   if Storage.get(:local, last_number_key)?.to_int() is some(last) { used.push(last) }
-  number = number_after(used)
+  number = try number_after(used)
   if Storage.set(:local, last_number_key, "{number}") { number } else { none }
 }
 

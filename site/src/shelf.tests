@@ -148,6 +148,15 @@ test "with no number left to give, it says that the answer wasn't saved, and lea
   expect tab.value(words_field) == "504000 J" and decided(tab) == "++++"
 }
 
+test "the very last number can be given, and its answer edited" {
+  tab = open_tab("/?only=me")
+  tab.store(:local, last_number_key, "9223372036854775806")
+  keep(tab, "one")
+  for button in ["Edit", "Keep"] { tab.click(button) }
+  keep(tab, "two")
+  expect tab.has_text(role(:alert), "wasn’t saved") and hers(tab) == "9223372036854775807"
+}
+
 test "Senior team and Me divide the rows between them, and each replaces the other" {
   tab = open_tab("/?only=q1.mark-4")
   keep(tab, "one")

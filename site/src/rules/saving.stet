@@ -34,11 +34,13 @@ pub fn read_answer(id: Int, text: Str, questions: [Question]) -> Answer? {
   if answer.fits(questions) { answer } else { none }
 }
 
-pub fn number_after(used: [Int]) -> Int {
-  claim result >= 9001 and every number in used { number < result }
-  claim result == 9001 or used.has(result - 1)
+pub fn number_after(used: [Int]) -> Int? {
+  claim (result is none) == used.has(Int.max_value())
+  claim if result is some(next) {
+    next >= 9001 and (next == 9001 or used.has(next - 1)) and every number in used { number < next }
+  }
 
-  max(used.max() else unnumbered, unnumbered) + 1
+  max(used.max() else unnumbered, unnumbered).checked_add(1)
 }
 
 // A form that she hasn't yet kept or discarded.

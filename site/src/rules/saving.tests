@@ -22,6 +22,7 @@ test "what's damaged, has a sample's number or doesn't fit its question isn't re
 test "numbers run from 9001, and a gap isn't filled" {
   expect number_after([]) == 9001 and number_after([101]) == 9001
   expect number_after([9005, 9001]) == 9006
+  expect number_after([9001, Int.max_value()]) is none
 }
 
 test "any form is read back as it was, but for the candidate's words" (

@@ -69,7 +69,7 @@ pub view MarkingForm() {
 fn describe_refusal(draft: Draft) -> Text {
   refusal = drafting.refusal else return ""
   if refusal == :not_saved {
-    return "This answer wasn’t saved. The browser’s storage is full, or is turned off."
+    return "This answer wasn’t saved. The browser’s storage is full, damaged or turned off."
   }
 
   problems = draft.problems().map(problem => problem.describe())
