@@ -1,5 +1,7 @@
 import test_tabs { BrowserTab, css, open_tab, role, wait }
 import ./rules/wording { unbroken }
+import ./views/filling_in { typed_answer }
+import ./views/reading_back { listed }
 
 with test_tabs
 
@@ -40,6 +42,21 @@ test "a field keeps its own keys" {
   tab.press(key)
   expect tab.is_focused(field) and tab.value(field) == ""
   expect trail(tab, "right") == "403"
+}
+
+test "in a narrow window with an answer open, T takes her to the typed answer" {
+  set_time_limit(2m)
+  tab = open_tab("/?only=q2.loose_wording")
+  tab.resize(960, 900)
+  tab.tap("Answer 204")  // A touch needs Chromium, where a dialog holds the focus.
+  tab.press("t")
+  words = "accelerates until drag equals weight"
+  for char in words.chars {
+    tab.press(if char == ' ' { "space" } else { "{char}" })
+  }
+
+  expect tab.value(typed_answer) == words and tab.count(css("tbody tr")) == 8
+  expect listed(tab).starts_with("202 ") and tab.texts(css(".likeness"))[0] == "25%"
 }
 
 test "the help opens and closes, and the page behind it stays as it is" {
