@@ -1,6 +1,6 @@
 import test_tabs { BrowserTab, css, open_tab, role, wait }
 import ./rules/wording { unbroken }
-import ./views/filling_in { typed_answer }
+import ./views/filling_in { decided, mark, typed_answer, words_field }
 import ./views/reading_back { listed }
 
 with test_tabs
@@ -57,6 +57,24 @@ test "in a narrow window with an answer open, T takes her to the typed answer" {
 
   expect tab.value(typed_answer) == words and tab.count(css("tbody tr")) == 8
   expect listed(tab).starts_with("202 ") and tab.texts(css(".likeness"))[0] == "25%"
+}
+
+test "whatever is open, at any width, a field's key takes her there and loses nothing" {
+  set_time_limit(5m)
+  (key, field) = each(("t", typed_answer), ("/", "Search"))
+  tab = open_tab("/?only=q6")
+  tab.resize(each(390, 1400), 800)
+  mark(tab, "6 hours", "+-", question: 6)
+
+  // She starts from the form, and opens the table, an answer or the facets, in each order.
+  for keys in ["", "escape", "j", "/ tab", "j / tab", "escape / tab j"] {
+    for opener in keys.words() { tab.press(opener) }
+    for typed in [key, "c"] { tab.press(typed) }
+    expect (keys, tab.is_focused(field), tab.value(field)) == (keys, true, "c")
+    for step in ["backspace", "tab", "m"] { tab.press(step) }
+    expect tab.address() == "/?answer=form&only=q6"
+    expect decided(tab) == "+-." and tab.value(words_field) == "6 hours"
+  }
 }
 
 test "the help opens and closes, and the page behind it stays as it is" {
