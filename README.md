@@ -26,7 +26,8 @@ page with no server, written in Stet, whose pages are experimental.
 
 The filters and the open answer are in the address, so Back works and a link can be shared. The
 answer that you type is never put there, and isn't saved unless you keep it. On a small screen, the
-facets, the comparison and the form open over the table.
+facets, the comparison and the form open over the table. T closes them to reach the typed answer,
+which keeps the filters and only puts a form aside.
 
 ## What was decided
 

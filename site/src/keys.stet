@@ -35,7 +35,12 @@ pub fn press(event: KeyEvent) {
       screen.show_facets(true)
       Window.focus("search")
     }
-    :rank => Window.focus("match")
+    :rank => {
+      // On a small screen, whatever is open covers the field. A form is only put aside.
+      screen.show_facets(false)
+      if screen.is_small { desk.close() }
+      Window.focus("match")
+    }
     :mark => {
       screen.show_facets(false)
       if drafting.draft is none { drafting.mark_typed_answer() } else { drafting.show() }

@@ -7,7 +7,13 @@ pub var is_small = Window.matches_media(small_screen)
 // On a small screen, the facets are only drawn when she asks for them.
 pub var shows_facets = false
 
-pub fn show_facets(is_shown: Bool) { @shows_facets = is_shown and @is_small }
+// They're drawn afresh each time that she asks, in case an answer has since opened over them.
+pub var times_asked = 0
+
+pub fn show_facets(is_shown: Bool) {
+  @shows_facets = is_shown and @is_small
+  if @shows_facets { @times_asked += 1 }
+}
 
 task follow_the_window {
   loop {

@@ -38,6 +38,7 @@ pub view SmallLayout() {
   }
   if screen.shows_facets {
     <Cover
+      key={screen.times_asked}
       label="Facets"
       way_out="Show {narrowing.rows.size.with_noun("answer", "answers")}"
       on.close={screen.show_facets(false)}
