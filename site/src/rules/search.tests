@@ -338,10 +338,11 @@ table Sought | text: Str     | is_word: Bool {
 }
 
 type Line = List<Sought> where it.size <= 4
+type Query = List<(Sought, u8)> where it.size <= 6
 
 test "a bracket, an ellipsis, a long dash or a hyphen between letters finds what a space does" (
   written: Line,
-  sought: List<(Sought, u8)>,
+  sought: Query,
 ) {
   marks = "( ) [ ] \{ } ⟨ ⟩ 【 】 （ … ... – — - \u{2010} \u{2011}".words().list()
   var punctuated = ""
