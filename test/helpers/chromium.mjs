@@ -9,8 +9,9 @@ import { extname, join } from "node:path";
 const timeLimit = 180_000;
 const types = { ".html": "text/html", ".js": "text/javascript", ".css": "text/css" };
 
-// Calls `check` with a tab, and then stops Chromium and the server.
-export async function withTab(check) {
+// Calls `check` with a tab, and then stops Chromium and the server. A desktop's scrollbars may take
+// up room, and a phone's don't.
+export async function withTab(check, { hasScrollbars = false, isTouch = false } = {}) {
   const server = createServer(serve).listen(0, "127.0.0.1");
   await once(server, "listening");
   const profile = await mkdtemp(join(tmpdir(), "finder-"));
@@ -19,9 +20,10 @@ export async function withTab(check) {
     "--remote-debugging-pipe",
     "--disable-background-networking",
     "--force-color-profile=srgb",
-    "--hide-scrollbars", // A phone's take up no room.
     `--user-data-dir=${profile}`,
   ];
+
+  if (!hasScrollbars) flags.push("--hide-scrollbars");
 
   // Chromium has no sandbox for root, which is who a build machine often runs as.
   if (process.getuid() === 0) flags.push("--no-sandbox");
@@ -32,7 +34,7 @@ export async function withTab(check) {
   const closed = once(chromium, "close");
   const send = connect(chromium);
   try {
-    await check(await openTab(send, `http://127.0.0.1:${server.address().port}`));
+    await check(await openTab(send, `http://127.0.0.1:${server.address().port}`, isTouch));
   } finally {
     chromium.kill();
     await closed;
@@ -71,7 +73,7 @@ function connect(chromium) {
   };
 }
 
-async function openTab(sendToBrowser, origin) {
+async function openTab(sendToBrowser, origin, isTouch) {
   const { targetId } = await sendToBrowser("Target.createTarget", { url: "about:blank" });
   const { sessionId } = await sendToBrowser("Target.attachToTarget", { targetId, flatten: true });
   const send = (method, params) => sendToBrowser(method, params, sessionId);
@@ -89,7 +91,8 @@ async function openTab(sendToBrowser, origin) {
   }
 
   async function visit(address, width, height, scheme = "light") {
-    const device = { width, height, deviceScaleFactor: 1, mobile: false };
+    const device = { width, height, deviceScaleFactor: 1, mobile: isTouch };
+    await send("Emulation.setTouchEmulationEnabled", { enabled: isTouch });
     await send("Emulation.setDeviceMetricsOverride", device);
     await send("Emulation.setEmulatedMedia", {
       features: [{ name: "prefers-color-scheme", value: scheme }],
