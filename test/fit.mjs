@@ -7,8 +7,10 @@ import { withTab } from "./helpers/chromium.mjs";
 // Runs in the page, and presses the last button that has each label, which is the one on top.
 async function press(...labels) {
   for (const label of labels) {
-    const buttons = [...document.querySelectorAll("button")];
-    buttons.findLast((button) => (button.ariaLabel ?? button.textContent) === label).click();
+    const hasLabel = (button) => (button.ariaLabel ?? button.textContent.trim()) === label;
+    const button = [...document.querySelectorAll("button")].findLast(hasLabel);
+    if (!button) throw new Error(`there's no button called ${label}`);
+    button.click();
     for (const _ of [1, 2]) await new Promise(requestAnimationFrame);
     document.getAnimations().forEach((animation) => animation.finish());
   }
@@ -49,3 +51,88 @@ await withTab(
   },
   { hasScrollbars: true },
 );
+
+// Runs in the page, and describes whatever leaves the window, scrolls sideways or is cut off.
+function misfits(width) {
+  const found = [];
+  for (const element of document.querySelectorAll("html, body *:not(svg *, option)")) {
+    const box = element.getBoundingClientRect();
+    const style = getComputedStyle(element);
+    if (box.width <= 1 || element.closest("thead")?.clientWidth <= 1) continue; // It's not for the eye.
+
+    const isSwiped = element.parentElement?.closest(".comparison .sheets");
+    const isOutside = !isSwiped && (box.left < -0.5 || box.right > width + 0.5);
+    const mayHide = element.matches(".comparison .sheets, input, select, .masthead p, .chosen span");
+    const hides = style.overflowX !== "visible" && element.scrollWidth > element.clientWidth;
+    if (isOutside || (hides && !mayHide)) found.push(`${element.localName}.${element.classList}`);
+  }
+
+  return [...new Set(found)];
+}
+
+// Runs in the page.
+async function type(selector, text) {
+  document.querySelector(selector).focus();
+  document.execCommand("insertText", false, text);
+  await new Promise(requestAnimationFrame);
+}
+
+// Runs in the page, and keeps answers of her own that are long, and out of step.
+function keepAnswers(count) {
+  localStorage.clear();
+  sessionStorage.clear();
+  const ruling = { is_given: true, reason: "r".repeat(300), slip: "wrong_unit" };
+  for (let id = 9001; id <= 9000 + count; id++) {
+    const words = id % 2 ? "w".repeat(200) : "E = 504 000 J";
+    const answer = { question: 1, words, rulings: Array(4).fill(ruling) };
+    localStorage[`borderline/answer/${id}`] = JSON.stringify(answer);
+  }
+}
+
+// Goes through each of the page's screens, and returns what didn't fit on each.
+async function tour(tab, width) {
+  const found = [];
+  async function check(screen, ...labels) {
+    await tab.run(press, ...labels);
+    const names = await tab.run(misfits, width);
+    if (names.length > 0) found.push(`${screen} at ${width}: ${names.slice(0, 8).join(", ")}`);
+  }
+
+  await tab.run(keepAnswers, 2);
+  await tab.visit("/", width, 740);
+  await check("the table");
+  await tab.run(type, "#match", "14 m/s");
+  await check("the ranked table");
+  await check("the help", "Help");
+  await check("a sample", "Close", "Answer 510", "Mark scheme");
+
+  await tab.visit(`/?only=q1.me.wrong_unit&answer=9001&search=${"w".repeat(80)}`, width, 740);
+  await check("her answer");
+  await check("the question before deleting", "Delete 9001");
+  await check("the form", "Cancel", "Edit", "Mark scheme");
+  await check("a form that's put aside", "114");
+  if (width < 1000) await check("the facets", "Back to the table", "Filters");
+
+  // Now only the rows in view are drawn.
+  await tab.run(keepAnswers, 100);
+  await tab.visit("/?only=wrong_unit", width, 740);
+  await check("a long table");
+  return found;
+}
+
+// The rows are cards up to 768 pixels, and the facets sit beside the table from 1000.
+const devices = [
+  ["by touch", { isTouch: true }, [320, 360, 390, 600, 769, 1000, 1366]],
+  ["with scrollbars", { hasScrollbars: true }, [320, 400, 768, 769, 999, 1000, 1200, 1920]],
+];
+
+for (const [name, device, widths] of devices) {
+  await withTab(async (tab) => {
+    await test(`${name}, every screen fits, and only answers side by side scroll sideways`, async () => {
+      await tab.visit("/", 1366, 740);
+      const found = [];
+      for (const width of widths) found.push(...(await tour(tab, width)));
+      assert.deepEqual(found, []);
+    });
+  }, device);
+}
