@@ -82,6 +82,8 @@ which keeps the filters and only puts a form aside.
   shown, it stays shown from one answer to the next, and is always for the question on show.
 - An open answer stays open when the filters hide it, and says so. Until one is opened, a wide
   screen shows the top row.
+- The page fits any window from 320 pixels wide, by touch or mouse, and with scrollbars that take up
+  room. Only the answers that sit side by side may scroll sideways.
 - No answer to Q5 scored 1, on purpose. Open 505 to see an answer with no neighbor on either side.
 
 ## Your own answers
@@ -194,6 +196,8 @@ the small layout.
 - test/highlights.mjs reads the highlights' colors from the screen, for 104 and its neighbors, in
   light and dark. A verdict's color is checked only by eye.
 - test/table.mjs checks at ten widths that no row's words or reason are cut off, and no number is split.
+- test/fit.mjs goes through each screen from 320 pixels up, by touch and with scrollbars, and checks
+  that nothing leaves the window, is cut off at the side or scrolls sideways.
 - test/many.mjs times the page with 500 answers of yours.
 - test/tabs.mjs tries a tab that's copied by `window.open`, and a page that Back wakes from the
   browser's cache.
@@ -209,8 +213,8 @@ that puts a tab to sleep.
 - narrowing.stet, desk.stet, drafting.stet, shelf.stet, keys.stet and screen.stet have the state, and
   site/src/views draws it.
 - saved has the layouts of a kept answer and a held form, so that a later build can still read them.
-- test has Node scripts for what a page test can't see, which is colors, where lines break, speed,
-  and copied tabs.
+- test has Node scripts for what a page test can't see, which is colors, where lines break,
+  scrollbars, speed, and copied tabs.
 
 It uses Stet's look, data_table, panes, dialog, shortcuts, tooltips and icons. These were left out:
 

@@ -98,6 +98,9 @@ async function tour(tab, width) {
     if (names.length > 0) found.push(`${screen} at ${width}: ${names.slice(0, 8).join(", ")}`);
   }
 
+  await tab.run(keepAnswers, 0);
+  await tab.visit("/", width, 740);
+  await check("the samples");
   await tab.run(keepAnswers, 2);
   await tab.visit("/", width, 740);
   await check("the table");

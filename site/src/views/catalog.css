@@ -9,7 +9,15 @@
 .no-rows { margin: auto; padding: 16px; text-align: center }
 .no-rows p { margin: 0 0 10px }
 
-.answers { flex: 1; min-height: 0; border: 0; border-radius: 0; scroll-padding-block: 40px 12px }
+.answers {
+  flex: 1;
+  min-height: 0;
+  margin: 0; /* The table's own margin reaches out past its parent. */
+  padding: 0;
+  border: 0;
+  border-radius: 0;
+  scroll-padding-block: 40px 12px;
+}
 .answers :global(tbody tr) { --row-background: var(--paper) }
 .answers :global(tbody tr:hover) { --row-background: var(--desk) }
 .answers :global(tbody tr:has([aria-current])) { --row-background: var(--chosen) }
@@ -59,6 +67,7 @@
 @media (width > 48rem) {
   .answers :global(table) { table-layout: fixed; width: 100% }
   .words, .treatment { padding-block: 2px }
+  .topic { display: block; line-height: 1.2; white-space: normal }
   .answers :global(th button) { flex-direction: row }
   .answers:not(:has(.treatment)) :global(th:last-child) { width: clamp(11rem, 36vw - 12rem, 28rem) }
   .answers :global(td) { overflow: hidden; text-overflow: ellipsis }
@@ -69,18 +78,22 @@
   .answers :global(td:has([aria-current])) { box-shadow: inset 3px 0 var(--ink) }
 }
 
+/* A touch screen's text is larger. */
+@media (width > 48rem) and (pointer: coarse) {
+  .answers :global(th[aria-label="Answer"]) { width: 100px }
+}
+
 /* With the Question column in a window this narrow, the others have to make room for the words. */
 @media (48rem < width < 75rem) {
   .answers:has(.topic) :global(th[aria-label="Match"]) { width: 76px }
   .answers :global(th[aria-label="Question"]) { width: 92px }
   .answers:has(.topic):not(:has(.treatment)) :global(th:last-child) { width: 9rem }
-  .topic { display: block; line-height: 1.2; white-space: normal }
   .likeness { min-width: 0 }
 }
 
 /* Here the table's rows are cards, each with its figures on one line. */
 @media (width <= 48rem) {
-  .answers { margin: 0; padding-inline: 16px }
+  .answers { padding-inline: 16px }
   .answers :global(tbody tr) {
     display: flex;
     flex-wrap: wrap;

@@ -84,7 +84,7 @@ h3 { font: 700 .875rem/1.25 var(--font-sans); letter-spacing: 0 }
 /* On a phone the neighbors peek in from either side, and are a swipe away. */
 @container (width < 44rem) {
   .question { flex-direction: column }
-  .swipe-hint { display: flex }
+  .swipe-hint { display: flex; font-size: .8125rem }
   .sheets {
     grid-template-columns: repeat(3, 92cqw);
     gap: 0 6px;

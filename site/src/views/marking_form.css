@@ -79,6 +79,7 @@ select, textarea { background-color: var(--paper) }
   display: flex;
   flex-wrap: wrap;
   align-items: center;
+  justify-content: end;
   gap: 6px 10px;
   margin: auto -16px 0;
   padding: 6px 16px;
@@ -103,4 +104,10 @@ select, textarea { background-color: var(--paper) }
 @container (width < 30rem) {
   .point { grid-template-columns: auto auto minmax(0, 1fr) }
   .point b { grid-column: 1 / -1 }
+  .marking :global(:is(button, select, textarea)) { scroll-margin-bottom: 170px }
+}
+
+@container (width < 22rem) {
+  .outcome { flex-basis: 100%; font-size: .8125rem }
+  .point select { grid-column: 1 / -1 }
 }

@@ -16,15 +16,16 @@
   display: flex;
   align-items: center;
   gap: 4px;
+  max-width: 100%;
   padding: 2px 6px 2px 9px;
   border-radius: 12px;
   background: var(--chosen);
   color: var(--ink);
 }
 .chosen span { max-width: 18rem; overflow: hidden; text-overflow: ellipsis; white-space: nowrap }
-.chosen :global(svg) { width: 13px; height: 13px }
+.chosen :global(svg) { flex: none; width: 13px; height: 13px }
 
-.typed { display: flex; flex: 1 1 22rem; gap: 6px; max-width: 37rem; margin-inline-start: auto }
+.typed { display: flex; flex: 1 1 22rem; gap: 6px; min-width: 0; max-width: 37rem; margin-inline-start: auto }
 .typed button { flex: none }
 .match { flex: 1; min-width: 0 }
 .match input { background-image: none; text-overflow: ellipsis }
