@@ -70,7 +70,7 @@ which keeps the filters and only puts a form aside.
   its decimals. So 5.0 × 10⁻³ is 0.005, in a search, a typed answer or a sample. The power is raised
   or follows ^, and has one or two digits and perhaps a minus sign. So 10^100, 10^2.5, 10^+5, 10^(5)
   and 5e3 don't count. Gaps in the first number are inside it, so "5 040 × 10²" is 504000. The times
-  sign is needed, so a typed "5.0 10⁵" doesn't match 5.0 × 10⁵.
+  sign is needed, so a typed "5.0 10⁵" doesn't match 5.0 × 10⁵. A bracket cuts it up, even in a search.
 - Other numbers are read as they're written, so 14.0 differs from 14. The search also finds the parts
   of a sample's standard form, so just "10^-5" or just "1.7" finds 315's 1.7 × 10⁻⁵.
 - The Match column goes by shared words and numbers alone, and not by signs, so 10⁵ matches 10⁻⁵ if
@@ -97,6 +97,8 @@ These must always hold:
 - A real candidate's words are saved only by Keep, stay out of the address unless you search for
   them, and are gone from the browser's storage once deleted.
 - Keep never replaces a version of an answer that was kept after your edit began, unless you say yes.
+- The search never leaves out an answer, yours or a sample, that has every word typed, by the rules
+  above.
 - A form that's brought back never gives or withholds a point except as you did, and never has
   another question's or another tab's rulings.
 - An unfinished form adds no row, changes no count or kept answer, and uses up no number.
@@ -177,7 +179,7 @@ team's answers.
 | Keep refuses just what's amiss. | A form is accepted exactly when it has a question and meets the conditions above. The answer then has the form's verdicts and slips. Every point is undecided in a new form, and after a change of question. | What counts as a letter, a digit or a blank reason. That the form records what you enter, and an edit starts with what you kept. That words and reasons are kept as typed, and a kept answer reads back unchanged. |
 | Keep replaces a newer version only if you say yes. | An answer is written only under a new number, or over a version that was just read from storage and is either the one given as the edit's start or one that you said yes to. | That Keep is given the form's own starting version, that each Keep stores a new one, and that the form says when it has changed. |
 | Numbers run from 9001, and aren't reused. | A new number is at least 9001, and is above all those that were found in storage. There's none only if the largest possible was found, and working it out never panics. | Storing and finding those, including the last one used. |
-| A ruling is out of step as described above. | It's out of step with just the answers that the rule gives, and never if a sample agrees with you. A kept answer counts as out of step exactly when one of its rulings is, and a form's points are named exactly when theirs are. | That the rule is given all the samples and all your answers, and the right ruling from a form. That the warning is in view with Keep. |
+| A ruling is out of step as described above. | It's out of step with just the answers that the rule gives, and never if a sample agrees with you. A kept answer counts as out of step exactly when one of its rulings is. The points picked for the form's warning are just those that are out of step. | That the rule is given all the samples and all your answers, and the right ruling from a form. That the warning is in view with Keep. |
 | A candidate's words are saved only by Keep. | The page writes to storage only to keep an answer, delete one or hold a form. Only Keep's code saves an answer. The text that's made for holding a form leaves out the words, but not what you quote in a reason. | That only the Keep button runs that code, and that nothing but that text and a random id is held. That deleting waits for your yes, and removes the words. That they stay out of the address. |
 | A form comes back as you left it, but for the words. | A form that's written and then read has the same question, verdicts, slips and reasons. It edits the same answer, if any, and remembers whether you'd worked on it. Any words in it are that answer's, from the version that the edit began with. | That every change is written, and that an edit gets its words back. That nothing comes back after Keep, Discard or a refused write. |
 | A form is its tab's alone, and changes no kept answer or number. | Holding a form writes only to the tab's own storage. | That a form is read only from there, and changes no row, count or number. That a copied tab drops its copy. |
