@@ -60,8 +60,8 @@ which keeps the filters and only puts a form aside.
   a 6 and a 300. A search for "480,240" looks for one number.
 - In your own words and reasons, digits grouped by ordinary spaces count both as one number and as
   separate ones, unless a group begins with 0. So "240" finds your "480 240 120", and "504" doesn't
-  find your "504 000". The limit is that "400" also finds your "50 400". In a sample, and in choosing
-  neighbors, such digits are always one number.
+  find your "504 000". In a sample, and in choosing neighbors,
+  such digits are always one number.
 - Match reads each such number of yours as the typed answer has it. That's as separate ones if the
   typed answer has any of them and not the whole, both ways if it has them all and the whole, and
   otherwise as one.
@@ -73,10 +73,9 @@ which keeps the filters and only puts a form aside.
   sign is needed, so a typed "5.0 10⁵" doesn't match 5.0 × 10⁵. A bracket cuts it up, even in a search.
 - Other numbers are read as they're written, so 14.0 differs from 14. The search also finds the parts
   of a sample's standard form, so just "10^-5" or just "1.7" finds 315's 1.7 × 10⁻⁵.
-- The Match column goes by shared words and numbers alone, and not by signs, so 10⁵ matches 10⁻⁵ if
-  no number multiplies them. It knows no physics, and suggests no mark.
-- A row has all of the candidate's words, and is only as tall as they or its slips need. A line never
-  breaks inside a number, whether that's 504 000 or 1.7 × 10⁻⁵. With a slip chosen, the last column
+- The Match column goes by shared words and numbers. It knows no physics, and suggests no mark.
+- A row has all of the candidate's words, and is only as tall as they or its slips need. A line doesn't
+  break at an ordinary space inside a number, such as 504 000 or 1.7 × 10⁻⁵. With a slip chosen, the last column
   has all of the reason.
 - The mark scheme can be read without a tooltip. It starts hidden each time that the page loads. Once
   shown, it stays shown from one answer to the next, and is always for the question on show.
@@ -117,7 +116,7 @@ question, verdicts, slips and reasons. If you'd worked on it, the page still ask
 - Reasons are held as you type them, with anything that you quote in them, until the form goes.
 - Each tab has its own form, and a new tab has none. After Keep or Discard, nothing comes back.
 - A browser gives a duplicated tab a copy of the form, which the page drops as soon as the first tab
-  says that it's still there. If that tab is asleep, it can't say so, and the copy stays.
+  says that it's still there.
 - If the browser won't hold a change, you can go on marking, but a reload then brings back no form,
   since an earlier one could have a ruling that you've changed. Nor does one that can't be read.
 
@@ -131,18 +130,12 @@ opened from it, and you haven't changed it since, even to the same words.
 with their words exactly as typed. Numbers run from 9001 and are never reused, and an edit keeps its
 number. Deleting asks first.
 
-- There's no export, by the owner's decision. Clearing the site's data loses your answers, and starts
-  the numbers again at 9001.
 - An edit starts with the usual reasons blank again, so a point that you then withhold needs its own.
 - If an answer is kept again during your edit, even with nothing altered, the form says that it has
   changed, and Keep asks before replacing it. If it changes while you're asked, you're asked again.
-- If it's deleted during an edit, the form says so, and Keep gives it a new number. A save that fails
-  may use up a number.
+- If it's deleted during an edit, the form says so, and Keep gives it a new number.
 - Each Keep stores a random version, which is how a reload can tell that an answer has changed.
-  Earlier builds stored none, so an edit that one of them held comes back as changed, to be safe. If
-  one is still open in another tab, a reload can miss its change to an answer that has no version.
-- A browser has no lock on its storage, so two tabs that pressed Keep within a few milliseconds of
-  each other could take the same number or replace the same version, and one Keep would be lost.
+  Earlier builds stored none, so an edit that one of them held comes back as changed, to be safe.
 - If the stored last number has been damaged to the largest there is, no new answer can be saved, and
   Keep says so.
 - A stored answer that can't be read is counted under "My answers", and stays until you delete all.
@@ -184,10 +177,6 @@ team's answers.
 | A form comes back as you left it, but for the words. | A form that's written and then read has the same question, verdicts, slips and reasons. It edits the same answer, if any, and remembers whether you'd worked on it. Any words in it are that answer's, from the version that the edit began with. | That every change is written, and that an edit gets its words back. That nothing comes back after Keep, Discard or a refused write. |
 | A form is its tab's alone, and changes no kept answer or number. | Holding a form writes only to the tab's own storage. | That a form is read only from there, and changes no row, count or number. That a copied tab drops its copy. |
 
-The rules on numbers and tabs have known exceptions. A copied tab keeps its copy of the form if the
-first tab is asleep, or has left the page. A Keep that the browser refuses may use up a number, and
-two tabs that Keep at the same instant may take the same one, or overwrite each other.
-
 That the open answer is a sample, or is yours and fits its question, is checked each time that its
 neighbors are worked out. Everything else is only tested, including sorting, ranking, the keys and
 the small layout.
@@ -204,8 +193,25 @@ the small layout.
 - test/tabs.mjs tries a tab that's copied by `window.open`, and a page that Back wakes from the
   browser's cache.
 
-The page has been looked at only in Chromium. It hasn't been tried with a screen reader, or on a phone
-that puts a tab to sleep.
+## Known limits
+
+- Match ignores signs and order, so a wrong answer can match a full-marks sample at 100%, and 10⁵
+  matches 10⁻⁵ if no number multiplies them.
+- A search for "504,000 000" is read as two numbers, and one for "400" also finds your "50 400".
+- Discard doesn't ask, and nor does changing the form's question.
+- Words that you quote in a reason stay in a held form, even after the answer is deleted.
+- A copied tab keeps its copy of the form if the first tab is asleep, or has left the page.
+- A browser has no lock on its storage, so two tabs that press Keep within a few milliseconds can take
+  the same number or replace the same version, and one Keep is then lost.
+- A Keep that the browser refuses may use up a number.
+- If an older build is still open in another tab, a reload can miss its change to an answer that has
+  no version.
+- There's no export. Clearing the site's data loses your answers, and starts the numbers again at 9001.
+- A link to 9001 opens the reader's own 9001.
+- A number with thin spaces can break over two lines.
+- In high contrast, a slip that cost a point looks like one that was let through.
+- The page has been looked at only in Chromium. It hasn't been tried with a screen reader, or on a
+  phone that puts a tab to sleep.
 
 ## The code
 
