@@ -1,5 +1,5 @@
 import test_tabs { BrowserTab, css, open_tab }
-import ./views/reading_back { listed }
+import ./helpers/reading_back { listed }
 
 with test_tabs
 

@@ -1,6 +1,7 @@
 // An edit of an answer that another tab keeps again in the meantime.
 import test_tabs { BrowserTab, css, open_tab, role }
-import ./views/filling_in { all_stored, decide, decided, keep_typed, words_field }
+import ./helpers/filling_in { decide, keep, words_field }
+import ./helpers/reading_back { all_stored, decided }
 
 with test_tabs
 
@@ -10,7 +11,7 @@ const hours = "18/3 = 6 hours"
 // Returns two tabs, each of which is editing 9001.
 fn edit_in_two_tabs() -> (BrowserTab, BrowserTab) {
   first = open_tab("/?only=me")
-  keep_typed(first, joules)
+  keep(first, joules)
   first.click("Edit")
   second = open_tab("/?only=me")
   second.click("Edit")

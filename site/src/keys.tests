@@ -1,7 +1,7 @@
 import test_tabs { BrowserTab, css, open_tab, role, wait }
+import ./helpers/filling_in { mark, typed_answer, words_field }
+import ./helpers/reading_back { decided, listed }
 import ./rules/wording { unbroken }
-import ./views/filling_in { decided, mark, typed_answer, words_field }
-import ./views/reading_back { listed }
 
 with test_tabs
 
@@ -37,7 +37,7 @@ test "with no rows the keys do nothing, until the filters are cleared" {
 }
 
 test "a field keeps its own keys" {
-  (key, field) = each(("/", "Search"), ("t", "The answer you’re marking"))
+  (key, field) = each(("/", "Search"), ("t", typed_answer))
   tab = open_tab("/?answer=403")
   tab.press(key)
   expect tab.is_focused(field) and tab.value(field) == ""

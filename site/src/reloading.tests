@@ -1,9 +1,8 @@
 // What a reload does to the form.
-import test_tabs { BrowserTab, css, open_blank_tab, open_tab, wait }
-import ./views/filling_in {
-  all_stored, decide, decided, explain, keep, mark, stored_besides_form, typed_answer, words_field,
-}
-import ./views/reading_back { facet }
+import test_tabs { BrowserTab, css, open_blank_tab, open_tab }
+import ./helpers/devices { open_phone, touch }
+import ./helpers/filling_in { decide, explain, keep, mark, typed_answer, words_field }
+import ./helpers/reading_back { all_stored, count_for, decided, facet, stored_besides_form }
 
 with test_tabs
 
@@ -113,10 +112,6 @@ test "if the form can't be read back, the page opens as usual, and she can start
 
 // The rest are the ticket's cases.
 
-fn count_for(tab: BrowserTab, name: Str) -> Text {
-  tab.texts(css(".facet[aria-label^=\"{name},\"] .count")).join("")
-}
-
 fn comes_back_in_view(tab: BrowserTab, press: fn(Str)) {
   for button in ["Mark this answer", "Give MP1", "Give MP2", "Withhold MP3"] { press(button) }
   explain(tab, "MP3", "Arithmetic", "A zero is dropped.")
@@ -197,18 +192,9 @@ test "she reloads at each stage of marking and editing, and then in two tabs" {
   is_gone_once_discarded(tab, stays_in_its_tab(tab))
 }
 
-fn touch(tab: BrowserTab, target: Str) {
-  tab.tap(target)
-  wait(1s)
-  expect not tab.overflows_horizontally(css("html, .contents, .marking"))
-}
-
 test "a form that she began by touch comes back on a phone, in view or put aside" {
   set_time_limit(5m)
-  tab = open_blank_tab()
-  tab.add_touch_screen()
-  tab.resize(390, 800)
-  tab.visit("/")
+  tab = open_phone("/", has_touch: true)
   for target in ["Filters", facet("Q1 Heating water"), "Show 20 answers"] { touch(tab, target) }
   comes_back_in_view(tab, target => touch(tab, target))
   for target in ["Back to the table", "Filters"] { touch(tab, target) }

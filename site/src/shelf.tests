@@ -1,9 +1,6 @@
 import test_tabs { BrowserTab, css, open_tab, role }
-import ./views/filling_in {
-  all_stored, decide, decided, explain, keep, keep_typed, mark, stored_besides_form, typed_answer,
-  words_field,
-}
-import ./views/reading_back { facet, listed }
+import ./helpers/filling_in { decide, explain, keep, mark, type_answer, typed_answer, words_field }
+import ./helpers/reading_back { all_stored, decided, listed, stored_besides_form }
 
 with test_tabs
 
@@ -45,7 +42,8 @@ test "Keep clears the typed answer and opens the kept one, which outlasts a relo
 test "Keep doesn't wipe the next script" {
   set_time_limit(2m)
   tab = open_tab("/?only=me")
-  keep_typed(tab, "504000 J")
+  type_answer(tab, "504000 J")
+  keep(tab, "")
   expect tab.value(typed_answer) == ""
   tab.paste(typed_answer, "next script")
   for button in ["Answer 9001", "Edit", "Keep"] { tab.click(button) }
@@ -143,7 +141,8 @@ test "with the storage full, it says so, adds no row and leaves the form to try 
 test "with no number left to give, it says that the answer wasn't saved, and leaves the form" {
   tab = open_tab("/?only=q1")
   tab.store(:local, last_number_key, "9223372036854775807")
-  keep_typed(tab, "504000 J")
+  type_answer(tab, "504000 J")
+  keep(tab, "")
   expect tab.has_text(role(:alert), "wasn’t saved") and tab.is_visible("Me, 0 answers")
   expect tab.value(words_field) == "504000 J" and decided(tab) == "++++"
 }

@@ -1,8 +1,9 @@
 // A sitting of her own marking, from the first answer to deleting them all. These are the cases
 // from the ticket that asked for it, and each goes on from the one before.
-import test_tabs { BrowserTab, css, open_blank_tab, open_tab, role, wait }
-import ./views/filling_in { all_stored, explain, keep, mark, typed_answer, words_field }
-import ./views/reading_back { facet, listed }
+import test_tabs { BrowserTab, css, open_tab, role }
+import ./helpers/devices { open_phone, touch }
+import ./helpers/filling_in { explain, keep, mark, typed_answer, words_field }
+import ./helpers/reading_back { all_stored, count_for, decided, facet, listed }
 
 with test_tabs
 
@@ -25,7 +26,7 @@ fn is_refused_twice(tab: BrowserTab, press: fn(Str)) {
   press("Answer 115")
   expect tab.texts(css(".open h3")) == ["Answer 115"]
   press("Back to the form")
-  expect tab.texts(css(".draft [aria-pressed=true]")) == ["Give", "Give", "Give", "Withhold"]
+  expect decided(tab) == "+++-"
   expect tab.value(words_field) == newtons and tab.value("MP4 slip") == "wrong_unit"
   expect not all_stored(tab).contains("504000")
 }
@@ -59,10 +60,6 @@ fn is_counted_and_found(tab: BrowserTab) {
   expect listed(tab) == "114 115 118 9001"
   expect tab.texts(css("th:last-child"))
     == ["Wrong unit: cost a point in 3, let through in 0 (senior team’s rows only)"]
-}
-
-fn count_for(tab: BrowserTab, name: Str) -> Text {
-  tab.texts(css(".facet[aria-label^=\"{name},\"] .count")).join("")
 }
 
 fn is_nobodys_neighbor(tab: BrowserTab) {
@@ -151,18 +148,9 @@ test "she marks, keeps, finds, edits and deletes her answers" {
   deletes_them_all(second)
 }
 
-fn touch(tab: BrowserTab, target: Str) {
-  tab.tap(target)
-  wait(1s)
-  expect not tab.overflows_horizontally(css("html, .contents, .marking, .out-of-step"))
-}
-
 test "she marks and keeps an answer by touch, on a phone" {
   set_time_limit(5m)
-  tab = open_blank_tab()
-  tab.add_touch_screen()
-  tab.resize(390, 800)
-  tab.visit("/")
+  tab = open_phone("/", has_touch: true)
   for target in ["Filters", facet("Q1 Heating water"), "Show 20 answers"] { touch(tab, target) }
   is_refused_twice(tab, target => touch(tab, target))
   is_kept_out_of_step(tab, target => touch(tab, target))

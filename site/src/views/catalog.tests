@@ -1,7 +1,7 @@
 import test_tabs { BrowserTab, css, open_blank_tab, open_tab, wait }
+import ../helpers/filling_in { keep }
 import ../rules/samples { sample }
 import ../rules/saving { write_answer }
-import ./filling_in { keep }
 
 with test_tabs
 

@@ -1,5 +1,5 @@
 import test_tabs { BrowserTab, css, open_tab }
-import ./reading_back { cross, tick }
+import ../helpers/reading_back { cross, tick }
 
 with test_tabs
 

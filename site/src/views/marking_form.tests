@@ -1,20 +1,16 @@
-import test_tabs { BrowserTab, css, open_tab }
-import ./filling_in {
-  all_stored, decide, explain, mark, stored_besides_form, typed_answer, words_field,
-}
-import ./reading_back { facet }
+import test_tabs { css, open_tab }
+import ../helpers/filling_in { decide, explain, mark, typed_answer, words_field }
+import ../helpers/reading_back { all_stored, decided, facet, stored_besides_form }
 
 with test_tabs
 
 const newtons = "100 - 20 = 80; 1.5 x 4200 x 80 = 504000 N"
 
-fn verdicts(tab: BrowserTab) -> Text { tab.texts(css(".draft [aria-pressed=true]")).join(" ") }
-
 test "once every point is decided, the form has its mark, neighbors and deciding points" {
   tab = open_tab("/?only=q1")
   tab.paste(typed_answer, newtons)
   tab.click("Mark this answer")
-  expect tab.value(words_field) == newtons and verdicts(tab) == ""
+  expect tab.value(words_field) == newtons and decided(tab) == "...."
   decide(tab, "+++")
   expect tab.count(css(".marking .mark")) == 0
   decide(tab, "...-")
@@ -40,7 +36,7 @@ test "another question clears the rulings, and keeps the words" {
   mark(tab, "80 N", "+++-")
   explain(tab, "MP4", "Wrong unit", "Newtons.")
   tab.type("Question answered", "Q3 Charge flow")
-  expect verdicts(tab) == "" and tab.value("MP4 slip") == "" and tab.value("MP4 reason") == ""
+  expect decided(tab) == "...." and tab.value("MP4 slip") == "" and tab.value("MP4 reason") == ""
   expect tab.value(words_field) == "80 N"
 }
 
@@ -59,7 +55,7 @@ test "she can filter, search and open precedents, and the form is neither lost n
   tab.click("Back to the form")
   tab.click("Back to the table")
   tab.click("Back to the form")
-  expect verdicts(tab) == "Give Give Give Withhold" and tab.value(words_field) == newtons
+  expect decided(tab) == "+++-" and tab.value(words_field) == newtons
   expect tab.value("MP4 slip") == "wrong_unit" and tab.value("MP4 reason") == "Newtons."
   expect stored_besides_form(tab) == "" and not (all_stored(tab) + tab.address()).contains("504000")
 }
@@ -72,23 +68,23 @@ test "a discarded form is gone, even after Back" {
   tab.back()
   expect tab.texts(css(".open h3")) == ["Answer 101"]
   tab.click("Mark this answer")
-  expect verdicts(tab) == "" and tab.value(words_field) == ""
+  expect decided(tab) == "...." and tab.value(words_field) == ""
 }
 
 test "marking another answer asks before it replaces her work" {
   tab = open_tab("/?only=q1")
   mark(tab, "80 N", "+")
   tab.click("Mark this answer")
-  expect verdicts(tab) == "Give"
+  expect decided(tab) == "+..."
 
   tab.paste(typed_answer, "90 W")
   tab.click("Mark this answer")
   tab.click("Cancel")
   tab.click("Back to the form")
-  expect verdicts(tab) == "Give" and tab.value(words_field) == "80 N"
+  expect decided(tab) == "+..." and tab.value(words_field) == "80 N"
   tab.click("Mark this answer")
   tab.click("Discard it")
-  expect verdicts(tab) == "" and tab.value(words_field) == "90 W"
+  expect decided(tab) == "...." and tab.value(words_field) == "90 W"
 }
 
 test "the form's fields keep their own keys" {

@@ -1,6 +1,7 @@
-import test_tabs { BrowserTab, css, open_blank_tab, open_tab, wait }
-import ./filling_in { decide, explain, mark }
-import ./reading_back { listed }
+import test_tabs { BrowserTab, css, open_tab, wait }
+import ../helpers/devices { open_window }
+import ../helpers/filling_in { decide, explain, mark }
+import ../helpers/reading_back { listed }
 
 with test_tabs
 
@@ -59,10 +60,7 @@ test "deleting one of the two brings the other into step" {
 }
 
 fn open_form(width: Int, height: Int) -> BrowserTab {
-  tab = open_blank_tab()
-  if width < 1000 { tab.add_touch_screen() }
-  tab.resize(width, height)
-  tab.visit("/?only=q1.mark-4")
+  tab = open_window("/?only=q1.mark-4", width, height, has_touch: width < 1000)
   tab.click("Mark this answer")
   tab
 }

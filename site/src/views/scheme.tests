@@ -1,6 +1,6 @@
 import test_tabs { css, open_tab }
+import ../helpers/reading_back { facet }
 import ../pack/pack
-import ./reading_back { facet }
 
 with test_tabs
 

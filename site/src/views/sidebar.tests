@@ -1,7 +1,7 @@
 import test_tabs { BrowserTab, css, open_tab }
+import ../helpers/filling_in { explain, mark, typed_answer }
+import ../helpers/reading_back { cross, facet, listed, tick }
 import ../rules/choices { all_facets, token }
-import ./filling_in { explain, mark }
-import ./reading_back { cross, facet, listed, tick }
 
 with test_tabs
 
@@ -97,7 +97,7 @@ test "no facet changes an answer's neighbors, or what's highlighted" {
 
 test "a search or a typed answer doesn't change the neighbors, and the keys still reach them" {
   tab = open_tab("/?only=left_out")
-  tab.type("The answer you’re marking", "Q = 5 × 5 = 25 C")
+  tab.type(typed_answer, "Q = 5 × 5 = 25 C")
   tab.click("Answer 314")
   tab.type("Search", each("314", "zebra"))
   expect tab.texts(css(".paper button")) == ["306", "318"]

@@ -1,13 +1,9 @@
-import test_tabs { BrowserTab, css, open_tab, wait }
-import ./reading_back { facet, listed }
+import test_tabs { css, wait }
+import ../helpers/devices { open_phone }
+import ../helpers/filling_in { typed_answer }
+import ../helpers/reading_back { facet, listed }
 
 with test_tabs
-
-fn open_phone(address: Str) -> BrowserTab {
-  tab = open_tab(address)
-  tab.resize(390, 800)
-  tab
-}
 
 test "on a phone she filters, opens an answer and comes back" {
   tab = open_phone("/")
@@ -66,7 +62,7 @@ test "the down arrow in the sort menu doesn't open an answer" {
 
 test "no field's keys open an answer or the help, or drop a facet" {
   set_time_limit(2m)
-  field = each("Sort by", "The answer you’re marking", "Search")
+  field = each("Sort by", typed_answer, "Search")
   tab = open_phone("/?only=q6")
   expect tab.count(css("input, select, textarea")) == 2
   if field == "Search" { tab.click("Filters") }
