@@ -1,7 +1,7 @@
-import ./samples { pack_of, sample }
+import ../helpers/small_answers { marked, pack_of }
 
 fn description(side: Side, points: Str, other_points: Str) -> Text {
-  pack = pack_of([sample(1, points), sample(2, other_points)])
+  pack = pack_of([marked(1, points), marked(2, other_points)])
   Boundary(pack, pack.answers[0]).describe(side, pack.questions[0])
 }
 
@@ -24,8 +24,8 @@ test "a missing neighbor is explained" {
 }
 
 test "her own answer has neighbors in a pack that it isn't part of" {
-  pack = pack_of([sample(1, "--+"), sample(2, "+--"), sample(3, "+++")])
-  boundary = Boundary(pack, sample(9001, "++-"))
+  pack = pack_of([marked(1, "--+"), marked(2, "+--"), marked(3, "+++")])
+  boundary = Boundary(pack, marked(9001, "++-"))
   expect Side.all.map(side => boundary.neighbor(side)?.id) == [some(2), some(3)]
   expect boundary.deciding(:below) == [1] and boundary.deciding(:above) == [2]
 }

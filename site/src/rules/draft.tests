@@ -1,4 +1,4 @@
-import ./samples { pack_of }
+import ../helpers/small_answers { pack_of }
 
 fn question() -> Question { pack_of([]).questions[0] }
 

@@ -1,4 +1,4 @@
-import ./samples { sample }
+import ../helpers/small_answers { marked }
 
 // An answer that has the slip at just one point, whether or not that was given.
 fn slipped(
@@ -8,7 +8,7 @@ fn slipped(
   slip: Slip = :rounding,
   question: Int = 1,
 ) -> Answer {
-  var answer = sample(id, points, question: question)
+  var answer = marked(id, points, question: question)
   answer.rulings[index].slip = slip
   answer
 }
@@ -39,13 +39,13 @@ test "only a ruling on the same question, point and slip is compared" {
     slipped(1, "--", question: 2),
     slipped(1, "--", index: 1),
     slipped(1, "--", slip: :arithmetic),
-    sample(1, "--"),
+    marked(1, "--"),
   )
   mine = [hers, Answer { ..other, id: 9002 }]
   expect flag_drift([other], mine).map(answer => answer.is_out_of_step) == [false, false]
 }
 
 test "one ruling that's out of step flags its answer" {
-  mine = [slipped(9001, "++", index: 1), slipped(9002, "+-", index: 1), sample(9003, "++")]
+  mine = [slipped(9001, "++", index: 1), slipped(9002, "+-", index: 1), marked(9003, "++")]
   expect flag_drift([], mine).map(answer => answer.is_out_of_step) == [true, true, false]
 }

@@ -1,14 +1,14 @@
-import ./samples { sample }
+import ../helpers/small_answers { marked }
 
 fn listing(facets: [Facet]) -> Listing {
   var filter = Filter()
   for facet in facets { filter = filter.choosing(facet) }
   answers: List<Answer> = [
-    sample(1, "++"),
-    sample(2, "+-", slip: :missing_unit),
-    sample(3, "-+", slip: :arithmetic),
-    sample(4, "--", slip: :missing_unit),
-    sample(5, "+--", question: 2, slip: :missing_unit),
+    marked(1, "++"),
+    marked(2, "+-", slip: :missing_unit),
+    marked(3, "-+", slip: :arithmetic),
+    marked(4, "--", slip: :missing_unit),
+    marked(5, "+--", question: 2, slip: :missing_unit),
   ]
   Listing { answers, filter }
 }

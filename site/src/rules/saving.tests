@@ -1,4 +1,4 @@
-import ./samples { pack_of, sample }
+import ../helpers/small_answers { marked, pack_of }
 
 test "any words and rulings are read back as they were" (
   words: Text,
@@ -11,12 +11,12 @@ test "any words and rulings are read back as they were" (
 
 test "what's damaged, has a sample's number or doesn't fit its question isn't read" {
   questions = pack_of([]).questions
-  text = write_answer(sample(9001, "++-"))
+  text = write_answer(marked(9001, "++-"))
   expect read_answer(9001, text, questions) is not none
   expect read_answer(each(101, 9000), text, questions) is none
   expect read_answer(9001, text[1..], questions) is none
-  expect read_answer(9001, write_answer(sample(9001, each("++", "++++"))), questions) is none
-  expect read_answer(9001, write_answer(sample(9001, "++-", question: 2)), questions) is none
+  expect read_answer(9001, write_answer(marked(9001, each("++", "++++"))), questions) is none
+  expect read_answer(9001, write_answer(marked(9001, "++-", question: 2)), questions) is none
 }
 
 test "numbers run from 9001, and a gap isn't filled" {
@@ -45,7 +45,7 @@ test "a form with no question is read back too" {
 
 test "an edit is read back with its own answer's words, or with none once that's deleted" {
   questions = pack_of([]).questions
-  rulings = sample(9001, "++-").rulings
+  rulings = marked(9001, "++-").rulings
   kept = [own_answer(9001, 1, "one", rulings), own_answer(9002, 1, "two", rulings)]
   form = Unfinished { draft: Draft.editing(kept[1], questions[0]), is_worked_on: false }
   expect read_form(write_form(form), questions, kept) == form
@@ -55,7 +55,7 @@ test "an edit is read back with its own answer's words, or with none once that's
 }
 
 test "a form that was held before answers had versions is read, but can't vouch for its answer" {
-  kept = [sample(9001, "++-", words: "one")]
+  kept = [marked(9001, "++-", words: "one")]
   text = `{"id":9001,"question":1,"decisions":[{},{},{"is_given":true}],"is_worked_on":true}`
   form = read_form(text, pack_of([]).questions, kept) else panic("it fits")
   expect form.draft.decisions[2].is_given == true

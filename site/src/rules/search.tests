@@ -1,18 +1,20 @@
 import unicode
+import ../helpers/looking_up { finds, likeness_of_hers }
+import ../helpers/small_answers { marked }
+import ../helpers/written_numbers { Gap, Grouped }
 import ../pack/pack
 import ./marking { Phrase, Ruling }
-import ./samples { sample }
 import ./slips { Slip }
-import ./wording { RowTerms, Wording, terms, unbroken }
+import ./wording { terms, unbroken }
 
 fn found(query: Str) -> List<Int> {
   answers = [
-    sample(71, "+", words: "E = 1.5 × 80 = 504 000 J"),
+    marked(71, "+", words: "E = 1.5 × 80 = 504 000 J"),
     Answer {
-      ..sample(72, "", words: "Drag"),
+      ..marked(72, "", words: "Drag"),
       rulings: [Ruling { is_given: true, reason: "It’s fine." }],
     },
-    Answer { ..sample(73, "+"), lines: [[Phrase { text: "60" }], [Phrase { text: "480" }]] },
+    Answer { ..marked(73, "+"), lines: [[Phrase { text: "60" }], [Phrase { text: "480" }]] },
   ]
   search(searchable(answers), query).map(answer => answer.id)
 }
@@ -28,10 +30,6 @@ test "it reads the number, the words and the reasons, however they're typed" {
 test "numbers on two lines aren't run together" {
   expect found(each("480", "60 480")) == [73]
   expect found("60480") == []
-}
-
-fn finds(query: Str, words: Str) -> Bool {
-  not search(searchable([sample(7, "+", words: words)]), query).is_empty()
 }
 
 test finds {
@@ -147,17 +145,10 @@ table Number   | groups: Str {
   grams        | "504 000 000"
 }
 
-table Notation | gap: Str {
-  solid        | ""
-  spaced       | " "
-  commas       | ","
-  as_shown     | "\u{a0}"
-}
-
-type Written = List<(Number, Notation)> where it.size <= 4
+type Written = List<(Number, Gap)> where it.size <= 4
 
 fn write(numbers: Written) -> Text {
-  numbers.map(((number, notation)) => "{number.groups.replace(" ", notation.gap)} J ").join("")
+  numbers.map(((number, gap)) => "{number.groups.replace(" ", gap.sign)} J ").join("")
 }
 
 test "it finds just the numbers that were written, in any notation" (
@@ -166,49 +157,6 @@ test "it finds just the numbers that were written, in any notation" (
 ) {
   has_each = sought.all(((number, _)) => written.any(((other, _)) => other == number))
   expect finds(write(sought), write(written)) == has_each
-}
-
-// With so few groups, a number often turns up both by itself and inside another.
-table Group | digits: Str {
-  halved    | "240"
-  hundreds  | "400"
-  zeros     | "000"
-  padded    | "040"
-}
-
-table Joining | sign: Str {
-  ordinary    | " "
-  comma       | ","
-  unbreakable | "\u{a0}"
-  thin        | "\u{2009}"
-}
-
-table Lead | digits: Str {
-  nought   | "0"
-  tens     | "50"
-  hundreds | "240"
-}
-
-type Groups = List<(Joining, Group)> where it.size <= 3
-pub data Grouped { lead: Lead, groups: Groups }
-
-pub fn Grouped.written(self) -> Text {
-  @lead.digits + @groups.map(((joining, group)) => "{joining.sign}{group.digits}").join("")
-}
-
-pub fn Grouped.as_one(self) -> Text {
-  @lead.digits + @groups.map(((_, group)) => group.digits).join("")
-}
-
-// The numbers between its ordinary spaces, or just the one if any of those begins with 0.
-pub fn Grouped.as_several(self) -> List<Text> {
-  var numbers: List<Text> = [@lead.digits]
-  for (joining, group) in @groups {
-    if joining == :ordinary { numbers.push("") }
-    numbers[numbers.size - 1].add(group.digits)
-  }
-
-  if numbers.any(number => number.starts_with("0")) { [@as_one()] } else { numbers }
 }
 
 test "grouped digits are found as one number, and in her words or reasons as several too" (
@@ -221,7 +169,7 @@ test "grouped digits are found as one number, and in her words or reasons as sev
   rulings = [Ruling { is_given: true, reason: if is_reason { text } else { "" } }]
   id = if is_mine { 9001 } else { 7 }
   entries =
-    searchable([Answer { ..sample(id, "", words: if is_reason { "" } else { text }), rulings }])
+    searchable([Answer { ..marked(id, "", words: if is_reason { "" } else { text }), rulings }])
 
   var numbers = written.map(number => number.as_one())
   if is_mine {
@@ -265,12 +213,12 @@ data Step { number: Number, unit: Unit?, sign: Sign }
 type Working = List<Step> where it.size <= 4
 
 // How one person lays out a line of working.
-data Hand { notation: Notation, is_spaced: Bool, is_typed: Bool, punctuation: Punctuation }
+data Hand { gap: Gap, is_spaced: Bool, is_typed: Bool, punctuation: Punctuation }
 
 fn Hand.write(self, steps: Working, last: Number) -> Text {
   var pieces = List<Text>()
   for step in steps {
-    pieces.push(step.number.groups.replace(" ", @notation.gap))
+    pieces.push(step.number.groups.replace(" ", @gap.sign))
     sign = if @is_typed { step.sign.typed } else { step.sign.printed }
 
     // Nobody could read the x of "5Jx4" as a sign.
@@ -281,7 +229,7 @@ fn Hand.write(self, steps: Working, last: Number) -> Text {
     pieces.push(sign)
   }
 
-  pieces.push(last.groups.replace(" ", @notation.gap))
+  pieces.push(last.groups.replace(" ", @gap.sign))
   working = pieces.join(if @is_spaced { " " } else { "" })
   "{@punctuation.opening}{working}{@punctuation.closing}"
 }
@@ -374,7 +322,7 @@ test "an answer is found by the name of each of its slips, whether or not it cos
   verdicts: List<(Bool, Slip?)>,
 ) {
   rulings = verdicts.map(((is_given, slip)) => Ruling { is_given, reason: "", slip })
-  answer = Answer { ..sample(7, ""), rulings }
+  answer = Answer { ..marked(7, ""), rulings }
   names = verdicts.filter_map(((_, slip)) => slip).map(slip => slip.label.lower_ascii()).join(" ")
   for slip in Slip.all {
     sought = slip.label.lower_ascii()
@@ -392,9 +340,9 @@ test "any jumble of notation that she keeps can be drawn, and found by its numbe
   parts =
     "10| |,|.|000|5| 240|\t|x|×|^|-|⁻|⁵|½|Δ|é|\u{301}|\u{a0}|\u{2009}|\n| × 10^99".split('|').list()
   words = picks.map(pick => parts[Int(pick) % parts.size]).join("")
-  answer = sample(9001, "+", words: words)
+  answer = marked(9001, "+", words: words)
   expect search(searchable([answer]), "9001") == [answer]
   expect unbroken(words).replace("\u{a0}", " ") == words.replace("\u{a0}", " ")
   expect terms(words).all(term => not term.is_empty())
-  expect terms(words).is_empty() or Wording(words).likeness_to(RowTerms(words, true)) == 100
+  expect terms(words).is_empty() or likeness_of_hers(words, words) == 100
 }

@@ -1,6 +1,9 @@
-import ./samples { sample }
-import ./search { search, searchable }
-import ./wording { likeness_of_typed, raised, unbroken }
+import ../helpers/looking_up { finds, likeness_of_sample }
+import ../helpers/written_numbers { Gap, raised }
+import ./wording { unbroken }
+
+// This is the number of an answer of hers, and is too long to be the value of any Form.
+const hers = 987_654_321_123
 
 type Power = Int where -99 <= it <= 99
 type Digit = Int where 0 <= it <= 9
@@ -15,26 +18,13 @@ table Times | sign: Str {
   wide      | "  x\u{a0}"
 }
 
-table Grouping | gap: Str {
-  solid        | ""
-  spaced       | " "
-  commas       | ","
-}
-
 type Caret = raised | tight | spaced
 
 // A number in standard form, and how someone lays it out.
-data Form {
-  units: u16,
-  decimals: Decimals,
-  power: Power,
-  grouping: Grouping,
-  times: Times,
-  caret: Caret,
-}
+data Form { units: u16, decimals: Decimals, power: Power, gap: Gap, times: Times, caret: Caret }
 
 fn Form.written(self) -> Text {
-  units = Int(@units).with_commas().replace(",", @grouping.gap)
+  units = @gap.write(@units)
   point = if @decimals.is_empty() { "" } else { "." }
   power = match @caret {
     :raised => raised(@power)
@@ -62,17 +52,13 @@ fn Form.value(self) -> Text {
 
 fn spell_digits(figures: [Digit]) -> Text { figures.map(digit => "{digit}").join("") }
 
-fn finds(query: Str, words: Str) -> Bool {
-  not search(searchable([sample(987_654_321_123, "+", words: words)]), query).is_empty()
-}
-
 test "a number in standard form is its value, whichever of them she and the candidate wrote" (
   form: Form,
 ) {
   for (typed, written) in [(form.written(), form.value()), (form.value(), form.written())] {
     for (before, after) in [("", ""), ("E = ", " J."), ("E", "J"), ("(6/", ")x2")] {
       (query, words) = ("{before}{typed}{after}", "{before}{written}{after}")
-      expect finds(query, words) and likeness_of_typed(query, words) == 100
+      expect finds(query, words, id: hers) and likeness_of_sample(query, words) == 100
     }
   }
 }
@@ -83,8 +69,8 @@ test "a number in standard form matches another only if their values are the sam
 ) {
   for other in [Form { ..form, power }, Form { ..form, power: -form.power }] {
     is_same = form.value() == other.value()
-    expect finds(form.written(), other.value()) == is_same
-    expect likeness_of_typed(form.written(), other.written()) == if is_same { 100 } else { 0 }
+    expect finds(form.written(), other.value(), id: hers) == is_same
+    expect likeness_of_sample(form.written(), other.written()) == if is_same { 100 } else { 0 }
   }
 }
 
@@ -129,5 +115,5 @@ test "anything else is left as it's written" {
 }
 
 test "the Match column doesn't run a value together with the number beside it" {
-  expect likeness_of_typed(each("5 x 10^2 300", "300 5 x 10^2"), "500 J") == 33
+  expect likeness_of_sample(each("5 x 10^2 300", "300 5 x 10^2"), "500 J") == 33
 }

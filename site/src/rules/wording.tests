@@ -1,4 +1,5 @@
-import ./search { Grouped }
+import ../helpers/looking_up { likeness_of_hers, likeness_of_sample }
+import ../helpers/written_numbers { Gap, Grouped, raised }
 
 test "notation is written as it would be typed" {
   expect plain("E = 1.5 × 504 000 J") == "e = 1.5 * 504000 j"
@@ -63,15 +64,6 @@ table Fraction   | sign: Str | decimals: Str {
   three_quarters | "¾"       | "75"
 }
 
-table Gap | sign: Str {
-  solid   | ""
-  space   | " "
-  comma   | ","
-  fixed   | "\u{a0}"
-  thin    | "\u{2009}"
-  narrow  | "\u{202f}"
-}
-
 type Quantity =
   | whole(u32, gap: Gap)
   | decimal(units: u8?, decimals: u8)
@@ -81,18 +73,13 @@ type Quantity =
 // How a candidate might write it, and the same value in a keyboard's plainest form.
 fn spell(quantity: Quantity) -> (Text, Text) {
   match quantity {
-    :whole(number, gap) => (Int(number).with_commas().replace(",", gap.sign), "{number}")
+    :whole(number, gap) => (gap.write(number), "{number}")
     :decimal(none, decimals) => (".{decimals}", "0.{decimals}")
     :decimal(some(units), decimals) => ("{units}.{decimals}", "{units}.{decimals}")
     :mixed(none, fraction) => (fraction.sign, "0.{fraction.decimals}")
     :mixed(some(units), fraction) => ("{units}{fraction.sign}", "{units}.{fraction.decimals}")
     :power(base, exponent) => ("{base}{raised(exponent)}", "{base}^{exponent}")
   }
-}
-
-pub fn raised(number: Int) -> Text {
-  signs = ["⁰", "¹", "²", "³", "⁴", "⁵", "⁶", "⁷", "⁸", "⁹"]
-  "{number}".bytes.map(byte => if byte == '-' { "⁻" } else { signs[byte - '0'] }).join("")
 }
 
 test "any product is read as the numbers that were meant" (factors: List<Quantity>) {
@@ -108,11 +95,7 @@ test "only a whole number takes in the three digits after it" (quantity: Quantit
   if quantity is not :decimal(_, _) { expect plain("{written}250") == "{value} 250" }
 }
 
-pub fn likeness_of_typed(typed: Str, sample: Str) -> Int {
-  Wording(typed).likeness_to(RowTerms(sample, false))
-}
-
-test likeness_of_typed {
+test likeness_of_sample {
   "480 240", "480 → 240"       => 100
   "480 240", "480 240"         => 100
   "80 504 000", "80 = 504 000" => 100
@@ -120,10 +103,6 @@ test likeness_of_typed {
   "504 000", "504"             => 0
   "5.0 10⁵", "5.0 × 10⁵"       => 0
   "6 300", "6300 = 6 × 300"    => 33
-}
-
-fn likeness_of_hers(typed: Str, words: Str) -> Int {
-  Wording(typed).likeness_to(RowTerms(words, true))
 }
 
 test likeness_of_hers {
@@ -156,7 +135,7 @@ test "her answer is a full match however each of its grouped numbers is typed" (
 }
 
 test "a very long run of numbers is read quickly" {
-  expect likeness_of_typed("480 240 ".repeat(5000), "480 → 240") == 100
+  expect likeness_of_sample("480 240 ".repeat(5000), "480 → 240") == 100
 }
 
 test "dots that trail off aren't part of a number" {

@@ -1,6 +1,6 @@
 import test_tabs { BrowserTab, css, open_blank_tab, open_tab, wait }
 import ../helpers/filling_in { keep }
-import ../rules/samples { sample }
+import ../helpers/small_answers { marked }
 import ../rules/saving { write_answer }
 
 with test_tabs
@@ -75,7 +75,7 @@ test "every row has its words, just the points that were given, and their number
 fn open_with_hers(count: Int, address: Str, width: Int) -> BrowserTab {
   tab = open_blank_tab()
   for id in 9001..9001 + count {
-    answer = sample(id, "++++", words: "E = 504 000 J ".repeat(1 + id % 9))
+    answer = marked(id, "++++", words: "E = 504 000 J ".repeat(1 + id % 9))
     tab.store(:local, "borderline/answer/{id}", write_answer(answer))
   }
 

@@ -1,10 +1,10 @@
-// Small answers for the tests of the rules.
-import ./marking { Answer, Phrase, Point, Question, Ruling }
-import ./sample_pack { Pack }
-import ./slips { Slip }
+// Helpers that make small answers and packs, for tests that don't need the senior team's.
+import ../rules/marking { Answer, Phrase, Point, Question, Ruling }
+import ../rules/sample_pack { Pack }
+import ../rules/slips { Slip }
 
 // In `points`, "+" is a point that's given and "-" is one that's withheld, because of `slip`.
-pub fn sample(
+pub fn marked(
   id: Int,
   points: Str,
   question: Int = 1,

@@ -1,0 +1,17 @@
+// Helpers that try the search and Match on a single answer.
+import ../rules/search { search, searchable }
+import ../rules/wording { RowTerms, Wording }
+import ./small_answers { marked }
+
+// The answer's number is searched too, and says whether it's a sample or hers.
+pub fn finds(query: Str, words: Str, id: Int = 7) -> Bool {
+  not search(searchable([marked(id, "+", words: words)]), query).is_empty()
+}
+
+pub fn likeness_of_sample(typed: Str, words: Str) -> Int {
+  Wording(typed).likeness_to(RowTerms(words, false))
+}
+
+pub fn likeness_of_hers(typed: Str, words: Str) -> Int {
+  Wording(typed).likeness_to(RowTerms(words, true))
+}
