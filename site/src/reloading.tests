@@ -110,7 +110,7 @@ test "if the form can't be read back, the page opens as usual, and she can start
   expect decided(tab) == "-..."
 }
 
-// The rest are the ticket's cases.
+// These are the stages of one sitting with reloads in it, and each goes on from the one before.
 
 fn comes_back_in_view(tab: BrowserTab, press: fn(Str)) {
   for button in ["Mark this answer", "Give MP1", "Give MP2", "Withhold MP3"] { press(button) }

@@ -1,5 +1,5 @@
-// A sitting of her own marking, from the first answer to deleting them all. These are the cases
-// from the ticket that asked for it, and each goes on from the one before.
+// A sitting of her own marking, from the first answer to deleting them all. Each stage is a
+// function that goes on from the one before, so that a test can take it by mouse or by touch.
 import test_tabs { BrowserTab, css, open_tab, role }
 import ./helpers/devices { open_phone, touch }
 import ./helpers/filling_in { explain, keep, mark, typed_answer, words_field }

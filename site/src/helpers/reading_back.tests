@@ -10,6 +10,9 @@ pub fn count_for(tab: BrowserTab, name: Str) -> Text {
 
 pub fn listed(tab: BrowserTab) -> Text { tab.texts(css("tbody .row-link")).join(" ") }
 
+// The numbers of the rows that are tagged as hers.
+pub fn hers(tab: BrowserTab) -> Text { tab.texts(css("tr:has(.mine) .row-link")).join(" ") }
+
 // What the Match column says of one answer.
 pub fn match_of(tab: BrowserTab, id: Int) -> Text {
   tab.texts(css("tr:has(#answer-{id}) .likeness")).join("")

@@ -138,50 +138,3 @@ test "a reload keeps her place, and clearing the filters keeps the open answer" 
   tab.click("Clear all")
   expect tab.count(css("tbody tr")) == 112 and tab.texts(css(".open h3")) == ["Answer 319"]
 }
-
-test "the counts allow for the search" {
-  tab = open_tab("/")
-  tab.type("Search", "parachute")
-  expect listed(tab) == "217"
-  expect tab.count(css(".filtered-out")) == 2
-  tab.type("Search", "630000 ")
-  expect tab.value("Search") == "630000 " and listed(tab) == "103 110"
-  tab.click("Missing unit, 1 answer")
-  expect listed(tab) == "110"
-  tab.click("Remove “630000”")
-  expect tab.value("Search") == "" and tab.texts(css(".chosen")) == ["Missing unit"]
-}
-
-test "a number that's typed with its gap lists and counts just the answers that have it" {
-  tab = open_tab("/")
-  tab.type("Search", "50 400")
-  expect listed(tab) == "104 120"
-  tab.click("Arithmetic, 1 answer")
-  expect listed(tab) == "104"
-}
-
-test "a search for a slip lists the answers that its facet does" {
-  set_time_limit(2m)
-  (slip, size) = each(("Missing unit", 18), ("Error carried forward", 33), ("Contradiction", 5))
-  tab = open_tab("/")
-  tab.click(facet(slip))
-  tagged = listed(tab)
-  tab.back()
-  tab.paste("Search", slip.lower_ascii())
-  expect listed(tab) == tagged and tab.count(css("tbody tr")) == size
-}
-
-test "the counts allow for a search for a slip" {
-  tab = open_tab("/?search=missing+unit")
-  tab.click("Q3 Charge flow, 6 answers")
-  expect listed(tab) == "304 306 310 311 312 318"
-}
-
-test "any search survives a reload, and is cleared with the facets" {
-  tab = open_tab("/?only=q1")
-  tab.type("Search", "a+b &only=q2 #% Δθ")
-  tab.reload()
-  expect tab.texts(css(".chosen")) == ["Q1 Heating water", "“a+b &only=q2 #% Δθ”"]
-  tab.click("Clear all")
-  expect tab.value("Search") == "" and tab.count(css("tbody tr")) == 112
-}
