@@ -1,7 +1,7 @@
 // An edit of an answer that another tab keeps again in the meantime.
 import test_tabs { BrowserTab, css, open_tab, role }
-import ./helpers/filling_in { decide, keep, words_field }
-import ./helpers/reading_back { all_stored, decided }
+import ./helpers/filling_in { decide, explain, keep, mark, words_field }
+import ./helpers/reading_back { all_stored, decided, hers }
 
 with test_tabs
 
@@ -22,7 +22,7 @@ fn says_changed(tab: BrowserTab) -> Bool { tab.has_text(css(".marking"), "9001 h
 
 fn is_asking(tab: BrowserTab) -> Bool { tab.is_visible("Replace the newer version of 9001?") }
 
-// The question, the mark and the words in 9001's row.
+// The question, the mark and the words in the table's one row.
 fn row(tab: BrowserTab) -> List<Text> { tab.texts(css("tbody :is(.topic b, .mark, .words)")) }
 
 test "Keep asks before it undoes a ruling that another tab has kept" {
@@ -71,6 +71,35 @@ test "Edit offers the newer version in place of a form that's stale" {
   keep_again(second, :reason, "second")
   for button in ["Answer 9001", "Edit", "Discard it"] { first.click(button) }
   expect first.value("MP1 reason") == "second" and not says_changed(first)
+}
+
+test "an answer hasn't changed just because another has put it out of step" {
+  set_time_limit(2m)
+  (first, second) = (open_tab("/?only=me"), open_tab("/?only=me"))
+  mark(first, "504000 J or W", "++++")
+  explain(first, "MP4", "Contradiction", "J is first.")
+  for button in ["Keep", "Edit"] { first.click(button) }
+  mark(second, "504000 W or J", "+++-")
+  explain(second, "MP4", "Contradiction", "Two units.")
+  second.click("Keep")
+
+  // The first edit began while it was in step, and the second begins while it isn't.
+  for _ in 0..2 {
+    expect first.texts(css(".actions .warning")) == ["Out of step on MP4."]
+    first.click("Keep")
+    expect not is_asking(first) and first.texts(css(".open h3")) == ["Answer 9001 Mine"]
+    first.click("Edit")
+  }
+}
+
+test "an answer that's deleted while she's asked about it is kept as a new one" {
+  set_time_limit(2m)
+  (first, second) = edit_in_two_tabs()
+  for tab in [second, first] { tab.click("Keep") }
+  expect is_asking(first)
+  for button in ["Delete 9001", "Delete"] { second.click(button) }
+  first.click("Replace it")
+  expect not is_asking(first) and hers(first) == "9002" and row(first) == ["Q1", "4/4", joules]
 }
 
 const key = "borderline/answer/9001"
@@ -141,4 +170,17 @@ test "Keep goes by what's stored, even if this tab hasn't heard of it, or an old
   tab.store(:local, key, stored_of_old("two"), is_heard: each(false, true))
   tab.click("Keep")
   expect tab.stored(:local, key) == stored_of_old("two") and is_asking(tab) and says_changed(tab)
+}
+
+test "an answer with no version can be edited across a reload, and its number isn't used again" {
+  set_time_limit(2m)
+  tab = open_tab("/?only=me")
+  tab.store(:local, "borderline/answer/9007", stored_of_old(hours))
+  for button in ["Edit", "Withhold MP3"] { tab.click(button) }
+  tab.reload()
+  expect tab.value(words_field) == hours and not tab.has_text(css(".marking"), "has changed")
+  tab.click("Keep")
+  expect tab.texts(css(".open :is(.mark, h3)")) == ["2/3", "Answer 9007 Mine"]
+  keep(tab, joules)
+  expect hers(tab) == "9007 9008"
 }

@@ -91,3 +91,38 @@ test "Keep clears the typed answer just if the form came from it, and she hasn't
   expect tab.count(css(".marking")) == 0
   expect tab.value(typed_answer) == if is_from_typed { "" } else { "6" }
 }
+
+test "the typed answer outlasts Discard and a refusal, and goes once its form is kept" {
+  set_time_limit(2m)
+  tab = open_tab("/?only=q1")
+  type_answer(tab, "504000 J")
+  mark(tab, "", "++++")
+  tab.click("Discard")
+  expect tab.value(typed_answer) == "504000 J"
+  for button in ["Mark this answer", "Keep"] { tab.click(button) }
+  expect tab.has_text(role(:alert), "Not kept.") and tab.value(typed_answer) == "504000 J"
+
+  decide(tab, "++++")
+  tab.type(words_field, "504 kJ")
+  for button in ["Answer 101", "Back to the form", "Keep"] { tab.click(button) }
+  expect tab.texts(css("#words-9001")) == ["504 kJ"] and tab.value(typed_answer) == ""
+}
+
+test "a refusal and the warning beside it follow the form to another question" {
+  set_time_limit(2m)
+  tab = open_tab("/?only=q1")
+  mark(tab, "630000 N", "++++")
+  for (point, slip) in [("MP1", "Wrong value used"), ("MP3", "Arithmetic"), ("MP4", "Wrong unit")] {
+    tab.type("{point} slip", slip)
+  }
+
+  expect tab.texts(css(".actions .warning")) == ["Out of step on MP1, MP3 and MP4."]
+  tab.click("Keep")
+  expect tab.texts(role(:alert))
+    == ["Not kept. MP1 needs a reason. MP3 needs a reason. MP4 needs a reason."]
+
+  tab.type("Question answered", "Q5 Roller coaster")
+  undecided = List.filled_by(5, index => "MP{index + 1} is undecided.").join(" ")
+  expect tab.texts(role(:alert)) == ["Not kept. {undecided}"]
+  expect tab.count(css(".warning")) == 0 and tab.value(words_field) == "630000 N"
+}

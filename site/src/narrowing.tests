@@ -1,6 +1,6 @@
 // The search on the page. What it finds in one answer is tested in rules/search.tests.
 import test_tabs { BrowserTab, css, open_tab }
-import ./helpers/filling_in { keep, type_answer }
+import ./helpers/filling_in { keep, mark, type_answer }
 import ./helpers/reading_back { facet, listed, match_of }
 
 with test_tabs
@@ -79,5 +79,25 @@ test "her numbers are found and matched, whether her spaces are inside one or be
   ] {
     type_answer(tab, typed)
     expect match_of(tab, id) == "100%"
+  }
+}
+
+test "her spaced digits are read both ways in a reason, and before a power of ten" {
+  set_time_limit(3m)
+  tab = open_tab("/?only=q6")
+  type_answer(tab, "1 500 × 10⁻³ hours")
+  mark(tab, "", "+++", question: 6)
+  tab.type("MP2 reason", "Halves 960 777 333.")
+  for button in ["Keep", "Clear all"] { tab.click(button) }
+  for query in ["777", "333 960", "960777333", "1.5 hours"] {
+    expect searched(tab, query) == "9001"
+  }
+
+  for query in ["77", "960777"] { expect searched(tab, query) == "" }
+
+  tab.click("Clear all")
+  for (typed, percent) in [("1.5 hours", "100%"), ("1, 0.5 hours", "100%"), ("1500 hours", "33%")] {
+    type_answer(tab, typed)
+    expect match_of(tab, 9001) == percent
   }
 }

@@ -123,6 +123,18 @@ test "a minus sign or a unit's slash is still looked for" {
   expect found_in_pack("5.0 x 10^–3") == found_in_pack("0.005")
 }
 
+test "a dash or an angle bracket is a space or a sign, depending on what's beside it" {
+  spaced = found_in_pack("drag weight")
+  expect spaced.size == 14
+  expect found_in_pack(each("<drag> weight", "drag—weight", "drag-weight")) == spaced
+  expect found_in_pack("drag = weight") == [209]
+  for query in ["drag > weight", "drag - weight", "drag\u{2212}weight"] {
+    expect found_in_pack(query) == []
+  }
+
+  expect found_in_pack("10^\u{2013}5") == [315]
+}
+
 test "every sample is found by its number, and by any line or reason that's copied from it" {
   for answer in pack.answers {
     var queries = answer.rulings.map(ruling => ruling.reason)
