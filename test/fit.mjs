@@ -3,16 +3,14 @@
 import assert from "node:assert/strict";
 import { test } from "node:test";
 import { withTab } from "./helpers/chromium.mjs";
+import { outOfStep, press, storeAnswers, type } from "./helpers/steps.mjs";
 
-// Runs in the page, and presses the last button that has each label, which is the one on top.
-async function press(...labels) {
+// Presses each button, and lets whatever it opens slide into place.
+async function pressEach(tab, ...labels) {
   for (const label of labels) {
-    const hasLabel = (button) => (button.ariaLabel ?? button.textContent.trim()) === label;
-    const button = [...document.querySelectorAll("button")].findLast(hasLabel);
-    if (!button) throw new Error(`there's no button called ${label}`);
-    button.click();
-    for (const _ of [1, 2]) await new Promise(requestAnimationFrame);
-    document.getAnimations().forEach((animation) => animation.finish());
+    await press(tab, label);
+    await tab.run(() => new Promise(requestAnimationFrame));
+    await tab.run(() => document.getAnimations().forEach((animation) => animation.finish()));
   }
 }
 
@@ -30,7 +28,7 @@ await withTab(
     await test("on a small phone, Keep, Discard and the way back can all be seen", async () => {
       for (const width of [320, 360, 375]) {
         await tab.visit("/?only=q1", width, 740);
-        await tab.run(press, "Mark this answer");
+        await pressEach(tab, "Mark this answer");
         assert.equal(await tab.run(() => document.documentElement.scrollWidth), width);
         const buttons = ".actions button, .cover footer button";
         assert.deepEqual(await tab.run(offScreen, buttons, width, 740), []);
@@ -70,41 +68,27 @@ function misfits(width) {
   return [...new Set(found)];
 }
 
-// Runs in the page.
-async function type(selector, text) {
-  document.querySelector(selector).focus();
-  document.execCommand("insertText", false, text);
-  await new Promise(requestAnimationFrame);
-}
-
-// Runs in the page, and keeps answers of her own that are long, and out of step.
-function keepAnswers(count) {
-  localStorage.clear();
-  sessionStorage.clear();
-  const ruling = { is_given: true, reason: "r".repeat(300), slip: "wrong_unit" };
-  for (let id = 9001; id <= 9000 + count; id++) {
-    const words = id % 2 ? "w".repeat(200) : "E = 504 000 J";
-    const answer = { question: 1, words, rulings: Array(4).fill(ruling) };
-    localStorage[`borderline/answer/${id}`] = JSON.stringify(answer);
-  }
+function longAnswers(count) {
+  const words = (at) => (at % 2 ? "E = 504 000 J" : "w".repeat(200));
+  return Array.from({ length: count }, (_, at) => outOfStep(words(at), "r".repeat(300)));
 }
 
 // Goes through each of the page's screens, and returns what didn't fit on each.
 async function tour(tab, width) {
   const found = [];
   async function check(screen, ...labels) {
-    await tab.run(press, ...labels);
+    await pressEach(tab, ...labels);
     const names = await tab.run(misfits, width);
     if (names.length > 0) found.push(`${screen} at ${width}: ${names.slice(0, 8).join(", ")}`);
   }
 
-  await tab.run(keepAnswers, 0);
+  await storeAnswers(tab, []);
   await tab.visit("/", width, 740);
   await check("the samples");
-  await tab.run(keepAnswers, 2);
+  await storeAnswers(tab, longAnswers(2));
   await tab.visit("/", width, 740);
   await check("the table");
-  await tab.run(type, "#match", "14 m/s");
+  await type(tab, "#match", "14 m/s");
   await check("the ranked table");
   await check("the help", "Help");
   await check("a sample", "Close", "Answer 510", "Mark scheme");
@@ -117,7 +101,7 @@ async function tour(tab, width) {
   if (width < 1000) await check("the facets", "Back to the table", "Filters");
 
   // Now only the rows in view are drawn.
-  await tab.run(keepAnswers, 100);
+  await storeAnswers(tab, longAnswers(100));
   await tab.visit("/?only=wrong_unit", width, 740);
   await check("a long table");
   return found;

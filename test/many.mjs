@@ -2,30 +2,19 @@
 // Times the page with 500 answers of her own, of a usual length and then as long as they may be.
 import assert from "node:assert/strict";
 import { withTab } from "./helpers/chromium.mjs";
+import { click, storeAnswers, type } from "./helpers/steps.mjs";
 
-// Runs in the page. Half the answers go each way on a slip that the senior team never met, so each
-// is out of step with 250 others.
-function keepAnswers(wordsLength, reasonLength) {
-  for (let id = 9001; id <= 9500; id++) {
+// Half the answers go each way on a slip that the senior team never met, so each is out of step with
+// 250 others.
+function manyAnswers(wordsLength, reasonLength) {
+  return Array.from({ length: 500 }, (_, place) => {
+    const id = 9001 + place;
     const line = (_, at) => `KE = ${id + at} × 9.8 − 29 400 = 2.${at} x 10^4 J, so v = ${at} m/s`;
     const words = Array.from({ length: 30 }, line).join("; ").slice(0, wordsLength);
     const reason = "The second line’s 24 000 J contradicts it. ".repeat(8).slice(0, reasonLength);
     const rulings = Array(5).fill({ is_given: id % 2 === 0, reason, slip: "contradiction" });
-    localStorage[`borderline/answer/${id}`] = JSON.stringify({ question: 5, words, rulings });
-  }
-}
-
-// Runs in the page, and returns how long it takes to draw the result of a click or of some typing.
-async function time(selector, typed) {
-  const drawn = () => new Promise((done) => requestAnimationFrame(() => setTimeout(done)));
-  const element = document.querySelector(selector);
-  element.focus();
-  await drawn();
-  const start = performance.now();
-  if (typed) document.execCommand("insertText", false, typed);
-  else element.click();
-  await drawn();
-  return performance.now() - start;
+    return { question: 5, words, rulings };
+  });
 }
 
 const sortByMark = 'th[aria-label="Mark"] button';
@@ -48,21 +37,24 @@ const steps = [
 
 async function timeWithSamplesAlone(tab) {
   await tab.visit("/", 1366, 768);
-  await tab.run(() => localStorage.clear());
+  await storeAnswers(tab, []);
   await tab.visit("/", 1366, 768);
   let total = 0;
-  for (let count = 0; count < 5; count++) total += await tab.run(time, sortByMark);
+  for (let count = 0; count < 5; count++) total += await click(tab, sortByMark);
   return total / 5;
 }
 
 await withTab(async (tab) => {
   for (const [size, wordsLength, reasonLength] of [["usual", 100, 42], ["longest", 999, 300]]) {
     const yardstick = await timeWithSamplesAlone(tab);
-    await tab.run(keepAnswers, wordsLength, reasonLength);
+    await storeAnswers(tab, manyAnswers(wordsLength, reasonLength));
     await tab.visit("/", 1366, 768);
     const times = { load: await tab.run(() => performance.now()) };
     assert.equal(await tab.run(() => document.querySelector(".total b").textContent), "612");
-    for (const [name, ...step] of steps) times[name] = await tab.run(time, ...step);
+    for (const [name, selector, text] of steps) {
+      times[name] = await (text ? type(tab, selector, text) : click(tab, selector));
+    }
+
     for (const [name, time] of Object.entries(times)) {
       console.log(`${size}: ${name} took ${time.toFixed(0)} ms`);
     }

@@ -3,6 +3,7 @@
 import assert from "node:assert/strict";
 import { test } from "node:test";
 import { withTab } from "./helpers/chromium.mjs";
+import { click, outOfStep, storeAnswers, type } from "./helpers/steps.mjs";
 
 // Runs in the page, and returns the rows whose words or reason leave their cell or the window.
 function rowsCutOff() {
@@ -46,17 +47,9 @@ function spareHeight(leastHeight) {
   return Math.max(...rows.map((row) => heightOf(row) - needed(row)));
 }
 
-// Runs in the page, and brings up the Match column.
-async function typeAnAnswer() {
-  document.querySelector("#match").focus();
-  document.execCommand("insertText", false, "14 m/s");
-  while (!document.querySelector(".likeness")) await new Promise(requestAnimationFrame);
-}
-
 // Runs in the page.
-async function showTheScheme() {
-  document.querySelector("#question [aria-expanded]").click();
-  while (!document.querySelector(".scheme")) await new Promise(requestAnimationFrame);
+async function waitFor(selector) {
+  while (!document.querySelector(selector)) await new Promise(requestAnimationFrame);
 }
 
 // Runs in the page, and makes every line of text break wherever it's allowed to.
@@ -66,15 +59,7 @@ function squeeze() {
   }
 }
 
-// Runs in the page, and keeps two answers of her own with awkward words and reasons.
-function keepAwkwardAnswers() {
-  const texts = { 9001: "w".repeat(1000), 9002: "E  = 504 000\n= 5.04 × 10⁵ J ".repeat(30) };
-  for (const [id, words] of Object.entries(texts)) {
-    const ruling = { is_given: true, reason: words.slice(0, 280), slip: "wrong_unit" };
-    const answer = { question: 1, words, rulings: Array(4).fill(ruling) };
-    localStorage[`borderline/answer/${id}`] = JSON.stringify(answer);
-  }
-}
+const awkwardWords = ["w".repeat(1000), "E  = 504 000\n= 5.04 × 10⁵ J ".repeat(30)];
 
 // The rows are cards up to 768 pixels, and the facets sit beside the table from 1000.
 const widths = [320, 390, 768, 769, 999, 1000, 1100, 1280, 1366, 1920];
@@ -95,7 +80,11 @@ await withTab(async (tab) => {
       for (const width of widths) {
         await tab.visit(address, width, 800);
         for (const order of ["by number", "by match"]) {
-          if (order === "by match") await tab.run(typeAnAnswer);
+          if (order === "by match") {
+            await type(tab, "#match", "14 m/s");
+            await tab.run(waitFor, ".likeness");
+          }
+
           const where = `${address} at ${width}, ${order}`;
           assert.deepEqual([where, await tab.run(rowsCutOff)], [where, []]);
           assert.deepEqual([where, await tab.run(splitNumbers, "tbody")], [where, []]);
@@ -108,14 +97,15 @@ await withTab(async (tab) => {
   await test("wherever the lines end, no number on the page is split", async () => {
     for (const address of ["/?answer=315", "/?answer=113&only=carried_forward"]) {
       await tab.visit(address, 1366, 680);
-      await tab.run(showTheScheme);
+      await click(tab, "#question [aria-expanded]");
+      await tab.run(waitFor, ".scheme");
       await tab.run(squeeze);
       assert.deepEqual(await tab.run(splitNumbers, "body"), []);
     }
   });
 
   await test("at any width, her own long words and reasons are all there", async () => {
-    await tab.run(keepAwkwardAnswers);
+    await storeAnswers(tab, awkwardWords.map((words) => outOfStep(words, words.slice(0, 280))));
     for (const width of widths) {
       await tab.visit("/?only=me.wrong_unit", width, 800);
       assert.deepEqual([width, await tab.run(rowsCutOff)], [width, []]);

@@ -3,13 +3,9 @@
 import assert from "node:assert/strict";
 import { setTimeout as sleep } from "node:timers/promises";
 import { withTab } from "./helpers/chromium.mjs";
+import { press } from "./helpers/steps.mjs";
 
-// These two run in the page.
-async function click(selector) {
-  document.querySelector(selector).click();
-  await new Promise(requestAnimationFrame);
-}
-
+// Runs in the page.
 function readForm(name = "window") {
   const form = window[name].document.querySelector(".draft");
   return form && [...form.querySelectorAll("[aria-pressed=true]")].map((it) => it.ariaLabel).join();
@@ -22,8 +18,8 @@ async function becomes(read, expected) {
 
 async function beginForm(tab) {
   await tab.visit("/?only=q1", 1366, 768);
-  await tab.run(click, ".typed > button");
-  await tab.run(click, '[aria-label="Give MP1"]');
+  await press(tab, "Mark this answer");
+  await press(tab, "Give MP1");
 }
 
 // She loads the page afresh in the same tab, presses a button there, and goes Back to the first.
@@ -31,7 +27,7 @@ async function wakes(tab, button, expected) {
   await beginForm(tab);
   await tab.run(() => (window.isFirstPage = true));
   await tab.visit("/?answer=form", 1366, 768);
-  await tab.run(click, button);
+  await press(tab, button);
   await tab.run((steps) => history.go(steps), expected === null ? -2 : -1);
   await becomes(() => tab.run(() => window.isFirstPage).catch(() => false), true);
   await becomes(() => tab.run(readForm), expected);
@@ -61,5 +57,5 @@ await withTab(async (tab) => {
   await isNotCopied(tab);
 });
 
-await withTab((tab) => wakes(tab, '[aria-label="Withhold MP1"]', "Withhold MP1"));
-await withTab((tab) => wakes(tab, ".actions button:not(.primary)", null)); // Discard
+await withTab((tab) => wakes(tab, "Withhold MP1", "Withhold MP1"));
+await withTab((tab) => wakes(tab, "Discard", null));
