@@ -9,7 +9,7 @@ import ./rules/boundary { Boundary }
 import ./rules/listing { slip_totals }
 import ./rules/marking { Answer }
 import ./rules/slips { Slip }
-import ./rules/wording { RowTerms, Wording, terms }
+import ./rules/wording { Wording, match_percent, terms }
 import ./screen
 import ./shelf
 
@@ -27,16 +27,16 @@ pub data Row { id: Int, question: Int, mark: Int, likeness: Int }
 pub Row is fields.Fields
 
 // These are worked out once, and not for each row at each keystroke.
-live typed_wording = Wording(@typed_answer)
+live typed_wording = Wording.of_typed_answer(@typed_answer)
 
-live terms_by_id =
-  Map.of(shelf.answers, answer => (answer.id, RowTerms(answer.words(), answer.is_mine())))
+live wording_by_id =
+  Map.of(shelf.answers, answer => (answer.id, Wording.of_row(answer.words(), answer.is_mine())))
 
 live rows = narrowing.rows.map(answer => Row {
   id: answer.id,
   question: answer.question,
   mark: answer.mark(),
-  likeness: if @is_ranking { @typed_wording.likeness_to(@terms_by_id[answer.id]) } else { 0 },
+  likeness: if @is_ranking { match_percent(@typed_wording, @wording_by_id[answer.id]) } else { 0 },
 })
 
 live columns = [

@@ -1,7 +1,7 @@
 import test_tabs { BrowserTab, css, open_tab, role, wait }
 import ./helpers/filling_in { mark, typed_answer, words_field }
 import ./helpers/reading_back { decided, listed }
-import ./rules/wording { unbroken }
+import ./rules/line_breaks { unbroken }
 
 with test_tabs
 

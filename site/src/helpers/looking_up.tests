@@ -1,6 +1,6 @@
 // Helpers that try the search and Match on a single answer.
 import ../rules/search { search, searchable }
-import ../rules/wording { RowTerms, Wording }
+import ../rules/wording { Wording, match_percent }
 import ./small_answers { marked }
 
 // The answer's number is searched too, and says whether it's a sample or hers.
@@ -9,9 +9,9 @@ pub fn finds(query: Str, words: Str, id: Int = 7) -> Bool {
 }
 
 pub fn likeness_of_sample(typed: Str, words: Str) -> Int {
-  Wording(typed).likeness_to(RowTerms(words, false))
+  match_percent(Wording.of_typed_answer(typed), Wording.of_row(words, false))
 }
 
 pub fn likeness_of_hers(typed: Str, words: Str) -> Int {
-  Wording(typed).likeness_to(RowTerms(words, true))
+  match_percent(Wording.of_typed_answer(typed), Wording.of_row(words, true))
 }

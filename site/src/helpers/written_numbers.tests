@@ -54,3 +54,27 @@ pub fn Grouped.as_several(self) -> List<Text> {
 
   if numbers.any(number => number.starts_with("0")) { [@as_one()] } else { numbers }
 }
+
+pub table Fraction | sign: Str | decimals: Str {
+  quarter        | "¼"       | "25"
+  half           | "½"       | "5"
+  three_quarters | "¾"       | "75"
+}
+
+pub type Quantity =
+  | whole(u32, gap: Gap)
+  | decimal(units: u8?, decimals: u8)
+  | mixed(units: u8?, fraction: Fraction)
+  | power(base: u8, exponent: i8)
+
+// How a candidate might write it, and the same value in a keyboard's plainest form.
+pub fn Quantity.spellings(self) -> (Text, Text) {
+  match self {
+    :whole(number, gap) => (gap.write(number), "{number}")
+    :decimal(none, decimals) => (".{decimals}", "0.{decimals}")
+    :decimal(some(units), decimals) => ("{units}.{decimals}", "{units}.{decimals}")
+    :mixed(none, fraction) => (fraction.sign, "0.{fraction.decimals}")
+    :mixed(some(units), fraction) => ("{units}{fraction.sign}", "{units}.{fraction.decimals}")
+    :power(base, exponent) => ("{base}{raised(exponent)}", "{base}^{exponent}")
+  }
+}

@@ -1,24 +1,13 @@
 // Spells a candidate's symbols as a keyboard would, in lower case.
 import text_search
 
-// A Mac's keyboard gives U+2206 for Δ, and print sets the gaps in a number as thin spaces, U+2009.
-const keyboard_forms: List<(Text, Text)> = [
-  ("×", "*"),
-  ("÷", "/"),
-  ("−", "-"),
-  ("’", "'"),
-  ("\u{2206}", "Δ"),
-  ("\u{2009}", " "),
-]
-
 pub fn keyboard_form(text: Str) -> Text {
-  var replaced: Text = text
-  for (symbol, keys) in keyboard_forms { replaced = replaced.replace(symbol, keys) }
+  var chars = text_search.fold(text).chars.list()
+  for edit char in chars { char = key_for(char) else char }
 
-  chars = text_search.fold(" {replaced} ").chars.list()
   var typed = "", before = ' '
-  for at in 1..chars.size - 1 {
-    after = chars[at + 1]
+  for at in 0..chars.size {
+    after = if at + 1 < chars.size { chars[at + 1] } else { ' ' }
     is_times = chars[at] == 'x' and not is_letter(before) and not is_letter(after)
     char = if is_times { '*' } else { chars[at] }
     typed.add(spell(before, char, after))
@@ -26,6 +15,24 @@ pub fn keyboard_form(text: Str) -> Text {
   }
 
   typed
+}
+
+// A text in keyboard form, which makes every kind of space alike. So for each space that was an
+// ordinary one, this has its place in `text`, and the place that it came from.
+pub data Spelled { text: Text, ordinary_spaces: Map<Int, Int> }
+
+pub fn Spelled.new(written: Str) -> Spelled {
+  var text = "", ordinary_spaces = Map<Int, Int>(), at = 0
+  for word in written.split(' ') {
+    text.add(keyboard_form(word))
+    at += word.size
+    if at == written.size { break }
+    ordinary_spaces[text.size] = at
+    text.push(' ')
+    at += 1
+  }
+
+  Spelled { text, ordinary_spaces }
 }
 
 // What a symbol means depends on its neighbors: ½ is 0.5 but 2½ is 2.5, and ¹² is a single power.
@@ -46,6 +53,16 @@ fn spell(before: Char, char: Char, after: Char) -> Text {
 
 // This is for text that's already in lower case.
 pub fn is_letter(char: Char) -> Bool { char is 'a'..='z' | 'α'..='ω' }
+
+// Folding has already made the other dashes, quotes and spaces plain. A Mac's keyboard gives U+2206
+// for Δ, and print sets the gaps in a number as thin spaces, U+2009.
+table key_for(symbol: Char) -> Char? {
+  '×' => '*'
+  '÷' => '/'
+  '\u{2206}' => 'δ'
+  '\u{2009}' => ' '
+  else => none
+}
 
 table lowered(raised: Char) -> Char? {
   '⁻'  => '-'

@@ -2,8 +2,8 @@
 import unicode
 import ./marking { Answer }
 import ./notation { is_letter }
-import ./standard_form { in_full }
-import ./wording { is_inside_number, is_inside_word, plain, plain_with_parts, tie_thousands }
+import ./numbers { in_full }
+import ./plain_text { is_inside_number, is_inside_word, plain, plain_with_parts }
 
 // An answer with its text made ready to search, which is too slow to do at each keystroke.
 pub type Searchable { pub readonly answer: Answer, text: Text }
@@ -38,7 +38,7 @@ pub fn search(entries: [Searchable], query: Str) -> List<Answer> {
 fn words_of(query: Str) -> List<Text> {
   // Each word is made plain by itself, since "480 240" may be two numbers.
   typed = mark_breaks(query).words().list().map(word => plain(word)).join(" ")
-  chars = " {in_full(tie_thousands(typed))} ".chars.list()
+  chars = " {in_full(typed)} ".chars.list()
   var spaced = ""
   for at in 1..chars.size - 1 {
     spaced.add(set_apart(chars[at - 1], chars[at], chars[at + 1]))
@@ -88,7 +88,7 @@ fn set_apart(before: Char, char: Char, after: Char) -> Text {
     '.' if before.is_digit() and after.is_digit() => "."
     '-' if before == '^' => "-"
     '/' | '-' | '\'' if is_letter(before) and is_letter(after) => "{char}"
-    '.' | ',' | ';' | ':' | '?' | '!' | '"' | '\'' | '\u{a0}' => " "
+    '.' | ',' | ';' | ':' | '?' | '!' | '"' | '\'' => " "
     '+' | '-' | '*' | '/' | '=' | '<' | '>' | '√' | '→' | '≈' => " {char} "
     '0'..='9' | '^' => "{char}"
     else => if before.is_digit() { " {char}" } else { "{char}" }

@@ -3,9 +3,10 @@ import ../helpers/looking_up { finds, likeness_of_hers }
 import ../helpers/small_answers { marked }
 import ../helpers/written_numbers { Gap, Grouped }
 import ../pack/pack
+import ./line_breaks { unbroken }
 import ./marking { Phrase, Ruling }
 import ./slips { Slip }
-import ./wording { terms, unbroken }
+import ./wording { terms }
 
 fn found(query: Str) -> List<Int> {
   answers = [

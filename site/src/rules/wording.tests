@@ -1,17 +1,5 @@
 import ../helpers/looking_up { likeness_of_hers, likeness_of_sample }
-import ../helpers/written_numbers { Gap, Grouped, raised }
-
-test "notation is written as it would be typed" {
-  expect plain("E = 1.5 × 504 000 J") == "e = 1.5 * 504000 j"
-  expect plain("1.5 x 504,000,000") == "1.5 * 504000000"
-  expect plain("½mv² ÷ 10⁻³") == "0.5mv^2 / 10^-3"
-  expect plain("80 4200 20, 300 ") == "80 4200 20, 300 "
-}
-
-test "two numbers side by side aren't taken for one with a gap" {
-  text = each("4200 100", "0.005 300", "1.5,300", "is 300", " 300")
-  expect plain(text) == text and unbroken(text) == text
-}
+import ../helpers/written_numbers { Grouped, Quantity }
 
 test "terms are whole words and numbers" {
   expected: List<Text> = ["δθ", "1.5", "kg", "is", "80"]
@@ -39,60 +27,6 @@ test "likeness agrees with a plain count" (first: List<Term>, second: List<Term>
   first_text = first.map(term => term.name).join(" ")
   second_text = second.map(term => term.name.upper_ascii()).join(", ")
   expect likeness(terms(first_text), terms(second_text)) == 100 * in_both / max(in_either, 1)
-}
-
-test "only the gaps inside a number are made unbreakable" {
-  expect unbroken("12 = 30 000 J") == "12 = 30\u{a0}000 J"
-}
-
-test "keeping numbers whole changes nothing but spaces" (before: Text, after: Text) {
-  text = "{before} 504,000  or 5,040 x 10^2 {after}"
-  expect unbroken(text).replace("\u{a0}", " ") == text.replace("\u{a0}", " ")
-}
-
-test "a number keeps its value, however it's written" {
-  expect plain("2½ hours") == "2.5 hours"
-  expect plain("10¹² or 10⁻⁴") == "10^12 or 10^-4"
-  expect terms("I = .005") == terms("I = 0.005")
-  expect terms("v² 250").has("250")
-  expect terms("∆T 1.5x4200 50\u{2009}400") == terms("ΔT 1.5 × 4200 50 400")
-}
-
-table Fraction   | sign: Str | decimals: Str {
-  quarter        | "¼"       | "25"
-  half           | "½"       | "5"
-  three_quarters | "¾"       | "75"
-}
-
-type Quantity =
-  | whole(u32, gap: Gap)
-  | decimal(units: u8?, decimals: u8)
-  | mixed(units: u8?, fraction: Fraction)
-  | power(base: u8, exponent: i8)
-
-// How a candidate might write it, and the same value in a keyboard's plainest form.
-fn spell(quantity: Quantity) -> (Text, Text) {
-  match quantity {
-    :whole(number, gap) => (gap.write(number), "{number}")
-    :decimal(none, decimals) => (".{decimals}", "0.{decimals}")
-    :decimal(some(units), decimals) => ("{units}.{decimals}", "{units}.{decimals}")
-    :mixed(none, fraction) => (fraction.sign, "0.{fraction.decimals}")
-    :mixed(some(units), fraction) => ("{units}{fraction.sign}", "{units}.{fraction.decimals}")
-    :power(base, exponent) => ("{base}{raised(exponent)}", "{base}^{exponent}")
-  }
-}
-
-test "any product is read as the numbers that were meant" (factors: List<Quantity>) {
-  (times, star) = each((" × ", " * "), ("×", "*"), (" x ", " * "), ("x", "*"), ("X ", "* "))
-  written = factors.map(factor => spell(factor).0).join(times)
-  expect plain(written) == factors.map(factor => spell(factor).1).join(star)
-}
-
-test "only a whole number takes in the three digits after it" (quantity: Quantity) {
-  if quantity is :whole(_, _) { return }
-  (written, value) = spell(quantity)
-  expect plain("{written} 250") == "{value} 250"
-  if quantity is not :decimal(_, _) { expect plain("{written}250") == "{value} 250" }
 }
 
 test likeness_of_sample {
@@ -143,7 +77,7 @@ test "dots that trail off aren't part of a number" {
 }
 
 test "no punctuation after a number changes it" (quantity: Quantity) {
-  (written, value) = spell(quantity)
+  (written, value) = quantity.spellings()
   ending = each(".", ",", ";", "?", ")", "…").repeat(each(1, 2, 3))
   expect terms("{written}{ending} 7") == terms("{value} 7")
   if ending != "." { expect terms("{written}{ending}7") == terms("{value} 7") }

@@ -3,9 +3,9 @@ import extra/data_table
 import ../desk
 import ../narrowing
 import ../pack/pack
+import ../rules/line_breaks { unbroken }
 import ../rules/marking { Answer, point_code }
 import ../rules/slips { Slip }
-import ../rules/wording { unbroken }
 import ../shelf
 import ./labels { Mark, MineTag, SlipTag, verdict }
 import ./toolbar { Toolbar }

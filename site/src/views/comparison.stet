@@ -5,9 +5,9 @@ import ../drafting
 import ../narrowing
 import ../pack/pack
 import ../rules/boundary { Boundary }
+import ../rules/line_breaks { unbroken }
 import ../rules/marking { Answer }
 import ../rules/neighbors { Side }
-import ../rules/wording { unbroken }
 import ../screen
 import ../shelf
 import ./labels { Mark, MineTag }

@@ -1,9 +1,9 @@
 // One answer as it was marked: the candidate's words, and the ruling on each point.
 import ../pack/pack
 import ../rules/drift { judgment_in }
+import ../rules/line_breaks { unbroken }
 import ../rules/marking { Answer, point_code }
 import ../rules/neighbors { Side }
-import ../rules/wording { unbroken }
 import ./labels { SlipTag, Tick, verdict }
 import ./out_of_step { OutOfStep }
 

@@ -4,15 +4,15 @@ import ../drafting
 import ../pack/pack
 import ../rules/boundary { Boundary }
 import ../rules/draft { Decision, Draft }
+import ../rules/line_breaks { unbroken }
 import ../rules/marking { Point, Question, point_code, unnumbered }
 import ../rules/neighbors { Side }
 import ../rules/slips { Slip }
-import ../rules/wording { unbroken }
+import ../shelf
 import ./comparison { Neighbor }
 import ./labels { Mark, MineTag, Tick }
 import ./out_of_step { OutOfStep }
 import ./scheme { Scheme, SchemeButton }
-import ../shelf
 
 pub view BackToForm() {
   <button id="back-to-form" on.click={drafting.show()}>

@@ -1,7 +1,7 @@
 // A question's mark scheme as text on the page, since a tap doesn't bring up a tooltip.
 import icons { Icon }
+import ../rules/line_breaks { unbroken }
 import ../rules/marking { Question, point_code }
-import ../rules/wording { unbroken }
 
 // This outlives the views, which a phone removes each time that she goes back to the table.
 var is_shown = false

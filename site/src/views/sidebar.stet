@@ -4,9 +4,9 @@ import ../narrowing
 import ../pack/pack
 import ../rules/choices { top_mark }
 import ../rules/facets { Facet }
+import ../rules/line_breaks { unbroken }
 import ../rules/marking { Question, point_code }
 import ../rules/slips { Slip }
-import ../rules/wording { unbroken }
 import ../shelf
 import ./labels { Tick, facet_name, verdict }
 

@@ -2,7 +2,7 @@
 import ../desk
 import ../pack/pack
 import ../rules/boundary { Boundary }
-import ../rules/wording { unbroken }
+import ../rules/line_breaks { unbroken }
 
 pub view Spread(boundary: Boundary) {
   open = boundary.answer

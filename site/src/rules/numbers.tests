@@ -1,6 +1,6 @@
 import ../helpers/looking_up { finds, likeness_of_sample }
 import ../helpers/written_numbers { Gap, raised }
-import ./wording { unbroken }
+import ./line_breaks { unbroken }
 
 // This is the number of an answer of hers, and is too long to be the value of any Form.
 const hers = 987_654_321_123
