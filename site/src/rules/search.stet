@@ -1,9 +1,8 @@
 // Looks for words in what the candidates wrote, and in the reasons and slips of the rulings.
-import unicode
 import ./marking { Answer }
-import ./notation { is_letter }
 import ./numbers { in_full }
 import ./plain_text { is_inside_number, is_inside_word, plain, plain_with_parts }
+import ./query { words_of }
 
 // An answer with its text made ready to search, which is too slow to do at each keystroke.
 pub type Searchable { pub readonly answer: Answer, text: Text }
@@ -32,67 +31,6 @@ pub fn search(entries: [Searchable], query: Str) -> List<Answer> {
   }
 
   found
-}
-
-// Returns the query's words, numbers and signs, which are the same however it's spaced.
-fn words_of(query: Str) -> List<Text> {
-  // Each word is made plain by itself, since "480 240" may be two numbers.
-  typed = mark_breaks(query).words().list().map(word => plain(word)).join(" ")
-  chars = " {in_full(typed)} ".chars.list()
-  var spaced = ""
-  for at in 1..chars.size - 1 {
-    spaced.add(set_apart(chars[at - 1], chars[at], chars[at + 1]))
-  }
-
-  spaced.words().list().map(word => Text(word))
-}
-
-// Turns what counts as a space into a semicolon, which is dropped once the numbers have been read.
-// This comes first, since the keyboard form can't tell a dash or a hyphen from a minus sign.
-fn mark_breaks(query: Str) -> Text {
-  chars = " {query} ".chars.list()
-  var marked = List<Char>(), opened: Int? = none
-  for at in 1..chars.size - 1 {
-    (before, char, after) = (chars[at - 1], chars[at], chars[at + 1])
-    marked.push(if is_break(before, char, after) { ';' } else { char })
-
-    // These are brackets in "<drag>", and signs anywhere else.
-    if char == '<' and not is_in_word(before) and is_in_word(after) { opened = marked.size - 1 }
-    if char == '>' and opened.take() is some(start) and before != ' ' and not is_in_word(after) {
-      for place in [start, marked.size - 1] { marked[place] = ';' }
-    }
-  }
-
-  marked.map(char => "{char}").join("")
-}
-
-fn is_break(before: Char, char: Char, after: Char) -> Bool {
-  match char {
-    '…' | '⋯' => true
-    '–' | '—' => before != '^'  // There it's the power's minus sign.
-    '-' | '\u{2010}' | '\u{2011}' =>
-      is_in_word(before) and not before.is_digit() and unicode.is_letter(after)
-    else => unicode.category(char) is :open_punctuation | :close_punctuation
-  }
-}
-
-// A letter's accent may be a character of its own.
-fn is_in_word(char: Char) -> Bool {
-  unicode.is_letter(char) or char.is_digit() or unicode.category(char) == :nonspacing_mark
-}
-
-// Drops punctuation, and puts spaces round a sign and after a number. It leaves "1.5", "10^-5",
-// "m/s" and "isn't" whole.
-fn set_apart(before: Char, char: Char, after: Char) -> Text {
-  match char {
-    '.' if before.is_digit() and after.is_digit() => "."
-    '-' if before == '^' => "-"
-    '/' | '-' | '\'' if is_letter(before) and is_letter(after) => "{char}"
-    '.' | ',' | ';' | ':' | '?' | '!' | '"' | '\'' => " "
-    '+' | '-' | '*' | '/' | '=' | '<' | '>' | '√' | '→' | '≈' => " {char} "
-    '0'..='9' | '^' => "{char}"
-    else => if before.is_digit() { " {char}" } else { "{char}" }
-  }
 }
 
 // "50 400" looks just like the two numbers "480 240", so a run of words may be found as one. An
