@@ -8,7 +8,7 @@ limits site
   only site/src/pack/reading may use site/src/rules/sample_pack.stet
   only site/src/pack/pack may use site/src/pack/reading.stet
 
-  // A real candidate's words can be saved in just one place.
-  only site/src/shelf may use Storage
+  // A real candidate's words can be saved in just one place, the shelf. A held form has none.
+  only site/src/shelf, site/src/holding may use Storage
 
 ui site/

@@ -4,6 +4,7 @@ import extra/panes { Pane, Panes }
 import widgets/dialog
 import widgets/tooltips
 import ./drafting
+import ./holding
 import ./keys
 import ./screen
 import ./shelf
@@ -18,7 +19,7 @@ import ./views/small_layout { SmallLayout }
 const config = site.Config { base: "./" }
 
 // No answer is saved except by Keep, or deleted except by the function that asks first.
-claim never uses Storage.set except [shelf.save, shelf.erase, shelf.hold_form]
+claim never uses Storage.set except [shelf.save, shelf.erase, holding.hold_form]
 claim never uses shelf.save except [drafting.save_or_ask]
 claim never uses drafting.save_or_ask except [drafting.keep]
 claim never uses shelf.erase except [shelf.erase_if_confirmed]

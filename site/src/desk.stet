@@ -6,6 +6,7 @@ import ./drafting
 import ./narrowing
 import ./pack/pack
 import ./rules/boundary { Boundary }
+import ./rules/form { TypedAnswer }
 import ./rules/listing { slip_totals }
 import ./rules/marking { Answer }
 import ./rules/slips { Slip }
@@ -14,11 +15,8 @@ import ./screen
 import ./shelf
 
 // The answer that she's marking. It's a real candidate's work, so it stays out of the address.
-pub var typed_answer = ""
-pub live is_ranking = not terms(@typed_answer).is_empty()
-
-// Two candidates may write the same, so this tells one typed answer from the next.
-pub var times_typed = 0
+pub var typed_answer = TypedAnswer {}
+pub live is_ranking = not terms(@typed_answer.words).is_empty()
 
 var sort = ""
 
@@ -27,7 +25,7 @@ pub data Row { id: Int, question: Int, mark: Int, likeness: Int }
 pub Row is fields.Fields
 
 // These are worked out once, and not for each row at each keystroke.
-live typed_wording = Wording.of_typed_answer(@typed_answer)
+live typed_wording = Wording.of_typed_answer(@typed_answer.words)
 
 live wording_by_id =
   Map.of(shelf.answers, answer => (answer.id, Wording.of_row(answer.words(), answer.is_mine())))
@@ -131,16 +129,14 @@ pub fn close() {
 
 // Her own order and her open answer give way, so that the closest precedent is shown as she types.
 pub fn rank_by(text: Str) {
-  @typed_answer = text
-  @times_typed += 1
+  @typed_answer = TypedAnswer { words: text, changes: @typed_answer.changes + 1 }
   @sort = ""
   if @is_ranking { close() }
 }
 
-// `typed_at` is the value of `times_typed` when its form was opened from the typed answer, if it
-// was.
-pub fn open_kept(id: Int, typed_at: Int?) {
-  if typed_at == @times_typed { @typed_answer = "" }
+pub fn clear_typed_answer() { @typed_answer.words = "" }
+
+pub fn open_kept(id: Int) {
   @sort = ""
   open(id)
 }

@@ -1,37 +1,20 @@
 // The form in which the examiner marks an answer of her own. Its words are a real candidate's, so
-// they're only in memory until she keeps them. The tab holds the rest of it against a reload, and
-// the address just says whether it's in view.
-import browser
+// they're only in memory until she keeps them. holding.stet holds the rest of it against a reload,
+// and the address just says whether it's in view.
 import router
-import uuid
 import widgets/dialog
 import ./desk
+import ./holding
 import ./pack/pack
 import ./rules/boundary { Boundary }
 import ./rules/draft { Draft }
+import ./rules/form { Form, Refusal, TypedAnswer }
 import ./rules/marking { Answer }
-import ./rules/saving { Unfinished }
 import ./rules/slips { Slip }
 import ./shelf
 
-// The form as a reload brought it back, until she keeps, discards or replaces it.
-pub var brought_back = shelf.held_form()
-
-pub var draft: Draft? = @brought_back?.draft
-
-// The form as it was opened, which tells whether she has any work to lose.
-var untouched: Draft? = @draft
-live is_worked_on = @draft != @untouched or @brought_back?.is_worked_on == true
-
-// Which typed answer the form was opened from, if any, as the desk counts them.
-var typed_at: Int? = none
-
-// This is new each time that the page loads or wakes.
-var page_id = new_page_id()
-
-// Why Keep did nothing, the last time that she pressed it.
-pub type Refusal = has_problems | not_saved
-pub var refusal: Refusal? = none
+pub var form: Form? = holding.held_form()
+pub live draft = @form?.draft
 
 // It takes the open answer's place, so opening a precedent puts it aside, and Back returns to it.
 pub live is_shown = @draft is not none and router.query("answer") == "form"
@@ -47,107 +30,69 @@ pub fn show() {
 }
 
 pub fn mark_typed_answer() {
-  next = Draft(desk.typed_answer, desk.question_in_hand.map(number => pack.question(number)))
-  begin(next, desk.times_typed)
+  next = Draft(desk.typed_answer.words, desk.question_in_hand.map(number => pack.question(number)))
+  begin(next, desk.typed_answer)
 }
 
 pub fn edit_answer(answer: Answer) {
   begin(Draft.editing(answer, pack.question(answer.question)), none)
 }
 
-action begin(next: Draft, typed_at: Int?) {
+// A form that she has worked on is gone back to if it's for the same answer, and otherwise she's
+// asked.
+action begin(next: Draft, source: TypedAnswer?) {
   skip if running
 
-  is_same_answer = next.id == @untouched?.id
-    and next.original == @untouched?.original
-    and next.words == @untouched?.words
-  if not @is_worked_on {
-    replace_with(next)
-  } else if not is_same_answer {
-    is_replaced = await dialog.confirm(
-      "Discard the answer that you were marking?",
-      detail: "It hasn’t been kept.",
-      accept: "Discard it",
-      is_destructive: true,
-    )
-    if not is_replaced { return }
-    replace_with(next)
+  is_worked_on = @form?.is_worked_on() == true
+  if is_worked_on and edit @form is some(form) and form.is_for_same_answer(next) {
+    form.source = source
+  } else {
+    if is_worked_on and not await may_discard() { return }
+    replace_with(Form(next, source))
   }
 
-  @typed_at = typed_at
   show()
 }
 
-fn replace_with(take next: Draft?, take from: Unfinished? = none) {
-  @draft = next
-  @untouched = next
-  @brought_back = from
-  @refusal = none
-  @typed_at = none
-  hold()
+fn may_discard() -> Bool {
+  await dialog.confirm(
+    "Discard the answer that you were marking?",
+    detail: "It hasn’t been kept.",
+    accept: "Discard it",
+    is_destructive: true,
+  )
 }
 
-fn hold() {
-  shelf.hold_form(@draft.map(draft => Unfinished { draft, is_worked_on: @is_worked_on }), @page_id)
+fn replace_with(take next: Form?) {
+  @form = next
+  holding.hold_form(@form)
 }
 
-// Back can wake this page from the browser's cache, after a later one in the same tab has gone on
-// with the form.
-task catch_up_on_waking {
-  loop {
-    await Window.wait_for(["pagehide"])
-    left = shelf.held_text()
-    await Window.wait_for(["pageshow"])
-    @page_id = new_page_id()
-    if shelf.held_text() == left { continue }
-    shelf.catch_up()
-    found = shelf.held_form()
-    replace_with(found?.draft, from: found)
-  }
+pub fn bring_back() { replace_with(holding.held_form()) }
+
+pub fn drop_if_untouched() {
+  if @form?.is_untouched() == true { replace_with(none) }
 }
-
-// A duplicated tab starts with a copy of the other's storage, and so looks just like a reload. The
-// difference is that the page that held the form is still there to answer.
-task let_go_of_a_copy {
-  run while @draft is not none
-  restart on @page_id
-
-  holder = shelf.form_holder() else @page_id
-  channel = BroadcastChannel("borderline/form")
-  channel.on_message(event => {
-    message = event.data?.as_text()
-    if message == "is {@page_id} there?" { channel.post_message("{@page_id} is here") }
-    if message == "{holder} is here" and @draft == @untouched { replace_with(none) }
-  })
-
-  if holder != @page_id {
-    hold()
-    channel.post_message("is {holder} there?")
-  }
-
-  await Window.wait_for(["pagehide"])
-  channel.close()
-}
-
-fn new_page_id() -> Text { "{uuid.v4(Random.bytes(16))}" }
 
 pub action keep() {
   skip if running
 
-  answer = @draft?.answer_to_keep() else {
-    @refusal = Refusal.has_problems
-    return
-  }
+  answer = @draft?.answer_to_keep() else return refuse(:has_problems)
 
   match await save_or_ask(answer, @draft?.original) {
     :saved(id) => {
-      desk.open_kept(id, @typed_at)
+      if @form?.clears_on_keep(desk.typed_answer) == true { desk.clear_typed_answer() }
+      desk.open_kept(id)
       replace_with(none)
       Window.focus("open-heading")
     }
-    :refused => @refusal = Refusal.not_saved
+    :refused => refuse(:not_saved)
     :changed(_) => {}
   }
+}
+
+fn refuse(why: Refusal) {
+  if edit @form is some(form) { form.refusal = why }
 }
 
 // Yet another version may be kept while she's being asked, and then she's asked again.
@@ -189,6 +134,6 @@ pub fn set_slip(index: Int, slip: Slip?) { change(it => it.set_slip(index, slip)
 pub fn set_reason(index: Int, reason: Str) { change(it => it.set_reason(index, reason)) }
 
 fn change(make_change: pure fn(edit Draft)) {
-  if edit @draft is some(draft) { make_change(edit draft) }
-  hold()
+  if edit @form is some(form) { make_change(edit form.draft) }
+  holding.hold_form(@form)
 }

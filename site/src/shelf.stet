@@ -1,22 +1,19 @@
 // Every marked answer: the senior team's samples, and the examiner's own, which this browser keeps.
 // Each of hers has a key of its own, so that one tab's save can't undo another's. They aren't in a
 // storage.slot, which may keep copies of old text, or in storage.records, which shows a change
-// before it's known to be saved. Her unfinished form is held apart from them, by its tab alone.
+// before it's known to be saved.
 import storage
 import uuid
 import widgets/dialog
 import ./pack/pack
 import ./rules/drift { flag_drift }
 import ./rules/marking { Answer }
-import ./rules/saving { Unfinished, number_after, read_answer, read_form, write_answer, write_form }
+import ./rules/saving { number_after, read_answer, write_answer }
 
 const answer_prefix = "borderline/answer/"
 
 // This outlasts the answers, so that a deleted one's number isn't used again.
 const last_number_key = "borderline/last-number"
-
-const form_key = "borderline/form"
-const holder_key = "borderline/form-holder"
 
 var stored = read_stored()
 live other_tabs = storage.watch(answer_prefix, on.outside_change: catch_up())
@@ -104,25 +101,4 @@ fn erase(ids: [Int]) {
   // A browser refuses this only if it allows no storage, and then there's nothing to erase.
   for id in ids { _ = Storage.set(:local, key_of(id), none) }
   catch_up()
-}
-
-pub fn held_text() -> Text? { Storage.get(:session, form_key) }
-
-pub fn held_form() -> Unfinished? { read_form(try held_text(), pack.questions, @mine) }
-
-// The id of the page that last held a form.
-pub fn form_holder() -> Text? { Storage.get(:session, holder_key) }
-
-pub fn hold_form(form: Unfinished?, page_id: Str) {
-  // The kept answers and the last number are in another area, which every tab shares.
-  claim before Storage.set(area, _, _) { area == :session }
-
-  is_held = form is some(latest)
-    and Storage.set(:session, holder_key, page_id)
-    and Storage.set(:session, form_key, write_form(latest))
-
-  // An earlier form mustn't stay in its place, since it may have a ruling that she's changed.
-  if not is_held {
-    for key in [form_key, holder_key] { _ = Storage.set(:session, key, none) }
-  }
 }

@@ -56,9 +56,9 @@ pub fn Grouped.as_several(self) -> List<Text> {
 }
 
 pub table Fraction | sign: Str | decimals: Str {
-  quarter        | "¼"       | "25"
-  half           | "½"       | "5"
-  three_quarters | "¾"       | "75"
+  quarter          | "¼"       | "25"
+  half             | "½"       | "5"
+  three_quarters   | "¾"       | "75"
 }
 
 pub type Quantity =

@@ -57,11 +57,11 @@ pub fn is_letter(char: Char) -> Bool { char is 'a'..='z' | 'α'..='ω' }
 // Folding has already made the other dashes, quotes and spaces plain. A Mac's keyboard gives U+2206
 // for Δ, and print sets the gaps in a number as thin spaces, U+2009.
 table key_for(symbol: Char) -> Char? {
-  '×' => '*'
-  '÷' => '/'
+  '×'        => '*'
+  '÷'        => '/'
   '\u{2206}' => 'δ'
   '\u{2009}' => ' '
-  else => none
+  else       => none
 }
 
 table lowered(raised: Char) -> Char? {

@@ -4,6 +4,7 @@ import ../drafting
 import ../pack/pack
 import ../rules/boundary { Boundary }
 import ../rules/draft { Decision, Draft }
+import ../rules/form { Form }
 import ../rules/line_breaks { unbroken }
 import ../rules/marking { Point, Question, point_code, unnumbered }
 import ../rules/neighbors { Side }
@@ -22,12 +23,13 @@ pub view BackToForm() {
 
 // This isn't a <form>, since Enter in one of those would press a button that she hadn't chosen.
 pub view MarkingForm() {
-  draft = drafting.draft else return
+  form = drafting.form else return
+  draft = form.draft
 
   <section class="marking" aria-label="Marking form" data-never-store="">
-    if drafting.brought_back is some(form) {
+    if form.is_brought_back {
       <p class="brought-back" role="status">
-        if form.draft.words.is_empty() {
+        if form.untouched.words.is_empty() {
           "This form was brought back, without the candidate’s words. Only Keep saves those."
         } else {
           "This form was brought back, with the candidate’s words as they were last kept."
@@ -51,7 +53,7 @@ pub view MarkingForm() {
       }
     </div>
     <div class="actions">
-      refusal = describe_refusal(draft)
+      refusal = describe_refusal(form)
       if not refusal.is_empty() { <p class="refusal" role="alert">{refusal}</p> }
       if drafting.is_stale {
         <p class="warning" role="status">
@@ -66,13 +68,13 @@ pub view MarkingForm() {
   </section>
 }
 
-fn describe_refusal(draft: Draft) -> Text {
-  refusal = drafting.refusal else return ""
+fn describe_refusal(form: Form) -> Text {
+  refusal = form.refusal else return ""
   if refusal == :not_saved {
     return "This answer wasn’t saved. The browser’s storage is full, damaged or turned off."
   }
 
-  problems = draft.problems().map(problem => problem.describe())
+  problems = form.draft.problems().map(problem => problem.describe())
   if problems.is_empty() { "" } else { "Not kept. {problems.join(" ")}" }
 }
 

@@ -31,7 +31,7 @@ pub view Toolbar() {
           placeholder="Type the answer you’re marking, to find its closest precedent"
           autocomplete="off"
           spellcheck="false"
-          value={desk.typed_answer}
+          value={desk.typed_answer.words}
           on.input={desk.rank_by(value)}
           on.keydown={leave_on_escape(event)}
         />

@@ -1,4 +1,4 @@
-// What a reload does to the form.
+// What a reload does to the form. test/tabs.mjs tries a copied tab, and a page that Back wakes.
 import test_tabs { BrowserTab, css, open_blank_tab, open_tab }
 import ./helpers/devices { open_phone, touch }
 import ./helpers/filling_in { decide, explain, keep, mark, typed_answer, words_field }
