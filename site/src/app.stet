@@ -20,13 +20,13 @@ const config = site.Config { base: "./" }
 
 // No answer is saved except by Keep, or deleted except by the function that asks first.
 claim never uses Storage.set except [shelf.save, shelf.erase, holding.hold_form]
-claim never uses shelf.save except [drafting.save_or_ask]
-claim never uses drafting.save_or_ask except [drafting.keep]
+claim never uses shelf.save except [shelf.save_or_ask]
+claim never uses shelf.save_or_ask except [drafting.keep]
 claim never uses shelf.erase except [shelf.erase_if_confirmed]
 
 // A newer version is replaced only once she has said yes to that very one.
-claim before shelf.save(_, _, agreed) {
-  agreed is none or any drafting.may_replace(newer) returned true { agreed == newer }
+claim before shelf.save(_, _, said_yes_to) {
+  said_yes_to is none or any shelf.may_replace(newer) returned true { said_yes_to == newer }
 }
 
 const layout = [

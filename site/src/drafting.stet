@@ -79,7 +79,7 @@ pub action keep() {
 
   answer = @draft?.answer_to_keep() else return refuse(:has_problems)
 
-  match await save_or_ask(answer, @draft?.original) {
+  match await shelf.save_or_ask(answer, @draft?.original) {
     :saved(id) => {
       if @form?.clears_on_keep(desk.typed_answer) == true { desk.clear_typed_answer() }
       desk.open_kept(id)
@@ -87,34 +87,12 @@ pub action keep() {
       Window.focus("open-heading")
     }
     :refused => refuse(:not_saved)
-    :changed(_) => {}
+    :would_replace(_) => {}  // She said no, so the form stays as it is.
   }
 }
 
 fn refuse(why: Refusal) {
   if edit @form is some(form) { form.refusal = why }
-}
-
-// Yet another version may be kept while she's being asked, and then she's asked again.
-fn save_or_ask(answer: Answer, original: Answer?) -> shelf.Outcome {
-  var outcome = shelf.save(answer, original, none)
-  while copy outcome is :changed(newer) and await may_replace(newer) {
-    outcome = shelf.save(answer, original, newer)
-  }
-
-  outcome
-}
-
-fn may_replace(newer: Answer) -> Bool {
-  claim if result { dialog.confirm returned true }
-
-  await dialog.confirm(
-    "Replace the newer version of {newer.id}?",
-    detail: "It was kept after you pressed Edit, as an answer to Q{newer.question} with "
-      + "{newer.mark()}/{newer.rulings.size}.",
-    accept: "Replace it",
-    is_destructive: true,
-  )
 }
 
 pub fn discard() {

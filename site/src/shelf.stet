@@ -9,6 +9,7 @@ import ./pack/pack
 import ./rules/drift { flag_drift }
 import ./rules/marking { Answer }
 import ./rules/saving { number_after, read_answer, write_answer }
+import ./rules/versions { has_changed }
 
 const answer_prefix = "borderline/answer/"
 
@@ -43,20 +44,46 @@ fn read_latest(id: Int) -> Answer? {
   read_answer(id, try Storage.get(:local, key_of(id)), pack.questions)
 }
 
-pub type Outcome = saved(id: Int) | refused | changed(newer: Answer)
+pub type SaveResult =
+  | saved(id: Int)
+  | refused                       // The browser wouldn't store it, or there's no number left.
+  | would_replace(newer: Answer)  // Nothing was saved, since she hasn't said yes to replacing this.
 
-// An edit is saved only over the version that it began from, or one that she has `agreed` to
-// replace. One that has been deleted while she was editing it gets a new number.
-pub fn save(answer: Answer, original: Answer?, agreed: Answer?) -> Outcome {
+// `original` is the answer that an edit began from. She's asked before a newer one is replaced, and
+// is asked again if yet another is kept in the meantime.
+pub fn save_or_ask(answer: Answer, original: Answer?) -> SaveResult {
+  var attempt = save(answer, original, none)
+  while copy attempt is :would_replace(newer) and await may_replace(newer) {
+    attempt = save(answer, original, newer)
+  }
+
+  attempt
+}
+
+fn may_replace(newer: Answer) -> Bool {
+  claim if result { dialog.confirm returned true }
+
+  await dialog.confirm(
+    "Replace the newer version of {newer.id}?",
+    detail: "It was kept after you pressed Edit, as an answer to Q{newer.question} with "
+      + "{newer.mark()}/{newer.rulings.size}.",
+    accept: "Replace it",
+    is_destructive: true,
+  )
+}
+
+// An edit is saved only over its original, or over a newer version that she has said yes to. One
+// that has been deleted gets a new number. This never waits, so what it reads is still the latest.
+fn save(answer: Answer, original: Answer?, said_yes_to: Answer?) -> SaveResult {
   claim before write(id, _) {
     take_number returned id
-      or (last read_latest(id) returned some(found) and (found == original or found == agreed))
+      or (last read_latest(id) returned some(found) and (found == original or found == said_yes_to))
   }
 
   latest = read_latest(answer.id)
-  if latest is some(newer) and newer != original and newer != agreed {
+  if latest is some(newer) and has_changed(newer, original) and has_changed(newer, said_yes_to) {
     catch_up()
-    return :changed(newer)
+    return :would_replace(newer)
   }
 
   id = if latest is none { take_number() else return :refused } else { answer.id }

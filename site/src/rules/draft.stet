@@ -4,6 +4,7 @@ import unicode
 import ./drift { Judgment }
 import ./marking { Answer, Point, Question, Ruling, own_answer, point_code, unnumbered }
 import ./slips { Slip }
+import ./versions { as_stored, has_changed }
 
 // These count characters, and not bytes.
 const longest_words = 1000
@@ -36,7 +37,7 @@ pub type Draft {
   pub readonly words: Text,
   pub readonly question: Question?,
   pub readonly decisions: List<Decision>,
-  // For an edit, the answer as it was when she pressed Edit, unless a reload found it gone.
+  // For an edit, the answer as it was stored when she pressed Edit, unless a reload found it gone.
   pub readonly original: Answer? = none,
 }
   claim @id >= unnumbered
@@ -56,8 +57,7 @@ pub fn Draft.editing(answer: Answer, question: Question) -> Draft {
 
   decisions =
     List.filled_by(answer.rulings.size, at => Decision.of(answer.rulings[at], question.points[at]))
-  original = Answer { ..answer, is_out_of_step: false }
-  Draft { id: answer.id, words: answer.words(), question, decisions, original }
+  Draft { id: answer.id, words: answer.words(), question, decisions, original: as_stored(answer) }
 }
 
 pub fn Draft.resuming(
@@ -72,7 +72,7 @@ pub fn Draft.resuming(
 
 // Whether the answer that it edits has been kept again since she pressed Edit.
 pub fn Draft.is_stale(self, mine: [Answer]) -> Bool {
-  mine.any(answer => answer.id == @id and answer != @original)
+  mine.any(answer => answer.id == @id and has_changed(answer, @original))
 }
 
 pub fn Draft.set_words(edit self, words: Str) { @words = words }

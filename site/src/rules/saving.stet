@@ -5,6 +5,7 @@ must only panic explicitly
 import json { Json }
 import ./draft { Decision, Draft }
 import ./marking { Answer, Question, Ruling, own_answer, unnumbered }
+import ./versions { find_version }
 
 // The number is in the key that it's stored under.
 data SavedAnswer { question: Int, words: Text, rulings: List<Ruling>, version: Text = "" }
@@ -80,8 +81,7 @@ pub fn read_form(text: Str, questions: [Question], kept: [Answer]) -> Unfinished
   saved = try json.try_decode<SavedForm>(text)
   question = copy questions.first_where(question => question.number == saved.question)
   if question?.number != saved.question { return none }
-  original =
-    copy kept.first_where(answer => answer.id == saved.id and answer.version == saved.version)
+  original = find_version(kept, saved.id, saved.version)
   draft = try Draft.resuming(saved.id, original, question, saved.decisions)
   Unfinished { draft, is_worked_on: saved.is_worked_on }
 }
