@@ -35,12 +35,6 @@ pub fn neighbor(answers: [Answer], answer: Answer, side: Side) -> Answer? {
   // She's never told that there's no precedent when there is one.
   claim (result is none)
     == every other in answers { other.question != answer.question or other.mark() != wanted }
-  claim every other in answers {
-    if result is some(found) and other.question == answer.question and other.mark() == wanted {
-      distance(answer, found) <= distance(answer, other)
-    }
-  }
-
   claim if result is some(found) { is_closest(answers, answer, side, found) }
 
   mark = answer.mark() + side.step

@@ -17,9 +17,8 @@ pub fn searchable(answers: [Answer]) -> List<Searchable> {
 // Returns the answers that have every word and number of the query, in any order.
 pub fn search(entries: [Searchable], query: Str) -> List<Answer> {
   spec answers = entries.map(entry => entry.answer)
-  claim every answer in result { answers.has(answer) }
 
-  // No precedent is left out or listed twice.
+  // No precedent is left out, made up or listed twice.
   claim result == answers.filter(answer => has_all(text_of(answer), words_of(query)))
 
   words = words_of(query)
