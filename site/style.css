@@ -22,7 +22,7 @@
 
   /* What's the examiner's own is purple, and a warning that it's out of step is orange. */
   --mine: light-dark(#7a3ba6, #d3aef2);
-  --drift: light-dark(#a34b00, #ffb866);
+  --out-of-step: light-dark(#a34b00, #ffb866);
 
   /* Each side of the open answer has its own highlighter. */
   --highlight-below: light-dark(#dcecff, #213a57);

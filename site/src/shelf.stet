@@ -6,8 +6,8 @@ import storage
 import uuid
 import widgets/dialog
 import ./pack/pack
-import ./rules/drift { flag_drift }
 import ./rules/marking { Answer }
+import ./rules/out_of_step { flag_out_of_step }
 import ./rules/saving { number_after, read_answer, write_answer }
 import ./rules/versions { has_changed }
 
@@ -22,7 +22,7 @@ live other_tabs = storage.watch(answer_prefix, on.outside_change: catch_up())
 pub live mine = @stored.filter_map(((id, text)) => read_answer(id, text, pack.questions))
 pub live unreadable = @stored.size - @mine.size
 
-pub live answers = pack.answers + flag_drift(pack.answers, @mine)
+pub live answers = pack.answers + flag_out_of_step(pack.answers, @mine)
 live by_id = Map.of(@answers, answer => (answer.id, answer))
 
 pub fn find(id: Int) -> Answer? { @by_id.get(id) }

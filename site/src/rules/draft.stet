@@ -1,8 +1,8 @@
 // An answer that the examiner is still marking, and what it needs before it can be kept.
 import json { Json }
 import unicode
-import ./drift { Judgment }
 import ./marking { Answer, Point, Question, Ruling, own_answer, point_code, unnumbered }
+import ./out_of_step { Judgment }
 import ./slips { Slip }
 import ./versions { as_stored, has_changed }
 

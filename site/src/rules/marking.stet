@@ -24,7 +24,7 @@ pub data Answer {
   rulings: List<Ruling>,
   // Each Keep picks a new one at random, so it tells versions apart and says nothing of the words.
   version: Text = "",
-  // This depends on the other answers, so it's never saved. drift.stet works it out.
+  // This depends on the other answers, so it's never saved. out_of_step.stet works it out.
   is_out_of_step: Bool = false,
 }
 

@@ -35,6 +35,7 @@ pub fn neighbor(answers: [Answer], answer: Answer, side: Side) -> Answer? {
   // She's never told that there's no precedent when there is one.
   claim (result is none)
     == every other in answers { other.question != answer.question or other.mark() != wanted }
+
   claim if result is some(found) { is_closest(answers, answer, side, found) }
 
   mark = answer.mark() + side.step

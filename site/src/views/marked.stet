@@ -1,11 +1,11 @@
 // One answer as it was marked: the candidate's words, and the ruling on each point.
 import ../pack/pack
-import ../rules/drift { judgment_in }
 import ../rules/line_breaks { unbroken }
 import ../rules/marking { Answer, point_code }
 import ../rules/neighbors { Side }
+import ../rules/out_of_step { judgment_in }
 import ./labels { SlipTag, Tick, verdict }
-import ./out_of_step { OutOfStep }
+import ./out_of_step_note { OutOfStepNote }
 
 // The indexes of the points that decide the boundary on each side.
 pub data Highlights { below: List<Int> = [], above: List<Int> = [] }
@@ -71,7 +71,7 @@ pub view Rulings(answer: Answer, highlights: Highlights, is_open: Bool = false) 
           if ruling.slip is some(slip) { <SlipTag slip={slip} lost_point={not ruling.is_given}/> }
           <span class="reason">{unbroken(ruling.reason)}</span>
         </p>
-        if judgment_in(answer, index) is some(judgment) { <OutOfStep judgment={judgment}/> }
+        if judgment_in(answer, index) is some(judgment) { <OutOfStepNote judgment={judgment}/> }
       </li>
     }
   </ol>

@@ -88,7 +88,7 @@ select, textarea { background-color: var(--paper) }
 }
 .refusal, .warning { width: 100%; font-weight: 700; line-height: 1.25 }
 .refusal { color: var(--withheld) }
-.warning { color: var(--drift) }
+.warning { color: var(--out-of-step) }
 .warning :global(svg) { width: 13px; height: 13px; margin-inline-end: 4px; vertical-align: -2px }
 .outcome { display: flex; flex: 1; align-items: center; gap: 8px; line-height: 1.25 }
 .outcome :global(.mark) { font: 1.375rem var(--font-heading) }

@@ -12,7 +12,7 @@ import ../rules/slips { Slip }
 import ../shelf
 import ./comparison { Neighbor }
 import ./labels { Mark, MineTag, Tick }
-import ./out_of_step { OutOfStep }
+import ./out_of_step_note { OutOfStepNote }
 import ./scheme { Scheme, SchemeButton }
 
 pub view BackToForm() {
@@ -60,7 +60,7 @@ pub view MarkingForm() {
           "{draft.id} has changed since you pressed Edit. Keep will ask before replacing it."
         </p>
       }
-      <DriftWarning draft={draft}/>
+      <OutOfStepWarning draft={draft}/>
       <Outcome draft={draft}/>
       <button on.click={drafting.discard()}>"Discard"</button>
       <button class="primary" on.click={drafting.keep()}>"Keep"</button>
@@ -110,7 +110,7 @@ view Sheet(draft: Draft) {
     if draft.question is some(question) {
       for index, point in question.points key index {
         <PointFields index={index} point={point} decision={draft.decisions[index]}>
-          if draft.judgment(index) is some(judgment) { <OutOfStep judgment={judgment}/> }
+          if draft.judgment(index) is some(judgment) { <OutOfStepNote judgment={judgment}/> }
         </PointFields>
       }
     }
@@ -123,7 +123,7 @@ fn title_of(draft: Draft) -> Text {
 }
 
 // The note beside a point may be scrolled away, or behind the bar, just as she presses Keep.
-view DriftWarning(draft: Draft) {
+view OutOfStepWarning(draft: Draft) {
   codes = draft.out_of_step(pack.answers, shelf.mine).map(point_code)
   last = codes.last() else return
   points = if codes.size == 1 { last } else { "{codes[..codes.size - 1].join(", ")} and {last}" }

@@ -42,10 +42,10 @@ test "only a ruling on the same question, point and slip is compared" {
     marked(1, "--"),
   )
   mine = [hers, Answer { ..other, id: 9002 }]
-  expect flag_drift([other], mine).map(answer => answer.is_out_of_step) == [false, false]
+  expect flag_out_of_step([other], mine).map(answer => answer.is_out_of_step) == [false, false]
 }
 
 test "one ruling that's out of step flags its answer" {
   mine = [slipped(9001, "++", index: 1), slipped(9002, "+-", index: 1), marked(9003, "++")]
-  expect flag_drift([], mine).map(answer => answer.is_out_of_step) == [true, true, false]
+  expect flag_out_of_step([], mine).map(answer => answer.is_out_of_step) == [true, true, false]
 }

@@ -1,12 +1,12 @@
-// The warning beside one of her points, with a way to open each answer that went the other way.
+// The note beside one of her points, with a way to open each answer that went the other way.
 import icons { Icon }
 import ../desk
 import ../pack/pack
-import ../rules/drift { Judgment }
+import ../rules/out_of_step { Judgment }
 import ../shelf
 import ./labels { MineTag }
 
-pub view OutOfStep(judgment: Judgment) {
+pub view OutOfStepNote(judgment: Judgment) {
   opposed = judgment.opposed_by(pack.answers, shelf.mine)
   first = opposed.first() else return
   marker = if first.is_mine() { "You" } else { "The senior team" }

@@ -56,16 +56,19 @@ spec fn went_other_way(judgment: Judgment, other: Answer) -> Bool {
 }
 
 // Returns her answers, each of which now says whether it has a ruling that's out of step.
-pub fn flag_drift(samples: [Answer], mine: [Answer]) -> List<Answer> {
+pub fn flag_out_of_step(samples: [Answer], mine: [Answer]) -> List<Answer> {
   claim result.size == mine.size
   claim every at, answer in mine {
-    result[at] == Answer { ..answer, is_out_of_step: has_drifted(answer, samples, mine) }
+    result[at] == Answer { ..answer, is_out_of_step: has_ruling_out_of_step(answer, samples, mine) }
   }
 
-  mine.map(answer => Answer { ..answer, is_out_of_step: has_drifted(answer, samples, mine) })
+  mine.map(answer => Answer {
+    ..answer,
+    is_out_of_step: has_ruling_out_of_step(answer, samples, mine),
+  })
 }
 
-fn has_drifted(answer: Answer, samples: [Answer], mine: [Answer]) -> Bool {
+fn has_ruling_out_of_step(answer: Answer, samples: [Answer], mine: [Answer]) -> Bool {
   claim result
     == (answer.is_mine() and any index, ruling in answer.rulings {
       ruling.slip is some(slip)
