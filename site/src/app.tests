@@ -1,7 +1,25 @@
 import test_tabs { BrowserTab, css, open_tab }
-import ./helpers/reading_back { listed }
+import ./helpers/filling_in { type_answer }
+import ./helpers/reading_back { listed, match_of }
 
 with test_tabs
+
+test "the example in README.md works as shown" {
+  tab = open_tab("/")
+  type_answer(tab, "The particles move faster so there are more collisions with the walls")
+  expect listed(tab).starts_with("401 ") and match_of(tab, 401) == "68%"
+  expect tab.texts(css(".open :is(.mark, h3)")) == ["2/3", "Answer 401"]
+  expect tab.texts(css(".side-above :is(h3, button, .phrase.decides-above)")) == [
+    "Gains MP2 More frequent hits",
+    "402",
+    "there are more collisions per second with the walls",
+  ]
+  expect tab.texts(css(".open li.decides-above :is(.verdict, .deciding, .reason)")) == [
+    "withheld",
+    "Deciding",
+    "“More collisions” has no sense of rate. It needs “often” or “per second”.",
+  ]
+}
 
 // This needs a layout, so a test that uses it runs in Chromium.
 fn click_at(tab: BrowserTab, target: Str, x: F64) {
